@@ -1,0 +1,28 @@
+# Notes
+
+## Open questions about the spec
+SPEC.md leaves these open. Each line says what the package does today.
+- **What does a detour limit measure?** The extra distance that an order travels on board, over its
+  direct trip. The rider's way to the second pickup isn't counted against the second order, though
+  it does delay it. The search radius bounds that leg.
+- **Is the search radius a distance or a number of cells?** A distance. The two pickups must be
+  within it, and so must the two drop-offs, so no answer depends on where a cell's edge falls.
+- **Can an order pair once its hold is over, if the caller hasn't released it yet?** No, so who pairs
+  with whom doesn't depend on how often the caller releases orders.
+- **What if the fixed array is full?** A new order may still pair. If it can't, it leaves alone at
+  once, and no waiting order is pushed out.
+
+## Rules that must always hold
+1. Every order that the table accepts leaves exactly once: paired, alone or canceled.
+2. Sharing a rider never takes my order further out of its way than its detour limit.
+3. If any waiting order within the search radius can share with mine, I get the one that saves the
+   most distance. Of those that save the same, I get the one that has waited longest.
+4. Orders are paired only if that's shorter than carrying them apart.
+5. My order is held for the whole hold time, unless the caller takes it out early, and is ready to
+   go alone from then on.
+6. A call that's refused changes nothing.
+
+## Other rules
+- Of two equally short routes for a pair, the one that picks up the waiting order first wins, and
+  then the one that drops off in pickup order.
+- Of orders added with the same time, the one that was added first has waited longest.

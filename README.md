@@ -1,0 +1,2 @@
+# pairing
+A table of waiting deliveries that finds two orders one rider can carry together.
