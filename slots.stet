@@ -1,0 +1,17 @@
+// Each waiting order has a slot, which is its index in all of the table's fixed arrays.
+
+// Slots count from 1. That leaves 0 to end a list, and item 0 of each array free to absorb a write
+// to a neighbor that isn't there, which saves a branch.
+pub type Slot = u32
+
+pub const no_slot: Slot = 0
+
+// The upper limit is the highest slot that a u32 can name.
+pub type Capacity = Int where 1 <= it <= 0xffff_ffff
+
+// Returns log2 of the number of hash buckets that gives each slot at least `per_slot` of them.
+pub fn bucket_bits(capacity: Capacity, per_slot: Int) -> Int {
+  require 2 <= per_slot <= 64
+
+  u64(capacity * per_slot - 1).bit_width()
+}
