@@ -1,8 +1,15 @@
 // A table of waiting deliveries that finds two orders one rider can carry together.
+//
+// `add` pairs a new order with the best one that's waiting, or else holds it. `release_due` hands
+// back the orders whose hold is over. The table takes all of its memory when it's made, and never
+// reads a clock, so calls that need the time are given it.
 
 pub module
 
-import ./routes
+import ./cells { CellIndex }
+import ./queue { Entry, Queue }
+import ./routes { best_pairing }
+import ./slots { Slot }
 
 pub type Point = routes.Point
 pub type Order = routes.Order
@@ -10,3 +17,92 @@ pub type Pairing = routes.Pairing
 pub type Unloading = routes.Unloading
 pub type Stop = routes.Stop
 pub type Action = routes.Action
+pub type Capacity = slots.Capacity
+
+pub type Hold = Duration where it >= 0s
+
+pub data Settings {
+  // The most orders that can wait at once.
+  capacity: Capacity,
+  // Two orders are only considered if their pickups are at most this far apart, and so are their
+  // drop-offs.
+  radius: u32,
+  // How long an order waits for a partner.
+  hold: Hold,
+}
+
+pub type Outcome =
+  // The order has left, and so has its partner.
+  | paired(Pairing)
+  // The order is waiting in the table.
+  | held
+  // The order has left alone, since it has no partner and the table is full.
+  | alone
+
+// It's unique because a copy would hand out each waiting order a second time.
+pub unique type Table { pub readonly settings: Settings, queue: Queue, cells: CellIndex }
+
+pub fn Table.new(settings: Settings) -> Table {
+  Table {
+    settings,
+    queue: Queue.new(settings.capacity),
+    cells: CellIndex.new(settings.capacity, settings.radius),
+  }
+}
+
+// The number of orders in the table, including any that are due but haven't been released.
+pub fn Table.size(self) -> Size { @queue.size }
+
+// Pairs the order with the waiting one that saves the most distance, or else holds it. A tie goes
+// to the longest wait. An order whose hold is over is no longer a partner.
+pub fn Table.add(edit self, order: Order, now: MonotonicTime) -> Outcome {
+  if @best_partner(order, now) is some((partner, pairing)) {
+    _ = @remove(partner)
+    return :paired(pairing)
+  }
+
+  slot = @queue.push(order, now) else return :alone
+  @cells.insert(slot, order.pickup, order.dropoff)
+  :held
+}
+
+// Takes out the order that has waited longest, if its hold is over. Call it until it returns none.
+pub fn Table.release_due(edit self, now: MonotonicTime) -> Order? {
+  slot = try @queue.oldest()
+  if @is_due(@queue.at(slot), now) { @remove(slot) } else { none }
+}
+
+// Takes out the order that has waited longest, even if it isn't due, as when shutting down.
+pub fn Table.release_oldest(edit self) -> Order? { @remove(try @queue.oldest()) }
+
+// When `release_due` will next have an order, or none if the table is empty.
+pub fn Table.next_due(self) -> MonotonicTime? { @due_at(@queue.at(try @queue.oldest())) }
+
+fn Table.due_at(self, entry: Entry) -> MonotonicTime { entry.arrived + @settings.hold }
+
+fn Table.is_due(self, entry: Entry, now: MonotonicTime) -> Bool { now >= @due_at(entry) }
+
+fn Table.best_partner(self, order: Order, now: MonotonicTime) -> (Slot, Pairing)? {
+  var best: (Slot, Pairing)? = none
+  @cells.each_near(order.pickup, order.dropoff, slot => {
+    entry = @queue.at(slot)
+    if @is_due(entry, now) { return }
+    pairing = best_pairing(entry.order, order) else return
+    if best is some((rival, to_beat)) {
+      if pairing.saving < to_beat.saving { return }
+      if pairing.saving == to_beat.saving and not entry.has_waited_longer(@queue.at(rival)) {
+        return
+      }
+    }
+
+    best = (slot, pairing)
+  })
+
+  best
+}
+
+// Every waiting order leaves through here, so that no index is left pointing at it.
+fn Table.remove(edit self, slot: Slot) -> Order {
+  @cells.remove(slot)
+  @queue.remove(slot)
+}

@@ -1,0 +1,107 @@
+fn second(n: Int) -> MonotonicTime { MonotonicTime.distant_past() + n * 1s }
+
+fn new_table(capacity: Capacity = 8, hold: Hold = 60s) -> Table {
+  Table.new(Settings { capacity, radius: 10, hold })
+}
+
+// An order that goes along the street at `y`.
+fn trip(id: u64, from: i32, to: i32, y: i32 = 0, max_detour: u32 = 0) -> Order {
+  Order { id, pickup: Point { x: from, y }, dropoff: Point { x: to, y }, max_detour }
+}
+
+fn Table.hold(edit self, order: Order, at: Int = 0) { expect @add(order, second(at)) == :held }
+
+// Adds an order, and returns the id of its partner.
+fn Table.partner(edit self, order: Order, at: Int = 0) -> u64? {
+  :paired(pairing) = @add(order, second(at)) else return none
+  if pairing.first == order { pairing.second.id } else { pairing.first.id }
+}
+
+test "two orders that go the same way leave together" {
+  var waiting = new_table()
+  waiting.hold(trip(1, 0, 100))
+  :paired(pairing) = waiting.add(trip(2, 5, 105), second(1)) else panic("they should pair")
+  expect pairing.first == trip(1, 0, 100) and pairing.second == trip(2, 5, 105)
+  expect pairing.saving == 95
+  expect waiting.size() == 0 and waiting.release_oldest() is none
+  waiting.hold(trip(3, 0, 100))
+}
+
+test "both ends have to be within the radius" {
+  var waiting = new_table()
+  waiting.hold(trip(1, 0, 100))
+  waiting.hold(trip(2, 11, 100))
+  waiting.hold(trip(3, 0, 111))
+  expect waiting.partner(trip(4, -10, 90)) == 1
+}
+
+test "the largest saving wins, over a longer wait and a nearer pickup" {
+  var waiting = new_table()
+  waiting.hold(trip(1, 3, 100))
+  waiting.hold(trip(2, -9, 100), at: 1)
+  expect waiting.partner(trip(3, 0, 100), at: 2) == 2
+}
+
+test "a partner that would break a detour limit is passed over" {
+  var waiting = new_table()
+  waiting.hold(trip(1, 0, 100, y: 1))
+  waiting.hold(trip(2, 9, 91))
+  expect waiting.partner(trip(3, 0, 100)) == 2
+}
+
+test "a tie goes to the longest wait, and then to the order that was added first" {
+  side = each(i32(-6), 6)
+  (first_at, second_at, winner) = each((1, 2, u64(1)), (2, 1, u64(2)), (1, 1, u64(1)))
+  var waiting = new_table()
+  waiting.hold(trip(1, 0, 100, y: side), at: first_at)
+  waiting.hold(trip(2, 0, 100, y: -side), at: second_at)
+  expect waiting.partner(trip(3, 0, 100, max_detour: 12), at: 3) == winner
+}
+
+test "an order is released once, when its hold is over" {
+  var waiting = new_table()
+  expect waiting.next_due() is none
+  waiting.hold(trip(1, 0, 100), at: 5)
+  expect waiting.next_due() == second(65)
+  expect waiting.release_due(second(65) - 1us) is none
+  expect waiting.release_due(second(65)) == trip(1, 0, 100)
+  expect waiting.release_due(second(65)) is none and waiting.next_due() is none
+}
+
+test "an order that's due doesn't pair, even before it's released" {
+  var waiting = new_table()
+  waiting.hold(trip(1, 0, 100))
+  waiting.hold(trip(2, 0, 100), at: 60)
+  expect waiting.partner(trip(3, 0, 100), at: 119) == 2
+  expect waiting.release_due(second(119))?.id == 1
+}
+
+test "an order with a time far in the future doesn't hold up the others" {
+  var waiting = new_table()
+  waiting.hold(trip(1, 0, 100), at: 1_000_000_000)
+  waiting.hold(trip(2, 100, 0), at: 7)
+  waiting.hold(trip(3, 0, 500), at: 5)
+  expect waiting.release_due(second(67))?.id == 3
+  expect waiting.release_due(second(67))?.id == 2
+  expect waiting.release_due(second(67)) is none
+  expect waiting.release_oldest()?.id == 1
+}
+
+test "a hold may be nothing, or longer than the clock can count" {
+  var hasty = new_table(hold: 0s), patient = new_table(hold: Duration.from_ms(Int.max_value()))
+  hasty.hold(trip(1, 0, 100))
+  expect hasty.release_due(second(0))?.id == 1
+
+  patient.hold(trip(1, 0, 100), at: 9)
+  expect patient.release_due(MonotonicTime.distant_future() - 1us) is none
+  expect patient.next_due() == MonotonicTime.distant_future()
+  expect patient.release_due(MonotonicTime.distant_future())?.id == 1
+}
+
+test "a full table still pairs, and sends any other order alone" {
+  var waiting = new_table(capacity: 1)
+  waiting.hold(trip(1, 0, 100))
+  expect waiting.add(trip(2, 100, 0), second(0)) == :alone
+  expect waiting.partner(trip(3, 0, 100)) == 1
+  waiting.hold(trip(4, 100, 0))
+}
