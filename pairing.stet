@@ -7,6 +7,7 @@
 pub module
 
 import ./cells { CellIndex }
+import ./ids { IdIndex }
 import ./queue { Entry, Queue }
 import ./routes { best_pairing }
 import ./slots { Slot }
@@ -39,23 +40,41 @@ pub type Outcome =
   // The order has left alone, since it has no partner and the table is full.
   | alone
 
+// An order with this id is in the table. Adding it again could pair it with itself.
+pub data AlreadyWaiting { id: u64 }
+
+AlreadyWaiting is Shown {
+  fn text(self) -> LogLine { "order {@id} is already waiting" }
+}
+
 // It's unique because a copy would hand out each waiting order a second time.
-pub unique type Table { pub readonly settings: Settings, queue: Queue, cells: CellIndex }
+pub unique type Table {
+  pub readonly settings: Settings,
+  queue: Queue,
+  cells: CellIndex,
+  ids: IdIndex,
+}
 
 pub fn Table.new(settings: Settings) -> Table {
   Table {
     settings,
     queue: Queue.new(settings.capacity),
     cells: CellIndex.new(settings.capacity, settings.radius),
+    ids: IdIndex.new(settings.capacity),
   }
 }
 
 // The number of orders in the table, including any that are due but haven't been released.
 pub fn Table.size(self) -> Size { @queue.size }
 
+// Returns the order with this id, if it's in the table.
+pub fn Table.get(self, id: u64) -> Order? { @queue.at(try @ids.find(id)).order }
+
 // Pairs the order with the waiting one that saves the most distance, or else holds it. A tie goes
 // to the longest wait. An order whose hold is over is no longer a partner.
-pub fn Table.add(edit self, order: Order, now: MonotonicTime) -> Outcome {
+pub fn Table.add(edit self, order: Order, now: MonotonicTime) -> Outcome fails AlreadyWaiting {
+  if @ids.find(order.id) is not none { fail AlreadyWaiting { id: order.id } }
+
   if @best_partner(order, now) is some((partner, pairing)) {
     _ = @remove(partner)
     return :paired(pairing)
@@ -63,8 +82,13 @@ pub fn Table.add(edit self, order: Order, now: MonotonicTime) -> Outcome {
 
   slot = @queue.push(order, now) else return :alone
   @cells.insert(slot, order.pickup, order.dropoff)
+  @ids.insert(slot, order.id)
   :held
 }
+
+// Takes out the order with this id. It returns none if there isn't one, as when it has already
+// left.
+pub fn Table.cancel(edit self, id: u64) -> Order? { @remove(try @ids.find(id)) }
 
 // Takes out the order that has waited longest, if its hold is over. Call it until it returns none.
 pub fn Table.release_due(edit self, now: MonotonicTime) -> Order? {
@@ -104,5 +128,6 @@ fn Table.best_partner(self, order: Order, now: MonotonicTime) -> (Slot, Pairing)
 // Every waiting order leaves through here, so that no index is left pointing at it.
 fn Table.remove(edit self, slot: Slot) -> Order {
   @cells.remove(slot)
+  @ids.remove(slot)
   @queue.remove(slot)
 }

@@ -105,3 +105,32 @@ test "a full table still pairs, and sends any other order alone" {
   expect waiting.partner(trip(3, 0, 100)) == 1
   waiting.hold(trip(4, 100, 0))
 }
+
+test "a canceled order is neither paired nor released" {
+  var waiting = new_table()
+  waiting.hold(trip(1, 0, 100))
+  expect waiting.cancel(1) == trip(1, 0, 100)
+  expect waiting.cancel(1) is none and waiting.get(1) is none
+  waiting.hold(trip(2, 0, 100))
+  expect waiting.release_oldest()?.id == 2 and waiting.release_oldest() is none
+}
+
+test "canceling too late doesn't touch the order that took the slot" {
+  var waiting = new_table(capacity: 1)
+  waiting.hold(trip(1, 0, 100))
+  expect waiting.partner(trip(2, 0, 100)) == 1
+  waiting.hold(trip(3, 0, 100))
+  expect waiting.cancel(1) is none and waiting.cancel(2) is none
+  expect waiting.get(3) == trip(3, 0, 100)
+}
+
+test "an id is refused while its order waits, and is free once it has left" {
+  var waiting = new_table()
+  id = each(0, u64.max_value())
+  waiting.hold(trip(id, 0, 100))
+  expect waiting.add(trip(id, 1, 100), second(1)) fails AlreadyWaiting { .. }
+  expect waiting.size() == 1 and waiting.release_due(second(60)) == trip(id, 0, 100)
+  waiting.hold(trip(id, 1, 100), at: 60)
+}
+
+expect "{AlreadyWaiting { id: 7 }}" == "order 7 is already waiting"
