@@ -1,0 +1,152 @@
+// Makes the same calls on the real table and the plain one. Apart from comparing them, it keeps a
+// ledger of the orders that are inside, and measures each route that comes out.
+
+import pairing { Order, Pairing, Point, Settings, Table }
+import random
+import ./plain { Answer, PlainTable, Route }
+
+type Trial {
+  real: Table,
+  model: PlainTable,
+  inside: Map<u64, Order> = Map(),
+  now: MonotonicTime = MonotonicTime.distant_past() + 1000h,
+  pairs: Int = 0,
+}
+
+fn Trial.new(settings: Settings) -> Trial {
+  Trial { real: Table.new(settings), model: PlainTable { settings } }
+}
+
+// An order can only leave if it's inside, and has to come out as it went in.
+fn Trial.leave(edit self, order: Order?) {
+  if order is some(leaving) { expect @inside.swap_remove(leaving.id) == leaving }
+}
+
+fn Trial.leave_together(edit self, pair: Pairing) {
+  stops = pair.stops()
+  expect plain.length(stops) < plain.direct(pair.first) + plain.direct(pair.second)
+  for order in [pair.first, pair.second] {
+    expect plain.keeps_limit(stops, order)
+    @leave(order)
+  }
+
+  @pairs += 1
+}
+
+fn Trial.add(edit self, order: Order) {
+  expected = @model.add(order, @now)
+  outcome = @real.add(order, @now) catch e {
+    expect expected == :refused and e.id == order.id
+    return
+  }
+
+  expect not @inside.has(order.id)
+  @inside[order.id] = order
+  match outcome {
+    :paired(pair) => {
+      expect expected == :paired(Route { stops: copy pair.stops()[..], saving: pair.saving })
+      @leave_together(pair)
+    }
+    :held => expect expected == :held
+    :alone => {
+      expect expected == :alone
+      @leave(order)
+    }
+  }
+}
+
+type Call = add(Order) | cancel(u64) | release_due | release_oldest | wait(Duration)
+
+fn Trial.make(edit self, call: Call) {
+  match call {
+    :add(order) => @add(order)
+    :cancel(id) => {
+      expect @real.get(id) == @inside.get(id)
+      @both_release(@real.cancel(id), @model.cancel(id))
+    }
+    :release_due => @both_release(@real.release_due(@now), @model.release_due(@now))
+    :release_oldest => @both_release(@real.release_oldest(), @model.release_oldest())
+    :wait(time) => @now += time
+  }
+
+  expect @real.size() == @inside.size
+  expect @real.next_due() == @model.next_due()
+}
+
+fn Trial.both_release(edit self, actual: Order?, expected: Order?) {
+  expect actual == expected
+  @leave(actual)
+}
+
+// Once every hold is over, no order may be left behind.
+fn Trial.finish(edit self) {
+  @now = MonotonicTime.distant_future()
+  for _ in 0..=@inside.size { @make(:release_due) }
+  expect @inside.is_empty()
+}
+
+// In a world this small, steps often share an id, a time or a place.
+type Few = Int where 0 <= it <= 5
+type Step = add(Few, [Few; 4], Few) | cancel(Few) | release_due | release_oldest | wait(Few)
+
+test "any steps in a small world" (capacity: Few, radius: Few, hold: Few, steps: List<Step>) {
+  var trial = Trial.new(Settings { capacity: capacity + 1, radius: u32(radius), hold: hold * 1s })
+  for step in steps {
+    trial.make(match step {
+      :add(id, place, limit) => :add(Order {
+        id: u64(id),
+        pickup: Point { x: i32(place[0] - 2), y: i32(place[1] - 2) },
+        dropoff: Point { x: i32(place[2] + 2), y: i32(place[3] - 2) },
+        max_detour: u32(limit),
+      })
+      :cancel(id) => :cancel(u64(id))
+      :release_due => :release_due
+      :release_oldest => :release_oldest
+      :wait(seconds) => :wait((seconds - 2) * 1s)  // Time may also go back.
+    })
+  }
+
+  trial.finish()
+}
+
+test "any orders and any radius" (radius: u32, orders: List<Order>) {
+  var trial = Trial.new(Settings { capacity: 16, radius, hold: 1s })
+  for order in orders { trial.make(:add(order)) }
+  trial.finish()
+}
+
+// Generated steps are few, so this fills a larger table, where orders compete for partners. It's
+// run at the middle of the map and in two of its corners.
+test "a long, crowded day" {
+  (radius, spread, capacity) =
+    each((0, 1, 20), (3, 4, 100), (8, 6, 30), (8, 20, 100), (50, 20, 100))
+  center = each(0, Int(i32.min_value()) + 50, Int(i32.max_value()) - 50)
+  var trial = Trial.new(Settings { capacity, radius: u32(radius), hold: 60s })
+  var rng = random.new(center + spread)
+  for _ in 0..1500 {
+    roll = rng.below(100)
+    id = u64(rng.below(400))
+    trial.make(match roll {
+      0..=64 => :add(Order {
+        id,
+        pickup: near(edit rng, center - 3, spread),
+        dropoff: near(edit rng, center + 3, spread),
+        max_detour: u32(rng.below(spread + 1)),
+      })
+      65..=74 => :cancel(id)
+      75..=89 => :release_due
+      90 => :release_oldest
+      else => :wait(rng.between(-2, 6) * 1s)
+    })
+  }
+
+  expect trial.pairs >= 10
+  trial.finish()
+}
+
+fn near(edit rng: random.Rng, center: Int, spread: Int) -> Point {
+  Point {
+    x: i32(center + rng.between(-spread, spread)),
+    y: i32(center + rng.between(-spread, spread)),
+  }
+}

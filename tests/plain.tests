@@ -1,0 +1,97 @@
+// A slow, plain table to check the real one against. It's written from SPEC.md and NOTES.md, and
+// uses only the package's data types. It scans every order, and walks every stop sequence.
+
+import pairing { Order, Point, Settings, Stop }
+
+pub data Route { stops: List<Stop>, saving: Int }
+pub type Answer = paired(Route) | held | alone | refused
+
+pub data Waiting { order: Order, since: MonotonicTime }
+
+// The orders are in the order they were added.
+pub data PlainTable { settings: Settings, waiting: List<Waiting> = [] }
+
+// Orders 0 and 1 each appear twice, first for the pickup. Earlier rows win ties.
+const sequences = [
+  [0, 1, 0, 1],
+  [0, 1, 1, 0],
+  [1, 0, 1, 0],
+  [1, 0, 0, 1],
+  [0, 0, 1, 1],
+  [1, 1, 0, 0],
+]
+
+fn gap(a: Point, b: Point) -> Int { (Int(a.x) - Int(b.x)).abs() + (Int(a.y) - Int(b.y)).abs() }
+
+pub fn direct(order: Order) -> Int { gap(order.pickup, order.dropoff) }
+
+pub fn length(stops: [Stop]) -> Int {
+  var total = 0
+  for at in 1..stops.size { total += gap(stops[at - 1].at, stops[at].at) }
+  total
+}
+
+pub fn keeps_limit(stops: [Stop], order: Order) -> Bool {
+  on = stops.find(Stop { action: :pick_up, id: order.id, at: order.pickup }) else return false
+  off = stops.find(Stop { action: :drop_off, id: order.id, at: order.dropoff }) else return false
+  on < off and length(stops[on..off + 1]) - direct(order) <= order.max_detour
+}
+
+fn best_route(orders: [Order; 2]) -> Route? {
+  var best: Route? = none
+  for sequence in sequences {
+    stops = List.filled_by(4, step => {
+      order = orders[sequence[step]]
+      if sequence[..step].has(sequence[step]) {
+        Stop { action: :drop_off, id: order.id, at: order.dropoff }
+      } else {
+        Stop { action: :pick_up, id: order.id, at: order.pickup }
+      }
+    })
+
+    saving = orders.sum(order => direct(order)) - length(stops)
+    if saving > (best?.saving else 0) and orders.all(order => keeps_limit(stops, order)) {
+      best = Route { stops, saving }
+    }
+  }
+
+  best
+}
+
+pub fn PlainTable.add(edit self, order: Order, now: MonotonicTime) -> Answer {
+  if @waiting.any(other => other.order.id == order.id) { return :refused }
+
+  var offers = List<(Int, Route)>()
+  for at, other in @waiting {
+    if now - other.since >= @settings.hold { continue }
+    if gap(order.pickup, other.order.pickup) > @settings.radius { continue }
+    if gap(order.dropoff, other.order.dropoff) > @settings.radius { continue }
+    if best_route([other.order, order]) is some(route) { offers.push((at, route)) }
+  }
+
+  offers.sort_by(((at, route)) => (-route.saving, @waiting[at].since, at))
+  if offers.first() is some((at, route)) {
+    _ = @waiting.remove(at)
+    return :paired(route)
+  }
+
+  if @waiting.size == @settings.capacity { return :alone }
+  @waiting.push(Waiting { order, since: now })
+  :held
+}
+
+pub fn PlainTable.cancel(edit self, id: u64) -> Order? {
+  @waiting.remove(try @waiting.find_where(other => other.order.id == id)).order
+}
+
+pub fn PlainTable.next_due(self) -> MonotonicTime? {
+  @waiting.map(other => other.since + @settings.hold).min()
+}
+
+pub fn PlainTable.release_due(edit self, now: MonotonicTime) -> Order? {
+  if @waiting.any(other => now - other.since >= @settings.hold) { @release_oldest() } else { none }
+}
+
+pub fn PlainTable.release_oldest(edit self) -> Order? {
+  @waiting.remove(try @waiting.find_min_by(other => other.since)).order
+}
