@@ -67,6 +67,9 @@ pub fn CellIndex.remove(edit self, slot: Slot) {
   }
 }
 
+// Starts to load what `remove` will read first.
+pub fn CellIndex.prefetch_slot(self, slot: Slot) { @nodes.prefetch(slot) }
+
 // Visits every trip that both starts and ends within the radius of this one, in no particular
 // order. A trip is visited more than once if several of the probed cell pairs share its bucket.
 pub fn CellIndex.each_near(self, pickup: Point, dropoff: Point, visit: fn(Slot)) {
@@ -77,6 +80,7 @@ pub fn CellIndex.each_near(self, pickup: Point, dropoff: Point, visit: fn(Slot))
   var ring = [no_slot; max_probes], front = 0, back = 0
   for hash in hashes[..probes] {
     head = @heads[Int(hash >> @hash_shift)]
+    @nodes.prefetch(head)
     ring[back % max_probes] = head
     back += Int(head != no_slot)
   }

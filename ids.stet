@@ -56,6 +56,10 @@ pub fn IdIndex.remove(edit self, slot: Slot) {
   @links[before].next = next
 }
 
+// These start to load what `find` and `remove` will read first.
+pub fn IdIndex.prefetch_id(self, id: u64) { @heads.prefetch(@bucket_of(id)) }
+pub fn IdIndex.prefetch_slot(self, slot: Slot) { @links.prefetch(slot) }
+
 // One multiplication alone would crowd ids that are a certain step apart into a few buckets.
 fn IdIndex.bucket_of(self, id: u64) -> Int {
   folded = (id *% multiplier) ^ id.mul_high(multiplier)

@@ -73,9 +73,12 @@ pub fn Table.get(self, id: u64) -> Order? { @queue.at(try @ids.find(id)).order }
 // Pairs the order with the waiting one that saves the most distance, or else holds it. A tie goes
 // to the longest wait. An order whose hold is over is no longer a partner.
 pub fn Table.add(edit self, order: Order, now: MonotonicTime) -> Outcome fails AlreadyWaiting {
+  // The search changes nothing, so it can go first, while the id's bucket loads.
+  @ids.prefetch_id(order.id)
+  best = @best_partner(order, now)
   if @ids.find(order.id) is not none { fail AlreadyWaiting { id: order.id } }
 
-  if @best_partner(order, now) is some((partner, pairing)) {
+  if best is some((partner, pairing)) {
     _ = @remove(partner)
     return :paired(pairing)
   }
@@ -93,7 +96,17 @@ pub fn Table.cancel(edit self, id: u64) -> Order? { @remove(try @ids.find(id)) }
 // Takes out the order that has waited longest, if its hold is over. Call it until it returns none.
 pub fn Table.release_due(edit self, now: MonotonicTime) -> Order? {
   slot = try @queue.oldest()
-  if @is_due(@queue.at(slot), now) { @remove(slot) } else { none }
+  if not @is_due(@queue.at(slot), now) { return none }
+  order = @remove(slot)
+
+  // In a large table, the next order to go has long since left the processor's cache.
+  if @queue.oldest() is some(next) {
+    @cells.prefetch_slot(next)
+    @ids.prefetch_slot(next)
+    @ids.prefetch_id(@queue.at(next).order.id)
+  }
+
+  order
 }
 
 // Takes out the order that has waited longest, even if it isn't due, as when shutting down.
