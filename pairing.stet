@@ -84,8 +84,11 @@ pub fn Table.add(edit self, order: Order, now: MonotonicTime) -> Outcome fails A
   }
 
   slot = @queue.push(order, now) else return :alone
-  @cells.insert(slot, order.pickup, order.dropoff)
   @ids.insert(slot, order.id)
+
+  // Orders on one route normally pair off. Those that go nowhere never do, so if an app gave many
+  // of them one placeholder address, every search near it would have to step through them all.
+  if not order.goes_nowhere() { @cells.insert(slot, order.pickup, order.dropoff) }
   :held
 }
 
@@ -140,7 +143,8 @@ fn Table.best_partner(self, order: Order, now: MonotonicTime) -> (Slot, Pairing)
 
 // Every waiting order leaves through here, so that no index is left pointing at it.
 fn Table.remove(edit self, slot: Slot) -> Order {
-  @cells.remove(slot)
+  order = @queue.remove(slot)
   @ids.remove(slot)
-  @queue.remove(slot)
+  if not order.goes_nowhere() { @cells.remove(slot) }
+  order
 }

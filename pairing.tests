@@ -106,6 +106,22 @@ test "a full table still pairs, and sends any other order alone" {
   waiting.hold(trip(4, 100, 0))
 }
 
+test "orders that go nowhere are held like any other, but no search visits them" {
+  var waiting = new_table(), visits = 0
+  waiting.hold(trip(1, 0, 5))
+  waiting.hold(trip(2, 0, 0))
+  waiting.hold(trip(3, 0, 0))
+  origin = Point { x: 0, y: 0 }
+  waiting.cells.each_near(origin, origin, slot => {
+    visits += Int(waiting.queue.at(slot).order.id != 1)
+  })
+
+  expect visits == 0
+  expect waiting.cancel(2) == trip(2, 0, 0)
+  expect waiting.partner(trip(4, 0, 5)) == 1
+  expect waiting.release_due(second(60)) == trip(3, 0, 0)
+}
+
 test "a canceled order is neither paired nor released" {
   var waiting = new_table()
   waiting.hold(trip(1, 0, 100))

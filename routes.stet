@@ -34,6 +34,9 @@ pub fn distance(from: Point, to: Point) -> Int {
   (Int(from.x) - Int(to.x)).abs() + (Int(from.y) - Int(to.y)).abs()
 }
 
+// Such an order can't be part of a route that saves anything, as `best_pairing` claims.
+pub fn Order.goes_nowhere(self) -> Bool { @pickup == @dropoff }
+
 // The four stops, in the order that the rider makes them.
 pub fn Pairing.stops(self) -> [Stop; 4] {
   claim result[0] == Stop { action: :pick_up, id: @first.id, at: @first.pickup }
@@ -76,6 +79,8 @@ pub fn best_pairing(a: Order, b: Order) -> Pairing? {
   claim every unloading: Unloading {
     if keeps_limits(b, a, unloading) { saved(b, a, unloading) <= (result?.saving else 0) }
   }
+
+  claim if a.goes_nowhere() or b.goes_nowhere() { result is none }
 
   (a_saving, a_unloading) = best_unloading(a, b)
   (b_saving, b_unloading) = best_unloading(b, a)
