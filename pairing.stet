@@ -73,6 +73,17 @@ pub fn Table.get(self, id: u64) -> Order? { @queue.at(try @ids.find(id)).order }
 // Pairs the order with the waiting one that saves the most distance, or else holds it. A tie goes
 // to the longest wait. An order whose hold is over is no longer a partner.
 pub fn Table.add(edit self, order: Order, now: MonotonicTime) -> Outcome fails AlreadyWaiting {
+  claim never allocates
+  claim fails == ((old @ids).find(order.id) is not none)
+  claim if fails { identical(self, old self) }
+  claim if succeeds {
+    match result {
+      :paired(pair) => (pair.first == order or pair.second == order) and @size() == old @size() - 1
+      :held => @get(order.id) == order and @size() == old @size() + 1
+      :alone => identical(self, old self)
+    }
+  }
+
   // The search changes nothing, so it can go first, while the id's bucket loads.
   @ids.prefetch_id(order.id)
   best = @best_partner(order, now)
@@ -94,10 +105,20 @@ pub fn Table.add(edit self, order: Order, now: MonotonicTime) -> Outcome fails A
 
 // Takes out the order with this id. It returns none if there isn't one, as when it has already
 // left.
-pub fn Table.cancel(edit self, id: u64) -> Order? { @remove(try @ids.find(id)) }
+pub fn Table.cancel(edit self, id: u64) -> Order? {
+  claim never allocates
+  claim result == (old self).get(id)
+  claim if result is none { identical(self, old self) } else { @size() == old @size() - 1 }
+
+  @remove(try @ids.find(id))
+}
 
 // Takes out the order that has waited longest, if its hold is over. Call it until it returns none.
 pub fn Table.release_due(edit self, now: MonotonicTime) -> Order? {
+  claim never allocates
+  claim (result is not none) == ((old self).next_due() is some(due) and due <= now)
+  claim if result is none { identical(self, old self) } else { @size() == old @size() - 1 }
+
   slot = try @queue.oldest()
   if not @is_due(@queue.at(slot), now) { return none }
   order = @remove(slot)
@@ -113,7 +134,12 @@ pub fn Table.release_due(edit self, now: MonotonicTime) -> Order? {
 }
 
 // Takes out the order that has waited longest, even if it isn't due, as when shutting down.
-pub fn Table.release_oldest(edit self) -> Order? { @remove(try @queue.oldest()) }
+pub fn Table.release_oldest(edit self) -> Order? {
+  claim never allocates
+  claim if result is none { identical(self, old self) } else { @size() == old @size() - 1 }
+
+  @remove(try @queue.oldest())
+}
 
 // When `release_due` will next have an order, or none if the table is empty.
 pub fn Table.next_due(self) -> MonotonicTime? { @due_at(@queue.at(try @queue.oldest())) }
@@ -123,8 +149,12 @@ fn Table.due_at(self, entry: Entry) -> MonotonicTime { entry.arrived + @settings
 fn Table.is_due(self, entry: Entry, now: MonotonicTime) -> Bool { now >= @due_at(entry) }
 
 fn Table.best_partner(self, order: Order, now: MonotonicTime) -> (Slot, Pairing)? {
+  claim if result is some((slot, pair)) { is_pair_of(pair, @queue.at(slot).order, order) }
+
   var best: (Slot, Pairing)? = none
   @cells.each_near(order.pickup, order.dropoff, slot => {
+    invariant if best is some((at, pair)) { is_pair_of(pair, @queue.at(at).order, order) }
+
     entry = @queue.at(slot)
     if @is_due(entry, now) { return }
     pairing = best_pairing(entry.order, order) else return
@@ -147,4 +177,8 @@ fn Table.remove(edit self, slot: Slot) -> Order {
   @ids.remove(slot)
   if not order.goes_nowhere() { @cells.remove(slot) }
   order
+}
+
+spec fn is_pair_of(pair: Pairing, a: Order, b: Order) -> Bool {
+  (pair.first == a and pair.second == b) or (pair.first == b and pair.second == a)
 }
