@@ -1,2 +1,95 @@
 # pairing
-A table of waiting deliveries that finds two orders one rider can carry together.
+A table of waiting deliveries that finds two orders one rider can carry together, without scanning
+the city. A new order is paired with the waiting one that saves the most distance. If there's none,
+it's held for a while, and then released alone.
+
+Add the package with `stet add PATH/TO/THIS/FOLDER delivery/pairing`, and then:
+
+```stet
+import delivery/pairing { Order, Point, Settings, Table }
+
+fn main() {
+  var waiting = Table.new(Settings { capacity: 10_000, radius: 500, hold: 2m })
+  for id, x in [i32(0), 200, 9000] {
+    order = Order {
+      id: u64(id),
+      pickup: Point { x, y: 0 },
+      dropoff: Point { x: x + 2000, y: 1500 },
+      max_detour: 400,
+    }
+
+    match waiting.add(order, Clock.monotonic()) {
+      :paired(pair) => Console.print("{pair.first.id} and {pair.second.id} save {pair.saving} m")
+      :held => {}
+      :alone => Console.print("{order.id} goes alone, since the table is full")
+    }
+  }
+
+  // A real app does this on a timer. Here we skip ahead by two minutes.
+  while waiting.release_due(Clock.monotonic() + 2m) is some(order) {
+    Console.print("{order.id} goes alone")
+  }
+}
+```
+
+That prints `0 and 1 save 3300 m` and `2 goes alone`. demo/main.stet is a longer example, which you
+can build and run with `stet build demo/main.stet -o tmp/demo && tmp/demo`.
+
+| Call | What it does |
+|-|-|
+| `Table.new(settings)` | Takes all the memory that the table will use: 128 to 160 bytes for each order of its capacity. |
+| `add(order, now)` | Returns `:paired(pair)`, `:held`, or `:alone` if there's no partner and no room. It fails with `AlreadyWaiting` if that id is in the table. An id is forgotten once its order has left. |
+| `cancel(id)` | Takes an order out and returns it, or returns none if it isn't there. |
+| `release_due(now)` | Takes out the longest-waiting order, if its hold is over. Call it until it returns none. |
+| `next_due()` | Says when to call `release_due` next. |
+| `release_oldest()` | Takes out the longest-waiting order even if it isn't due, as when shutting down. |
+| `get(id)`, `size()` | Look up a waiting order, and count them. |
+| `pair.stops()` | Lists the rider's four stops, in order. |
+
+## Who can pair
+Coordinates are whole numbers in any one unit, such as meters, and a distance is `|dx| + |dy|`. A
+waiting order is a possible partner for a new one if:
+- its hold isn't over,
+- their pickups are at most `radius` apart, and so are their drop-offs, and
+- some route for both is shorter than their two direct trips together, and carries neither more than
+  its `max_detour` further than its direct trip.
+
+The largest saving wins, and a tie goes to the longest wait.
+
+## Speed
+A search probes at most 16 pairs of map cells, each 2 to 4 times `radius` wide, and reads only the
+orders in their hash buckets. So `add` slows down if many orders that can't pair start and end close
+together, as when the radius is much longer than the trips. It also steps past each waiting order
+with a later time than `now`, so replay a log in order of time. The other calls take constant time
+on average.
+
+These times are from bench/main.stet, on one core of an AMD EPYC. They cover adding an order and its
+later leaving.
+
+| Waiting orders | Radius | Paired | Time for an order |
+|-:|-:|-:|-:|
+| 900 | 500 m | 14% | 70 ns |
+| 18,000 | 500 m | 12% | 90 ns |
+| 9,000 | 1,100 m | 72% | 200 ns |
+| 870,000 | 500 m | 12% | 500 ns |
+
+## What's proved
+- No pairing exceeds either order's detour limit, measured along the stops that it lists. Its saving
+  is exact, and more than zero.
+- For two given orders, the route is the shortest that has both on board together and keeps both
+  limits, and one is found whenever such a route saves distance. That code can't panic.
+- A pairing from `add` includes the new order, and an order that's held can be found by its id.
+- A refused `add`, an order that's sent alone, and a cancel or release that returns none all leave
+  the table as it was.
+- `release_due` returns an order exactly when the time that `next_due` gives has come.
+- Adding, canceling and releasing never allocate memory.
+
+## What's only tested
+These depend on the hash tables and linked lists, which aren't proved. Their indexes are checked at
+run time.
+- Every order leaves exactly once, and is due when its hold is over.
+- The partner is the best one within the radius, with ties going to the longest wait.
+- An id is refused exactly while its order is in the table.
+
+tests/ compares every call with a plain table that scans all orders and walks all six stop
+sequences, and test/million.stet takes a million orders through a full table.
