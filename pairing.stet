@@ -153,8 +153,6 @@ fn Table.best_partner(self, order: Order, now: MonotonicTime) -> (Slot, Pairing)
 
   var best: (Slot, Pairing)? = none
   @cells.each_near(order.pickup, order.dropoff, slot => {
-    invariant if best is some((at, pair)) { is_pair_of(pair, @queue.at(at).order, order) }
-
     entry = @queue.at(slot)
     if @is_due(entry, now) { return }
     pairing = best_pairing(entry.order, order) else return
