@@ -2,135 +2,228 @@
 //
 // The cells are squares in the coordinates x + y and x - y. There, the points within a grid
 // distance of a place form a square too, so cells fit the search area with half as much waste at
-// each end. A cell is at least as wide as that area, so a search touches one or two cells on each
-// of the four axes, and at most 16 pairs.
+// each end. Each of the four axes is measured in ticks, 32 to a cell, and a tick is chosen so that
+// a search is also 32 ticks wide. So it touches two cells on each axis, and 16 pairs in all.
+//
+// A bucket is one cache line of tags. A tag packs a trip's four ticks into 32 bits, so that two
+// vector instructions tell which trips of a bucket are near, without reading any of them.
 
-import ./routes { Point, distance }
-import ./slots { Capacity, Slot, bucket_bits, no_slot }
+import hint
+import masks { Lane16, bitmask_x16, clear_first_set_bit, first_set_bit }
+import ./routes { Point }
+import ./slots { Capacity, Slot, no_slot }
 
-const max_probes = 16
+const cell_bits = 5
+const cell_ticks = 1 << cell_bits
+const fraction_bits = 24
 
-// A search mostly probes cell pairs that hold nothing, and is quick if their buckets are empty too.
-const buckets_per_slot = 4
+// How far a search reaches to each side, in ticks with a fraction. Rounding takes up the last tick.
+const reach = (cell_ticks - 1) << (fraction_bits - 1)
 
 // A cell pair's hash is the sum of its four coordinates, each times one of these odd numbers. So a
 // neighbor's hash is one addition away.
-const strides: [u64; 4] = [
-  0x9e37_79b9_7f4a_7c15,
-  0xc2b2_ae3d_27d4_eb4f,
-  0xd6e8_feb8_6659_fd93,
-  0xa076_1d64_78bd_642f,
-]
+const strides: [u32; 4] = [0x9e37_79b9, 0xc2b2_ae3d, 0xd6e8_feb9, 0xa076_1d65]
+const neighbors: [u32; 16] = neighbor_strides()
 
-// This has only what a search reads, so that as many as possible fit in the processor's cache.
-type Node { pickup: Point, dropoff: Point, next: Slot, previous: Slot }
+// A tag is 1 plus the sum of a trip's ticks, each shifted this far. Subtract the tag of a search's
+// low corner, and a trip inside it leaves four numbers below 32, with none of the `far_bits` set.
+// An empty lane is 0, which leaves an odd number.
+const tag_shifts: [Int; 4] = [1, 9, 17, 25]
+const far_bits: u32 = ~u32(0x1f1f_1f1f << 1)
+
+// Trips are kept in blocks, one to a lane. The first blocks are the buckets, and the rest are for
+// their overflow.
+type Block = u32
+type Row = [u32; 16]
+
+const no_block: Block = 0
+const lanes = 15
+const trips_per_bucket = 12
+
+// The last lane has a link in place of a trip. Among the tags, it's the next block of the bucket's
+// chain. Among the slots of an overflow block, it's the bucket that the chain starts at.
+//
+// Every block of a chain is full, but for the first one after the bucket, which is never empty.
+const link = 15
+
+type Key { hash: u32, tag: u32 }
 
 pub type CellIndex {
-  radius: u32,
-  // A cell is 2^cell_bits wide.
-  cell_bits: Int where 0 <= it <= 33,
-  // A hash's top bits choose its bucket.
-  hash_shift: Int where 0 <= it <= 63,
-  // The first slot of each bucket's doubly linked list.
-  heads: List<Slot>,
-  nodes: List<Node>,
+  // The ticks in a unit of distance, with a fraction.
+  scale: Int where 0 <= it <= 2 * reach,
+  buckets: u32,
+  tags: List<Row>,
+  slots: List<Row>,
+  // Overflow blocks are taken from a list of those that were freed, and then in order.
+  first_free: Block,
+  first_unused: Block,
+  block_of: List<Block>,
 }
 
 pub fn CellIndex.new(capacity: Capacity, radius: u32) -> CellIndex {
-  bits = bucket_bits(capacity, buckets_per_slot)
-  origin = Point { x: 0, y: 0 }
-  unused = Node { pickup: origin, dropoff: origin, next: no_slot, previous: no_slot }
+  buckets = capacity.ceil_div(trips_per_bucket)
+  blocks = buckets + capacity / lanes
   CellIndex {
-    radius,
-    cell_bits: if radius == 0 { 0 } else { (2 * u64(radius) - 1).bit_width() },
-    hash_shift: 64 - bits,
-    heads: List.filled(1 << bits, no_slot),
-    nodes: List.filled(capacity + 1, unused),
+    scale: 2 * reach / max(2 * Int(radius), 1),
+    buckets: u32(buckets),
+    tags: List.filled(blocks, [u32(0); 16]),
+    slots: List.filled(blocks, [u32(0); 16]),
+    first_free: no_block,
+    first_unused: Block(buckets),
+    block_of: List.filled(capacity + 1, no_block),
   }
 }
 
 // The slot must not be in the index already.
-pub fn CellIndex.insert(edit self, slot: Slot, pickup: Point, dropoff: Point) {
-  next = replace(edit @heads[@bucket_of(pickup, dropoff)], slot)
-  @nodes[slot] = Node { pickup, dropoff, next, previous: no_slot }
-  @nodes[next].previous = slot
+pub inline fn CellIndex.insert(edit self, slot: Slot, pickup: Point, dropoff: Point) {
+  Key { hash, tag } = @key(pickup, dropoff, 0)
+  var block = @bucket_of(hash), free = lanes_with(@tags[block], 0)
+  if free == 0 {
+    hint.cold_path()
+    block = @overflow_with_room(block)
+    free = lanes_with(@tags[block], 0)
+  }
+
+  lane = first_set_bit(free)
+  @tags[block][lane] = tag
+  @slots[block][lane] = slot
+  @block_of[slot] = block
 }
 
 // The slot must be in the index.
-pub fn CellIndex.remove(edit self, slot: Slot) {
-  Node { pickup, dropoff, next, previous } = @nodes[slot]
-  @nodes[next].previous = previous
-  if previous == no_slot {
-    @heads[@bucket_of(pickup, dropoff)] = next
-  } else {
-    @nodes[previous].next = next
+pub inline fn CellIndex.remove(edit self, slot: Slot) {
+  block = @block_of[slot]
+  lane = first_set_bit(lanes_with(@slots[block], slot))
+  if block >= @buckets or @tags[block][link] != no_block {
+    hint.cold_path()
+    @remove_from_chain(block, lane)
+    return
   }
+
+  @tags[block][lane] = 0
+  @slots[block][lane] = no_slot
 }
 
 // Starts to load what `remove` will read first.
-pub fn CellIndex.prefetch_slot(self, slot: Slot) { @nodes.prefetch(slot) }
+pub fn CellIndex.prefetch_slot(self, slot: Slot) { @block_of.prefetch(slot) }
 
 // Visits every trip that both starts and ends within the radius of this one, in no particular
-// order. A trip is visited more than once if several of the probed cell pairs share its bucket.
-pub fn CellIndex.each_near(self, pickup: Point, dropoff: Point, visit: fn(Slot)) {
-  (hashes, probes) = @hashes_near(pickup, dropoff)
+// order. It also visits a few that don't, and visits a trip more than once if several of the probed
+// cell pairs share its bucket.
+pub inline fn CellIndex.each_near(self, pickup: Point, dropoff: Point, visit: fn(Slot)) {
+  corner = @key(pickup, dropoff, reach)
 
-  // The lists are walked side by side, through a ring that has the next slot of each. That lets
-  // their cache misses overlap, and the end of a list costs no branch.
-  var ring = [no_slot; max_probes], front = 0, back = 0
-  for hash in hashes[..probes] {
-    head = @heads[Int(hash >> @hash_shift)]
-    @nodes.prefetch(head)
-    ring[back % max_probes] = head
-    back += Int(head != no_slot)
+  // For each lane, this has a bit for each probe that found a near trip there.
+  var found = [u32(0); 16], links = [u32(0); 16]
+  for probe in 0..16 {
+    row = @tags[@bucket_of(corner.hash +% neighbors[probe])]
+    for lane in 0..16 {
+      found[lane] |= if is_near(row[lane], corner.tag) { u32(1) << probe } else { 0 }
+    }
+
+    for lane in 0..16 { links[lane] |= row[lane] }
   }
 
-  while front < back {
-    slot = ring[front % max_probes]
-    front += 1
-    node = @nodes[slot]
-    ring[back % max_probes] = node.next
-    back += Int(node.next != no_slot)
-    if max(distance(pickup, node.pickup), distance(dropoff, node.dropoff)) <= @radius {
-      visit(slot)
+  // One loop takes all the bits, since the end of each loop is a branch that can't be predicted.
+  var busy = u64(bitmask_x16(lane => found[lane] != 0)) & trip_lanes
+  while busy != 0 {
+    lane = first_set_bit(busy)
+    probes = u64(found[lane])
+    rest = clear_first_set_bit(probes)
+    found[lane] = u32(rest)
+    busy &= busy - u64(rest == 0)
+    visit(@slots[@bucket_of(corner.hash +% neighbors[first_set_bit(probes)])][lane])
+  }
+
+  if links[link] == no_block { return }
+  hint.cold_path()
+  for stride in neighbors {
+    var block = @tags[@bucket_of(corner.hash +% stride)][link]
+    while block != no_block {
+      row = @tags[block]
+      var near = u64(bitmask_x16(lane => is_near(row[lane], corner.tag))) & trip_lanes
+      while near != 0 {
+        visit(@slots[block][first_set_bit(near)])
+        near = clear_first_set_bit(near)
+      }
+
+      block = row[link]
     }
   }
 }
 
-// Returns the hashes of the cell pairs that a search has to probe, and how many there are.
-inline fn CellIndex.hashes_near(self, pickup: Point, dropoff: Point) -> ([u64; max_probes], Int) {
-  place = axes(pickup, dropoff)
-  var hashes = [u64(0); max_probes], count = 1
-  for axis in 0..4 {
-    hashes[0] +%= u64.wrap((place[axis] - @radius) >> @cell_bits) *% strides[axis]
-  }
+const trip_lanes: u64 = (1 << lanes) - 1
 
-  // An axis on which the search crosses a cell's edge doubles the list. The copies are written
-  // either way, and only counted if it does.
-  for axis in 0..4 {
-    for at in reverse 0..1 << axis { hashes[count + at] = hashes[at] +% strides[axis] }
-    crosses = (place[axis] - @radius) >> @cell_bits != (place[axis] + @radius) >> @cell_bits
-    count <<= Int(crosses)
-  }
-
-  (hashes, count)
+inline fn lanes_with(row: Row, value: u32) -> u64 {
+  u64(bitmask_x16(lane => row[lane] == value)) & trip_lanes
 }
 
-fn CellIndex.bucket_of(self, pickup: Point, dropoff: Point) -> Int {
-  place = axes(pickup, dropoff)
-  var hash: u64 = 0
-  for axis in 0..4 {
-    hash +%= u64.wrap(place[axis] >> @cell_bits) *% strides[axis]
+inline fn is_near(tag: u32, corner: u32) -> Bool { (tag -% corner) & far_bits == 0 }
+
+// Returns the block after a full bucket, and first adds a new one there if that has no free lane.
+fn CellIndex.overflow_with_room(edit self, bucket: Block) -> Block {
+  next = @tags[bucket][link]
+  if next != no_block and lanes_with(@tags[next], 0) != 0 { return next }
+
+  var block = @first_free
+  if block == no_block {
+    block = @first_unused
+    @first_unused += 1
+  } else {
+    @first_free = @tags[block][link]
   }
 
-  Int(hash >> @hash_shift)
+  @tags[block][link] = next
+  @slots[block][link] = bucket
+  @tags[bucket][link] = block
+  block
 }
 
-fn axes(pickup: Point, dropoff: Point) -> [Int; 4] {
-  [
+// Fills the gap with a trip from the one block of the chain that needn't be full.
+fn CellIndex.remove_from_chain(edit self, block: Block, lane: Int) {
+  bucket = if block < @buckets { block } else { @slots[block][link] }
+  donor = @tags[bucket][link]
+  used = ~lanes_with(@tags[donor], 0) & trip_lanes
+  from = first_set_bit(used)
+  moved = @slots[donor][from]
+  @tags[block][lane] = @tags[donor][from]
+  @slots[block][lane] = moved
+  @block_of[moved] = block
+  @tags[donor][from] = 0
+  @slots[donor][from] = no_slot
+
+  if clear_first_set_bit(used) == 0 {
+    @tags[bucket][link] = replace(edit @tags[donor][link], @first_free)
+    @first_free = donor
+  }
+}
+
+inline fn CellIndex.bucket_of(self, hash: u32) -> Block { Block((u64(hash) * @buckets) >> 32) }
+
+// Returns the key of the place that's `back` ticks before this trip on every axis.
+inline fn CellIndex.key(self, pickup: Point, dropoff: Point, back: Int) -> Key {
+  place = [
     Int(pickup.x) + pickup.y,
     Int(pickup.x) - pickup.y,
     Int(dropoff.x) + dropoff.y,
     Int(dropoff.x) - dropoff.y,
   ]
+
+  var hash: u32 = 0, tag: u32 = 1
+  for axis in 0..4 {
+    tick = (place[axis] * @scale - back) >> fraction_bits
+    hash +%= u32.wrap(tick >> cell_bits) *% strides[axis]
+    tag +%= u32.wrap(tick) <<% tag_shifts[axis]
+  }
+
+  Key { hash, tag }
+}
+
+fn neighbor_strides() -> [u32; 16] {
+  var sums = [u32(0); 16]
+  for axis in 0..4 {
+    for at in 0..1 << axis { sums[(1 << axis) + at] = sums[at] +% strides[axis] }
+  }
+
+  sums
 }

@@ -9,7 +9,7 @@ pub module
 import ./cells { CellIndex }
 import ./ids { IdIndex }
 import ./queue { Entry, Queue }
-import ./routes { best_pairing }
+import ./routes { best_pairing, distance }
 import ./slots { Slot }
 
 pub type Point = routes.Point
@@ -72,7 +72,7 @@ pub fn Table.get(self, id: u64) -> Order? { @queue.at(try @ids.find(id)).order }
 
 // Pairs the order with the waiting one that saves the most distance, or else holds it. A tie goes
 // to the longest wait. An order whose hold is over is no longer a partner.
-pub fn Table.add(edit self, order: Order, now: MonotonicTime) -> Outcome fails AlreadyWaiting {
+pub simd fn Table.add(edit self, order: Order, now: MonotonicTime) -> Outcome fails AlreadyWaiting {
   claim never allocates
   claim fails == ((old @ids).find(order.id) is not none)
   claim if fails { identical(self, old self) }
@@ -148,13 +148,17 @@ fn Table.due_at(self, entry: Entry) -> MonotonicTime { entry.arrived + @settings
 
 fn Table.is_due(self, entry: Entry, now: MonotonicTime) -> Bool { now >= @due_at(entry) }
 
-fn Table.best_partner(self, order: Order, now: MonotonicTime) -> (Slot, Pairing)? {
+fn Table.is_near(self, a: Order, b: Order) -> Bool {
+  max(distance(a.pickup, b.pickup), distance(a.dropoff, b.dropoff)) <= @settings.radius
+}
+
+inline fn Table.best_partner(self, order: Order, now: MonotonicTime) -> (Slot, Pairing)? {
   claim if result is some((slot, pair)) { is_pair_of(pair, @queue.at(slot).order, order) }
 
   var best: (Slot, Pairing)? = none
   @cells.each_near(order.pickup, order.dropoff, slot => {
     entry = @queue.at(slot)
-    if @is_due(entry, now) { return }
+    if @is_due(entry, now) or not @is_near(entry.order, order) { return }
     pairing = best_pairing(entry.order, order) else return
     if best is some((rival, to_beat)) {
       if pairing.saving < to_beat.saving { return }
@@ -170,7 +174,7 @@ fn Table.best_partner(self, order: Order, now: MonotonicTime) -> (Slot, Pairing)
 }
 
 // Every waiting order leaves through here, so that no index is left pointing at it.
-fn Table.remove(edit self, slot: Slot) -> Order {
+simd fn Table.remove(edit self, slot: Slot) -> Order {
   order = @queue.remove(slot)
   @ids.remove(slot)
   if not order.goes_nowhere() { @cells.remove(slot) }

@@ -144,6 +144,30 @@ test "a long, crowded day" {
   trial.finish()
 }
 
+// Orders that are bunched as real ones are. The widest radius puts them all in a few pairs of
+// cells.
+test "a rush from a few kitchens" {
+  (radius, most_detour) = each((500, 1000), (1500, 1000), (20_000, 0))
+  var trial = Trial.new(Settings { capacity: 300, radius: u32(radius), hold: 3m })
+  var rng = random.new(radius)
+  kitchens = List.filled_by(12, n => near(edit rng, n % 3 * 2000, 300))
+  for id in 0..1200 {
+    trial.make(:wait(rng.below(500) * 1ms))
+    while trial.real.next_due() is some(due) and due <= trial.now { trial.make(:release_due) }
+    trial.make(:add(Order {
+      id: u64(id),
+      pickup: kitchens[rng.below(1 + rng.below(kitchens.size))],
+      dropoff: near(edit rng, 2000, 5000),
+      max_detour: u32(rng.between(most_detour * 3 / 10, most_detour)),
+    }))
+
+    if id % 20 == 19 { trial.make(:cancel(u64(id - 10))) }
+  }
+
+  expect trial.pairs >= 100
+  trial.finish()
+}
+
 fn near(edit rng: random.Rng, center: Int, spread: Int) -> Point {
   Point {
     x: i32(center + rng.between(-spread, spread)),
