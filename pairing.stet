@@ -6,11 +6,12 @@
 
 pub module
 
+import hint
 import ./cells { CellIndex }
 import ./ids { IdIndex }
 import ./queue { Entry, Queue }
-import ./routes { best_pairing, distance }
-import ./slots { Slot }
+import ./routes { Offer, best_offer, pair_up }
+import ./slots { Slot, no_slot }
 
 pub type Point = routes.Point
 pub type Order = routes.Order
@@ -86,13 +87,10 @@ pub simd fn Table.add(edit self, order: Order, now: MonotonicTime) -> Outcome fa
 
   // The search changes nothing, so it can go first, while the id's bucket loads.
   @ids.prefetch_id(order.id)
-  best = @best_partner(order, now)
+  (partner, offer) = @best_partner(order, now)
   if @ids.find(order.id) is not none { fail AlreadyWaiting { id: order.id } }
 
-  if best is some((partner, pairing)) {
-    _ = @remove(partner)
-    return :paired(pairing)
-  }
+  if offer.saving() > 0 { return :paired(pair_up(@remove(partner), order, offer)) }
 
   slot = @queue.push(order, now) else return :alone
   @ids.insert(slot, order.id)
@@ -105,7 +103,7 @@ pub simd fn Table.add(edit self, order: Order, now: MonotonicTime) -> Outcome fa
 
 // Takes out the order with this id. It returns none if there isn't one, as when it has already
 // left.
-pub fn Table.cancel(edit self, id: u64) -> Order? {
+pub simd fn Table.cancel(edit self, id: u64) -> Order? {
   claim never allocates
   claim result == (old self).get(id)
   claim if result is none { identical(self, old self) } else { @size() == old @size() - 1 }
@@ -121,7 +119,7 @@ pub fn Table.release_due(edit self, now: MonotonicTime) -> Order? {
 
   slot = try @queue.oldest()
   if not @is_due(@queue.at(slot), now) { return none }
-  order = @remove(slot)
+  order = @release_oldest()
 
   // In a large table, the next order to go has long since left the processor's cache.
   if @queue.oldest() is some(next) {
@@ -134,7 +132,7 @@ pub fn Table.release_due(edit self, now: MonotonicTime) -> Order? {
 }
 
 // Takes out the order that has waited longest, even if it isn't due, as when shutting down.
-pub fn Table.release_oldest(edit self) -> Order? {
+pub simd fn Table.release_oldest(edit self) -> Order? {
   claim never allocates
   claim if result is none { identical(self, old self) } else { @size() == old @size() - 1 }
 
@@ -148,39 +146,36 @@ fn Table.due_at(self, entry: Entry) -> MonotonicTime { entry.arrived + @settings
 
 fn Table.is_due(self, entry: Entry, now: MonotonicTime) -> Bool { now >= @due_at(entry) }
 
-fn Table.is_near(self, a: Order, b: Order) -> Bool {
-  max(distance(a.pickup, b.pickup), distance(a.dropoff, b.dropoff)) <= @settings.radius
-}
+// If there's no partner, the offer saves nothing.
+inline fn Table.best_partner(self, order: Order, now: MonotonicTime) -> (Slot, Offer) {
+  tested claim if result.1.saving() > 0 { result.1.is_route_for(@queue.at(result.0).order, order) }
 
-inline fn Table.best_partner(self, order: Order, now: MonotonicTime) -> (Slot, Pairing)? {
-  claim if result is some((slot, pair)) { is_pair_of(pair, @queue.at(slot).order, order) }
-
-  var best: (Slot, Pairing)? = none
+  var partner = no_slot, best = Offer.apart()
   @cells.each_near(order.pickup, order.dropoff, slot => {
     entry = @queue.at(slot)
-    if @is_due(entry, now) or not @is_near(entry.order, order) { return }
-    pairing = best_pairing(entry.order, order) else return
-    if best is some((rival, to_beat)) {
-      if pairing.saving < to_beat.saving { return }
-      if pairing.saving == to_beat.saving and not entry.has_waited_longer(@queue.at(rival)) {
-        return
+    if @is_due(entry, now) { return }
+
+    offer = best_offer(entry.order, order, @settings.radius)
+    if offer.saving() == best.saving() {
+      hint.cold_path()
+      if partner != no_slot and entry.has_waited_longer(@queue.at(partner)) {
+        (partner, best) = (slot, offer)
       }
     }
 
-    best = (slot, pairing)
+    // Ties are rare, but this is hard to predict, so it's written to need no branch.
+    is_better = offer.saving() > best.saving()
+    partner = if is_better { slot } else { partner }
+    best = if is_better { offer } else { best }
   })
 
-  best
+  (partner, best)
 }
 
 // Every waiting order leaves through here, so that no index is left pointing at it.
-simd fn Table.remove(edit self, slot: Slot) -> Order {
+inline fn Table.remove(edit self, slot: Slot) -> Order {
   order = @queue.remove(slot)
   @ids.remove(slot)
   if not order.goes_nowhere() { @cells.remove(slot) }
   order
-}
-
-spec fn is_pair_of(pair: Pairing, a: Order, b: Order) -> Bool {
-  (pair.first == a and pair.second == b) or (pair.first == b and pair.second == a)
 }

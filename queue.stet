@@ -36,7 +36,7 @@ pub fn Queue.oldest(self) -> Slot? {
   if slot == no_slot { none } else { slot }
 }
 
-pub fn Entry.has_waited_longer(self, other: Entry) -> Bool {
+pub inline fn Entry.has_waited_longer(self, other: Entry) -> Bool {
   (@arrived, @serial) < (other.arrived, other.serial)
 }
 

@@ -34,7 +34,7 @@ pub fn distance(from: Point, to: Point) -> Int {
   (Int(from.x) - Int(to.x)).abs() + (Int(from.y) - Int(to.y)).abs()
 }
 
-// Such an order can't be part of a route that saves anything, as `best_pairing` claims.
+// Such an order can't be part of a route that saves anything, as `best_offer` claims.
 pub fn Order.goes_nowhere(self) -> Bool { @pickup == @dropoff }
 
 // The four stops, in the order that the rider makes them.
@@ -62,64 +62,108 @@ pub fn Pairing.stops(self) -> [Stop; 4] {
   ]
 }
 
-// Returns the shortest route that keeps both detour limits, or none if no such route saves any
-// distance. Of equal routes it prefers to pick up `a` first, and then to drop off in pickup order.
+// A route for two orders, as one number, so that a search can keep its best in a register. It's
+// four times the saving, plus these two flags, which rank routes that save the same.
+pub type Offer { rank: Int }
+
+const a_is_first = 2
+const is_first_in_first_out = 1
+
+// A route that breaks a limit has this rank.
+const barred = -1
+
+pub fn Offer.saving(self) -> Int { @rank >> 2 }
+
+// What two orders save if they go apart.
+pub fn Offer.apart() -> Offer { Offer { rank: 0 } }
+
+// Finds the shortest route that keeps both detour limits, and whose two pickups and two drop-offs
+// are each within the radius. If no such route saves any distance, the offer's saving is 0 or less.
+// Of equal routes it prefers to pick up `a` first, and then to drop off in pickup order.
 //
 // Only four of the six stop sequences are tried. The other two finish one order before they start
 // the other, which can't save anything.
-pub fn best_pairing(a: Order, b: Order) -> Pairing? {
-  claim if result is some(pairing) {
-    (pairing.first == a and pairing.second == b) or (pairing.first == b and pairing.second == a)
+pub inline fn best_offer(a: Order, b: Order, radius: u32) -> Offer {
+  tested claim if result.saving() > 0 { are_near(a, b, radius) and result.is_route_for(a, b) }
+  tested claim every unloading: Unloading {
+    if are_near(a, b, radius) and keeps_limits(a, b, unloading) {
+      saved(a, b, unloading) <= result.saving()
+    }
   }
 
-  claim every unloading: Unloading {
-    if keeps_limits(a, b, unloading) { saved(a, b, unloading) <= (result?.saving else 0) }
+  tested claim every unloading: Unloading {
+    if are_near(a, b, radius) and keeps_limits(b, a, unloading) {
+      saved(b, a, unloading) <= result.saving()
+    }
   }
 
-  claim every unloading: Unloading {
-    if keeps_limits(b, a, unloading) { saved(b, a, unloading) <= (result?.saving else 0) }
-  }
+  tested claim if a.goes_nowhere() or b.goes_nowhere() { result.saving() <= 0 }
 
-  claim if a.goes_nowhere() or b.goes_nowhere() { result is none }
+  a_trip = distance(a.pickup, a.dropoff)
+  b_trip = distance(b.pickup, b.dropoff)
+  pickups = distance(a.pickup, b.pickup)
+  dropoffs = distance(a.dropoff, b.dropoff)
 
-  (a_saving, a_unloading) = best_unloading(a, b)
-  (b_saving, b_unloading) = best_unloading(b, a)
-  if max(a_saving, b_saving) <= 0 { return none }
+  // Every route starts with the leg between the pickups, and ends with the leg between the
+  // drop-offs. So routes differ only in the middle leg, from the second pickup to a drop-off.
+  ends = pickups + dropoffs
+  most = a_trip + b_trip - ends
 
-  if b_saving > a_saving {
-    Pairing { first: b, second: a, unloading: b_unloading, saving: b_saving }
-  } else {
-    Pairing { first: a, second: b, unloading: a_unloading, saving: a_saving }
-  }
+  // This is how far each order may ride.
+  a_room = a_trip + a.max_detour
+  b_room = b_trip + b.max_detour
+
+  // Whether a limit holds is hard to predict, so each `if` only picks a number, with no branch.
+  abba = 4 * (most - b_trip) + a_is_first
+  baab = 4 * (most - a_trip)
+  var rank = if b_trip <= a_room - ends { abba } else { barred }
+  rank = max(rank, if a_trip <= b_room - ends { baab } else { barred })
+
+  b_to_a = distance(b.pickup, a.dropoff)
+  abab = 4 * (most - b_to_a) + a_is_first + is_first_in_first_out
+  rank = max(rank, if b_to_a <= min(a_room - pickups, b_room - dropoffs) { abab } else { barred })
+
+  a_to_b = distance(a.pickup, b.dropoff)
+  baba = 4 * (most - a_to_b) + is_first_in_first_out
+  rank = max(rank, if a_to_b <= min(b_room - pickups, a_room - dropoffs) { baba } else { barred })
+
+  Offer { rank: if max(pickups, dropoffs) <= radius { rank } else { barred } }
 }
 
-// Returns the better way to finish a route that picks up `first` and then `second`, and what it
-// saves. A route that breaks a limit counts as saving 0.
-inline fn best_unloading(first: Order, second: Order) -> (Int, Unloading) {
-  first_trip = distance(first.pickup, first.dropoff)
-  second_trip = distance(second.pickup, second.dropoff)
-  pickups = distance(first.pickup, second.pickup)
-  dropoffs = distance(first.dropoff, second.dropoff)
-  crossing = distance(second.pickup, first.dropoff)
+// Puts two orders on the route that `best_offer` found for them.
+pub inline fn pair_up(a: Order, b: Order, offer: Offer) -> Pairing {
+  proved require offer.saving() > 0, offer.is_route_for(a, b)
+  tested claim result.saving == offer.saving()
+  tested claim (result.first == a and result.second == b)
+    or (result.first == b and result.second == a)
 
-  // Whether a limit holds is hard to predict, so `&` tests both without a branch between them.
-  fifo_fits = (pickups + crossing - first_trip <= first.max_detour)
-    & (crossing + dropoffs - second_trip <= second.max_detour)
-  fifo_saving = first_trip + second_trip - (pickups + crossing + dropoffs)
-
-  // Here the second order goes direct, inside the first one's trip.
-  lifo_fits = pickups + second_trip + dropoffs - first_trip <= first.max_detour
-  lifo_saving = first_trip - (pickups + dropoffs)
-
-  fifo = if fifo_fits { fifo_saving } else { 0 }
-  lifo = if lifo_fits { lifo_saving } else { 0 }
-  if lifo > fifo { (lifo, :last_in_first_out) } else { (fifo, :first_in_first_out) }
+  // Indexing picks the order without a branch.
+  orders = [b, a]
+  first = Int(offer.rank & a_is_first != 0)
+  is_fifo = offer.rank & is_first_in_first_out != 0
+  Pairing {
+    first: orders[first],
+    second: orders[1 - first],
+    unloading: if is_fifo { :first_in_first_out } else { :last_in_first_out },
+    saving: offer.saving(),
+  }
 }
 
 // The claims measure a route by walking it stop by stop, and share no arithmetic with the code.
 
 pub spec fn blocks(from: Point, to: Point) -> Int {
   max(from.x, to.x) - min(from.x, to.x) + max(from.y, to.y) - min(from.y, to.y)
+}
+
+// Whether the offer's route keeps both limits, and saves just what the offer says.
+pub spec fn Offer.is_route_for(self, a: Order, b: Order) -> Bool {
+  (first, second) = if @rank % 4 >= 2 { (a, b) } else { (b, a) }
+  unloading: Unloading = if @rank % 2 == 1 { :first_in_first_out } else { :last_in_first_out }
+  keeps_limits(first, second, unloading) and saved(first, second, unloading) == @saving()
+}
+
+pub spec fn are_near(a: Order, b: Order, radius: u32) -> Bool {
+  blocks(a.pickup, b.pickup) <= radius and blocks(a.dropoff, b.dropoff) <= radius
 }
 
 spec fn path(first: Order, second: Order, unloading: Unloading) -> [Point; 4] {

@@ -5,8 +5,10 @@ fn order(id: u64, pickup: Point, dropoff: Point, max_detour: u32 = 0) -> Order {
 }
 
 // Shows the best route as, for example, "+1 +2 -1 -2 saves 8".
-fn route(a: Order, b: Order) -> Text {
-  pairing = best_pairing(a, b) else return "apart"
+fn route(a: Order, b: Order, radius: u32 = u32.max_value()) -> Text {
+  offer = best_offer(a, b, radius)
+  if offer.saving() <= 0 { return "apart" }
+  pairing = pair_up(a, b, offer)
   stops = pairing.stops().map(stop => "{if stop.action is :pick_up { "+" } else { "-" }}{stop.id}")
   "{stops.join(" ")} saves {pairing.saving}"
 }
@@ -48,6 +50,12 @@ test "orders stay apart unless sharing saves distance" {
 
 test "a route that breaks a limit isn't chosen over one that wastes distance" {
   expect route(order(1, at(1, 0), at(0, 0), 2), order(2, at(0, 1), at(0, 1), 2)) == "apart"
+}
+
+test "the pickups and the drop-offs may each be as far apart as the radius" {
+  a = order(1, at(0, 0), at(20, 0))
+  b = each(order(2, at(3, 0), at(20, 0)), order(2, at(0, 0), at(23, 0)))
+  expect route(a, b, radius: 3) != "apart" and route(a, b, radius: 2) == "apart"
 }
 
 test "a trip can cross the whole map" {
