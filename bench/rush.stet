@@ -2,7 +2,7 @@
 // half of all new orders find a partner waiting.
 //
 // With no arguments it runs one city and then twenty, each with two radii. `rush CITIES RADIUS`
-// runs one load, so that its memory can be measured. The checksum covers every answer.
+// runs one load. The checksum covers every answer.
 
 import math { tau }
 import pairing { Order, Point, Settings, Table }
@@ -14,8 +14,9 @@ const city_width = 20_000
 const streets_per_city = 100
 const kitchens_per_city = 3000
 
-// Orders are made a batch at a time, off the clock, so that they don't swamp the table's memory.
-const batch_size = 50_000
+// Orders are made a batch at a time, off the clock. With small batches, much of the time would go
+// to bringing the table back into the processor's cache.
+const batch_size = 1_000_000
 
 // `popularity` is a running total, which ends with this kitchen's share of the orders.
 data Kitchen { at: Point, popularity: F64 }
