@@ -13,6 +13,8 @@ import masks { Lane16, bitmask_x16, clear_first_set_bit, first_set_bit }
 import ./routes { Point }
 import ./slots { Capacity, Slot, no_slot }
 
+type Axis = Int where 0 <= it < 4
+
 const cell_bits = 5
 const cell_ticks = 1 << cell_bits
 const fraction_bits = 24
@@ -20,15 +22,15 @@ const fraction_bits = 24
 // How far a search reaches to each side, in ticks with a fraction. Rounding takes up the last tick.
 const reach = (cell_ticks - 1) << (fraction_bits - 1)
 
-// A cell pair's hash is the sum of its four coordinates, each times one of these odd numbers. So a
-// neighbor's hash is one addition away.
-const strides: [u32; 4] = [0x9e37_79b9, 0xc2b2_ae3d, 0xd6e8_feb9, 0xa076_1d65]
+// A cell pair's hash is the sum of its four coordinates, each times one of these. So a neighbor's
+// hash is one addition away. They came from a search for numbers that keep nearby cell pairs in
+// different buckets, at every size of table.
+const strides: [u32; 4] = [0x040d_2a90, 0x02f8_54fb, 0x0862_5ab0, 1]
 const neighbors: [u32; 16] = neighbor_strides()
 
-// A tag is 1 plus the sum of a trip's ticks, each shifted this far. Subtract the tag of a search's
-// low corner, and a trip inside it leaves four numbers below 32, with none of the `far_bits` set.
-// An empty lane is 0, which leaves an odd number.
-const tag_shifts: [Int; 4] = [1, 9, 17, 25]
+// A tag is an odd number that has a trip's ticks added in, 8 bits apart. Subtract the tag of a
+// search's low corner, and a trip inside it leaves four numbers below 32, with none of these bits
+// set. An empty lane is 0, which leaves an odd number.
 const far_bits: u32 = ~u32(0x1f1f_1f1f << 1)
 
 // Trips are kept in blocks, one to a lane. The first blocks are the buckets, and the rest are for
@@ -38,7 +40,11 @@ type Row = [u32; 16]
 
 const no_block: Block = 0
 const lanes = 15
-const trips_per_bucket = 12
+
+// The index starts small and doubles as it fills, so that it takes no more of the processor's cache
+// than it needs. Trips come in clumps, so if the buckets were any fuller, many would overflow.
+const first_buckets = 16
+const trips_per_bucket = 6
 
 // The last lane has a link in place of a trip. Among the tags, it's the next block of the bucket's
 // chain. Among the slots of an overflow block, it's the bucket that the chain starts at.
@@ -51,7 +57,8 @@ type Key { hash: u32, tag: u32 }
 pub type CellIndex {
   // The ticks in a unit of distance, with a fraction.
   scale: Int where 0 <= it <= 2 * reach,
-  buckets: u32,
+  // This is one less than the number of buckets, which is a power of two.
+  mask: u32,
   tags: List<Row>,
   slots: List<Row>,
   // Overflow blocks are taken from a list of those that were freed, and then in order.
@@ -61,17 +68,30 @@ pub type CellIndex {
 }
 
 pub fn CellIndex.new(capacity: Capacity, radius: u32) -> CellIndex {
-  buckets = capacity.ceil_div(trips_per_bucket)
-  blocks = buckets + capacity / lanes
+  most_buckets = 1 << u64((capacity - 1) / trips_per_bucket).bit_width()
+  buckets = min(most_buckets, first_buckets)
+  blocks = most_buckets + capacity / lanes
   CellIndex {
     scale: 2 * reach / max(2 * Int(radius), 1),
-    buckets: u32(buckets),
+    mask: u32(buckets - 1),
     tags: List.filled(blocks, [u32(0); 16]),
     slots: List.filled(blocks, [u32(0); 16]),
     first_free: no_block,
     first_unused: Block(buckets),
     block_of: List.filled(capacity + 1, no_block),
   }
+}
+
+// How many trips the index is meant to hold at its present size.
+pub fn CellIndex.room(self) -> Int { (Int(@mask) + 1) * trips_per_bucket }
+
+// Forgets every trip, and doubles the room. The room must be less than the capacity.
+pub fn CellIndex.clear_and_double(edit self) {
+  @tags[..@first_unused].fill([u32(0); 16])
+  @slots[..@first_unused].fill([u32(0); 16])
+  @mask = 2 * @mask + 1
+  @first_free = no_block
+  @first_unused = @mask + 1
 }
 
 // The slot must not be in the index already.
@@ -94,7 +114,7 @@ pub inline fn CellIndex.insert(edit self, slot: Slot, pickup: Point, dropoff: Po
 pub inline fn CellIndex.remove(edit self, slot: Slot) {
   block = @block_of[slot]
   lane = first_set_bit(lanes_with(@slots[block], slot))
-  if block >= @buckets or @tags[block][link] != no_block {
+  if block > @mask or @tags[block][link] != no_block {
     hint.cold_path()
     @remove_from_chain(block, lane)
     return
@@ -112,11 +132,12 @@ pub fn CellIndex.prefetch_slot(self, slot: Slot) { @block_of.prefetch(slot) }
 // cell pairs share its bucket.
 pub inline fn CellIndex.each_near(self, pickup: Point, dropoff: Point, visit: fn(Slot)) {
   corner = @key(pickup, dropoff, reach)
+  buckets = @tags[..Int(@mask) + 1]
 
   // For each lane, this has a bit for each probe that found a near trip there.
   var found = [u32(0); 16], links = [u32(0); 16]
   for probe in 0..16 {
-    row = @tags[@bucket_of(corner.hash +% neighbors[probe])]
+    row = buckets[@bucket_of(corner.hash +% neighbors[probe])]
     for lane in 0..16 {
       found[lane] |= if is_near(row[lane], corner.tag) { u32(1) << probe } else { 0 }
     }
@@ -181,7 +202,7 @@ fn CellIndex.overflow_with_room(edit self, bucket: Block) -> Block {
 
 // Fills the gap with a trip from the one block of the chain that needn't be full.
 fn CellIndex.remove_from_chain(edit self, block: Block, lane: Int) {
-  bucket = if block < @buckets { block } else { @slots[block][link] }
+  bucket = if block <= @mask { block } else { @slots[block][link] }
   donor = @tags[bucket][link]
   used = ~lanes_with(@tags[donor], 0) & trip_lanes
   from = first_set_bit(used)
@@ -198,25 +219,26 @@ fn CellIndex.remove_from_chain(edit self, block: Block, lane: Int) {
   }
 }
 
-inline fn CellIndex.bucket_of(self, hash: u32) -> Block { Block((u64(hash) * @buckets) >> 32) }
+inline fn CellIndex.bucket_of(self, hash: u32) -> Block { hash & @mask }
 
 // Returns the key of the place that's `back` ticks before this trip on every axis.
 inline fn CellIndex.key(self, pickup: Point, dropoff: Point, back: Int) -> Key {
-  place = [
-    Int(pickup.x) + pickup.y,
-    Int(pickup.x) - pickup.y,
-    Int(dropoff.x) + dropoff.y,
-    Int(dropoff.x) - dropoff.y,
-  ]
-
-  var hash: u32 = 0, tag: u32 = 1
-  for axis in 0..4 {
-    tick = (place[axis] * @scale - back) >> fraction_bits
-    hash +%= u32.wrap(tick >> cell_bits) *% strides[axis]
-    tag +%= u32.wrap(tick) <<% tag_shifts[axis]
+  // As a loop over the axes, this becomes vector code that takes several times as long to answer.
+  (a, b) = @ticks(pickup, back)
+  (c, d) = @ticks(dropoff, back)
+  Key {
+    hash: hash_of(a, 0) +% hash_of(b, 1) +% (hash_of(c, 2) +% hash_of(d, 3)),
+    tag: 1 +% tag_of(a, 0) +% tag_of(b, 1) +% (tag_of(c, 2) +% tag_of(d, 3)),
   }
+}
 
-  Key { hash, tag }
+inline fn hash_of(tick: Int, axis: Axis) -> u32 { u32.wrap(tick >> cell_bits) *% strides[axis] }
+
+inline fn tag_of(tick: Int, axis: Axis) -> u32 { u32.wrap(tick) <<% (8 * axis + 1) }
+
+inline fn CellIndex.ticks(self, at: Point, back: Int) -> (Int, Int) {
+  (x, y) = (Int(at.x) * @scale - back, Int(at.y) * @scale)
+  ((x + y) >> fraction_bits, (x - y) >> fraction_bits)
 }
 
 fn neighbor_strides() -> [u32; 16] {

@@ -7,7 +7,9 @@ fn at(x: Int, y: Int) -> Point { Point { x: i32(x), y: i32(y) } }
 type Trips { index: CellIndex, radius: u32, ends: Map<Slot, (Point, Point)> = Map() }
 
 fn Trips.new(capacity: Capacity, radius: u32) -> Trips {
-  Trips { index: CellIndex.new(capacity, radius), radius }
+  var index = CellIndex.new(capacity, radius)
+  while index.room() < capacity { index.clear_and_double() }
+  Trips { index, radius }
 }
 
 fn Trips.insert(edit self, slot: Slot, pickup: Point, dropoff: Point) {

@@ -94,10 +94,12 @@ pub simd fn Table.add(edit self, order: Order, now: MonotonicTime) -> Outcome fa
 
   slot = @queue.push(order, now) else return :alone
   @ids.insert(slot, order.id)
+  if slot > @cells.room() {
+    hint.cold_path()
+    @grow_cells(slot)
+  }
 
-  // Orders on one route normally pair off. Those that go nowhere never do, so if an app gave many
-  // of them one placeholder address, every search near it would have to step through them all.
-  if not order.goes_nowhere() { @cells.insert(slot, order.pickup, order.dropoff) }
+  @index_trip(slot, order)
   :held
 }
 
@@ -170,6 +172,18 @@ inline fn Table.best_partner(self, order: Order, now: MonotonicTime) -> (Slot, O
   })
 
   (partner, best)
+}
+
+// Orders on one route normally pair off. Those that go nowhere never do, so if an app gave many of
+// them one placeholder address, every search near it would have to step through them all.
+inline fn Table.index_trip(edit self, slot: Slot, order: Order) {
+  if not order.goes_nowhere() { @cells.insert(slot, order.pickup, order.dropoff) }
+}
+
+// The queue has just used this slot for the first time, so every slot before it holds an order.
+simd fn Table.grow_cells(edit self, newest: Slot) {
+  @cells.clear_and_double()
+  for slot in 1..newest { @index_trip(Slot(slot), @queue.at(Slot(slot)).order) }
 }
 
 // Every waiting order leaves through here, so that no index is left pointing at it.

@@ -122,6 +122,28 @@ test "orders that go nowhere are held like any other, but no search visits them"
   expect waiting.release_due(second(60)) == trip(3, 0, 0)
 }
 
+// The orders on the first street are too short to pair, and pile up in one bucket's overflow.
+test "every order can still be paired or canceled after the index has grown" {
+  capacity = each(96, 97, 800)
+  var waiting = Table.new(Settings { capacity, radius: 1000, hold: 60s })
+  orders = List.filled_by(capacity, n => match n % 4 {
+    0 => trip(u64(n), i32(n), i32(n + 1))
+    1 => trip(u64(n), 7, 7)
+    else => trip(u64(n), 0, 100, y: i32(n * 300))
+  })
+
+  for order in orders { waiting.hold(order) }
+  for order in orders {
+    if order.goes_nowhere() {
+      expect waiting.cancel(order.id) == order
+    } else {
+      expect waiting.partner(Order { ..order, id: 9999 }) == order.id
+    }
+  }
+
+  expect waiting.size() == 0
+}
+
 test "a canceled order is neither paired nor released" {
   var waiting = new_table()
   waiting.hold(trip(1, 0, 100))

@@ -40,7 +40,8 @@ pub inline fn Entry.has_waited_longer(self, other: Entry) -> Bool {
   (@arrived, @serial) < (other.arrived, other.serial)
 }
 
-// Stores an order and returns its slot, or returns none if the array is full.
+// Stores an order and returns its slot, or returns none if the array is full. Slots are used in
+// order, and a new one is only taken when all those before it are in use.
 pub fn Queue.push(edit self, order: Order, arrived: MonotonicTime) -> Slot? {
   slot = @first_free
   if slot == no_slot { return none }
