@@ -11,7 +11,7 @@
 import hint
 import masks { Lane16, bitmask_x16, clear_first_set_bit, first_set_bit }
 import ./routes { Point }
-import ./slots { Capacity, Slot, no_slot }
+import ./slots { Block, Capacity, Slot, no_slot }
 
 type Axis = Int where 0 <= it < 4
 
@@ -35,7 +35,6 @@ const far_bits: u32 = ~u32(0x1f1f_1f1f << 1)
 
 // Trips are kept in blocks, one to a lane. The first blocks are the buckets, and the rest are for
 // their overflow.
-type Block = u32
 type Row = [u32; 16]
 
 const no_block: Block = 0
@@ -64,7 +63,6 @@ pub type CellIndex {
   // Overflow blocks are taken from a list of those that were freed, and then in order.
   first_free: Block,
   first_unused: Block,
-  block_of: List<Block>,
 }
 
 pub fn CellIndex.new(capacity: Capacity, radius: u32) -> CellIndex {
@@ -78,7 +76,6 @@ pub fn CellIndex.new(capacity: Capacity, radius: u32) -> CellIndex {
     slots: List.filled(blocks, [u32(0); 16]),
     first_free: no_block,
     first_unused: Block(buckets),
-    block_of: List.filled(capacity + 1, no_block),
   }
 }
 
@@ -94,8 +91,8 @@ pub fn CellIndex.clear_and_double(edit self) {
   @first_unused = @mask + 1
 }
 
-// The slot must not be in the index already.
-pub inline fn CellIndex.insert(edit self, slot: Slot, pickup: Point, dropoff: Point) {
+// Returns the block that now has the slot, which must not be in the index already.
+pub inline fn CellIndex.insert(edit self, slot: Slot, pickup: Point, dropoff: Point) -> Block {
   Key { hash, tag } = @key(pickup, dropoff, 0)
   var block = @bucket_of(hash), free = lanes_with(@tags[block], 0)
   if free == 0 {
@@ -107,25 +104,28 @@ pub inline fn CellIndex.insert(edit self, slot: Slot, pickup: Point, dropoff: Po
   lane = first_set_bit(free)
   @tags[block][lane] = tag
   @slots[block][lane] = slot
-  @block_of[slot] = block
+  block
 }
 
-// The slot must be in the index.
-pub inline fn CellIndex.remove(edit self, slot: Slot) {
-  block = @block_of[slot]
+// Takes a slot out of its block. If another slot moves to that block to fill the gap, it's
+// returned.
+pub inline fn CellIndex.remove(edit self, slot: Slot, block: Block) -> Slot? {
   lane = first_set_bit(lanes_with(@slots[block], slot))
   if block > @mask or @tags[block][link] != no_block {
     hint.cold_path()
-    @remove_from_chain(block, lane)
-    return
+    return @remove_from_chain(block, lane)
   }
 
   @tags[block][lane] = 0
   @slots[block][lane] = no_slot
+  none
 }
 
-// Starts to load what `remove` will read first.
-pub fn CellIndex.prefetch_slot(self, slot: Slot) { @block_of.prefetch(slot) }
+// Starts to load what `remove` will read.
+pub inline fn CellIndex.prefetch(self, block: Block) {
+  @tags.prefetch(block)
+  @slots.prefetch(block)
+}
 
 // Visits every trip that both starts and ends within the radius of this one, in no particular
 // order. It also visits a few that don't, and visits a trip more than once if several of the probed
@@ -201,7 +201,7 @@ fn CellIndex.overflow_with_room(edit self, bucket: Block) -> Block {
 }
 
 // Fills the gap with a trip from the one block of the chain that needn't be full.
-fn CellIndex.remove_from_chain(edit self, block: Block, lane: Int) {
+fn CellIndex.remove_from_chain(edit self, block: Block, lane: Int) -> Slot? {
   bucket = if block <= @mask { block } else { @slots[block][link] }
   donor = @tags[bucket][link]
   used = ~lanes_with(@tags[donor], 0) & trip_lanes
@@ -209,7 +209,6 @@ fn CellIndex.remove_from_chain(edit self, block: Block, lane: Int) {
   moved = @slots[donor][from]
   @tags[block][lane] = @tags[donor][from]
   @slots[block][lane] = moved
-  @block_of[moved] = block
   @tags[donor][from] = 0
   @slots[donor][from] = no_slot
 
@@ -217,6 +216,8 @@ fn CellIndex.remove_from_chain(edit self, block: Block, lane: Int) {
     @tags[bucket][link] = replace(edit @tags[donor][link], @first_free)
     @first_free = donor
   }
+
+  if block == donor { none } else { moved }
 }
 
 inline fn CellIndex.bucket_of(self, hash: u32) -> Block { hash & @mask }

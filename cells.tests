@@ -4,7 +4,12 @@ import ./routes { distance }
 fn at(x: Int, y: Int) -> Point { Point { x: i32(x), y: i32(y) } }
 
 // An index, and the trips that it should hold.
-type Trips { index: CellIndex, radius: u32, ends: Map<Slot, (Point, Point)> = Map() }
+type Trips {
+  index: CellIndex,
+  radius: u32,
+  ends: Map<Slot, (Point, Point)> = Map(),
+  blocks: Map<Slot, Block> = Map(),
+}
 
 fn Trips.new(capacity: Capacity, radius: u32) -> Trips {
   var index = CellIndex.new(capacity, radius)
@@ -13,12 +18,13 @@ fn Trips.new(capacity: Capacity, radius: u32) -> Trips {
 }
 
 fn Trips.insert(edit self, slot: Slot, pickup: Point, dropoff: Point) {
-  @index.insert(slot, pickup, dropoff)
+  @blocks[slot] = @index.insert(slot, pickup, dropoff)
   @ends[slot] = (pickup, dropoff)
 }
 
 fn Trips.remove(edit self, slot: Slot) {
-  @index.remove(slot)
+  block = @blocks.swap_remove(slot) else panic("only a trip that's in the index is removed")
+  if @index.remove(slot, block) is some(moved) { @blocks[moved] = block }
   _ = @ends.swap_remove(slot)
 }
 

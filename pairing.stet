@@ -9,7 +9,7 @@ pub module
 import hint
 import ./cells { CellIndex }
 import ./ids { IdIndex }
-import ./queue { Entry, Queue }
+import ./queue { Queue }
 import ./routes { Offer, best_offer, pair_up }
 import ./slots { Slot, no_slot }
 
@@ -59,7 +59,7 @@ pub unique type Table {
 pub fn Table.new(settings: Settings) -> Table {
   Table {
     settings,
-    queue: Queue.new(settings.capacity),
+    queue: Queue.new(settings.capacity, settings.hold),
     cells: CellIndex.new(settings.capacity, settings.radius),
     ids: IdIndex.new(settings.capacity),
   }
@@ -69,7 +69,7 @@ pub fn Table.new(settings: Settings) -> Table {
 pub fn Table.size(self) -> Size { @queue.size }
 
 // Returns the order with this id, if it's in the table.
-pub fn Table.get(self, id: u64) -> Order? { @queue.at(try @ids.find(id)).order }
+pub fn Table.get(self, id: u64) -> Order? { @queue.order(try @ids.find(id)) }
 
 // Pairs the order with the waiting one that saves the most distance, or else holds it. A tie goes
 // to the longest wait. An order whose hold is over is no longer a partner.
@@ -114,23 +114,12 @@ pub simd fn Table.cancel(edit self, id: u64) -> Order? {
 }
 
 // Takes out the order that has waited longest, if its hold is over. Call it until it returns none.
-pub fn Table.release_due(edit self, now: MonotonicTime) -> Order? {
+pub inline fn Table.release_due(edit self, now: MonotonicTime) -> Order? {
   claim never allocates
   claim (result is not none) == ((old self).next_due() is some(due) and due <= now)
   claim if result is none { identical(self, old self) } else { @size() == old @size() - 1 }
 
-  slot = try @queue.oldest()
-  if not @is_due(@queue.at(slot), now) { return none }
-  order = @release_oldest()
-
-  // In a large table, the next order to go has long since left the processor's cache.
-  if @queue.oldest() is some(next) {
-    @cells.prefetch_slot(next)
-    @ids.prefetch_slot(next)
-    @ids.prefetch_id(@queue.at(next).order.id)
-  }
-
-  order
+  if now < @queue.first_due { none } else { @release_oldest() }
 }
 
 // Takes out the order that has waited longest, even if it isn't due, as when shutting down.
@@ -138,29 +127,36 @@ pub simd fn Table.release_oldest(edit self) -> Order? {
   claim never allocates
   claim if result is none { identical(self, old self) } else { @size() == old @size() - 1 }
 
-  @remove(try @queue.oldest())
+  order = @remove(try @queue.oldest())
+
+  // In a large table, the next orders to go have long since left the processor's cache.
+  if @queue.oldest() is some(next) {
+    @queue.prefetch_after(next)
+    @cells.prefetch(@queue.block(next))
+    @ids.prefetch_slot(next)
+    @ids.prefetch_id(@queue.order(next).id)
+  }
+
+  order
 }
 
 // When `release_due` will next have an order, or none if the table is empty.
-pub fn Table.next_due(self) -> MonotonicTime? { @due_at(@queue.at(try @queue.oldest())) }
-
-fn Table.due_at(self, entry: Entry) -> MonotonicTime { entry.arrived + @settings.hold }
-
-fn Table.is_due(self, entry: Entry, now: MonotonicTime) -> Bool { now >= @due_at(entry) }
+pub fn Table.next_due(self) -> MonotonicTime? {
+  if @queue.oldest() is none { none } else { @queue.first_due }
+}
 
 // If there's no partner, the offer saves nothing.
 inline fn Table.best_partner(self, order: Order, now: MonotonicTime) -> (Slot, Offer) {
-  tested claim if result.1.saving() > 0 { result.1.is_route_for(@queue.at(result.0).order, order) }
+  tested claim if result.1.saving() > 0 { result.1.is_route_for(@queue.order(result.0), order) }
 
   var partner = no_slot, best = Offer.apart()
   @cells.each_near(order.pickup, order.dropoff, slot => {
-    entry = @queue.at(slot)
-    if @is_due(entry, now) { return }
+    if @queue.is_due(slot, now) { return }
 
-    offer = best_offer(entry.order, order, @settings.radius)
+    offer = best_offer(@queue.order(slot), order, @settings.radius)
     if offer.saving() == best.saving() {
       hint.cold_path()
-      if partner != no_slot and entry.has_waited_longer(@queue.at(partner)) {
+      if partner != no_slot and @queue.has_waited_longer(slot, partner) {
         (partner, best) = (slot, offer)
       }
     }
@@ -177,19 +173,25 @@ inline fn Table.best_partner(self, order: Order, now: MonotonicTime) -> (Slot, O
 // Orders on one route normally pair off. Those that go nowhere never do, so if an app gave many of
 // them one placeholder address, every search near it would have to step through them all.
 inline fn Table.index_trip(edit self, slot: Slot, order: Order) {
-  if not order.goes_nowhere() { @cells.insert(slot, order.pickup, order.dropoff) }
+  if not order.goes_nowhere() {
+    @queue.set_block(slot, @cells.insert(slot, order.pickup, order.dropoff))
+  }
 }
 
 // The queue has just used this slot for the first time, so every slot before it holds an order.
 simd fn Table.grow_cells(edit self, newest: Slot) {
   @cells.clear_and_double()
-  for slot in 1..newest { @index_trip(Slot(slot), @queue.at(Slot(slot)).order) }
+  for slot in 1..newest { @index_trip(Slot(slot), @queue.order(Slot(slot))) }
 }
 
 // Every waiting order leaves through here, so that no index is left pointing at it.
 inline fn Table.remove(edit self, slot: Slot) -> Order {
-  order = @queue.remove(slot)
+  (order, block) = (@queue.order(slot), @queue.block(slot))
+  @queue.remove(slot)
   @ids.remove(slot)
-  if not order.goes_nowhere() { @cells.remove(slot) }
+  if not order.goes_nowhere() and @cells.remove(slot, block) is some(moved) {
+    @queue.set_block(moved, block)
+  }
+
   order
 }

@@ -58,6 +58,18 @@ test "a tie goes to the longest wait, and then to the order that was added first
   expect waiting.partner(trip(3, 0, 100, max_detour: 12), at: 3) == winner
 }
 
+test "a tie in time is settled afresh, in slots that earlier ties have used" {
+  var waiting = new_table()
+  for id in 1..=3 { waiting.hold(trip(u64(id), 0, 100, y: i32(100 * id))) }
+  for id in each([u64(1), 2, 3], [u64(3), 2, 1]) { expect waiting.cancel(id) is not none }
+
+  side = each(i32(-6), 6)
+  waiting.hold(trip(4, 0, 100, y: side), at: 1)
+  waiting.hold(trip(5, 0, 100, y: 900), at: 2)
+  waiting.hold(trip(6, 0, 100, y: -side), at: 1)
+  expect waiting.partner(trip(7, 0, 100, max_detour: 12), at: 3) == 4
+}
+
 test "an order is released once, when its hold is over" {
   var waiting = new_table()
   expect waiting.next_due() is none
@@ -113,7 +125,7 @@ test "orders that go nowhere are held like any other, but no search visits them"
   waiting.hold(trip(3, 0, 0))
   origin = Point { x: 0, y: 0 }
   waiting.cells.each_near(origin, origin, slot => {
-    visits += Int(waiting.queue.at(slot).order.id != 1)
+    visits += Int(waiting.queue.order(slot).id != 1)
   })
 
   expect visits == 0

@@ -1,72 +1,135 @@
 // The waiting orders, in a fixed array, linked from the longest wait to the shortest.
 
+import hint
 import ./routes { Order, Point }
-import ./slots { Capacity, Slot, no_slot }
+import ./slots { Block, Capacity, Slot, no_slot }
 
-pub type Entry {
-  pub readonly order: Order,
-  pub readonly arrived: MonotonicTime,
-  // Counts the orders that were pushed before this one, to rank those that arrived together.
-  serial: Int,
+// The order's fields are spelled out, so that `block` can take the place of its padding.
+type Entry {
+  id: u64,
+  pickup: Point,
+  dropoff: Point,
+  max_detour: u32,
+  // Where the cell index has this order. It's kept here so that one cache miss finds both.
+  block: Block,
+  arrived: MonotonicTime,
   older: Slot,
   // In a free slot, this is the next free one.
   newer: Slot,
 }
 
-// The list is a ring through entry 0, whose `newer` is the oldest order and `older` the newest.
-pub type Queue { entries: List<Entry>, first_free: Slot, pushed: Int, pub readonly size: Size }
-
-pub fn Queue.new(capacity: Capacity) -> Queue {
-  origin = Point { x: 0, y: 0 }
-  entries = List.filled_by(capacity + 1, slot => Entry {
-    order: Order { id: 0, pickup: origin, dropoff: origin, max_detour: 0 },
-    arrived: MonotonicTime.distant_past(),
-    serial: 0,
-    older: no_slot,
-    newer: if 0 < slot < capacity { Slot(slot + 1) } else { no_slot },
-  })
-
-  Queue { entries, first_free: 1, pushed: 0, size: 0 }
+// An unused entry is all zeros, even in its time. So its page takes no memory until it's used.
+const unused = Entry {
+  id: 0,
+  pickup: Point { x: 0, y: 0 },
+  dropoff: Point { x: 0, y: 0 },
+  max_detour: 0,
+  block: 0,
+  arrived: MonotonicTime.distant_past()
+    + (MonotonicTime.distant_future() - MonotonicTime.distant_past()) / 2,
+  older: no_slot,
+  newer: no_slot,
 }
 
-pub fn Queue.at(self, slot: Slot) -> read Entry { @entries[slot] }
+pub type Queue {
+  hold: Duration,
+  // The list is a ring through entry 0, whose `newer` is the oldest order and `older` the newest.
+  entries: List<Entry>,
+  // Among orders that arrived at the same time, this rises in the order they were pushed. It's only
+  // written for such a tie, and the first of them keeps whatever its slot had.
+  ranks: List<Int>,
+  first_free: Slot,
+  pub readonly size: Size,
+  // When the oldest order's hold is over, or the distant future if there's none.
+  pub readonly first_due: MonotonicTime,
+}
 
-pub fn Queue.oldest(self) -> Slot? {
+pub fn Queue.new(capacity: Capacity, hold: Duration) -> Queue {
+  Queue {
+    hold,
+    entries: List.filled(capacity + 1, unused),
+    ranks: List.filled(capacity + 1, 0),
+    first_free: no_slot,
+    size: 0,
+    first_due: MonotonicTime.distant_future(),
+  }
+}
+
+pub inline fn Queue.order(self, slot: Slot) -> Order {
+  Entry { id, pickup, dropoff, max_detour, .. } = @entries[slot]
+  Order { id, pickup, dropoff, max_detour }
+}
+
+pub inline fn Queue.block(self, slot: Slot) -> Block { @entries[slot].block }
+
+pub inline fn Queue.set_block(edit self, slot: Slot, block: Block) { @entries[slot].block = block }
+
+pub inline fn Queue.oldest(self) -> Slot? {
   slot = @entries[no_slot].newer
   if slot == no_slot { none } else { slot }
 }
 
-pub inline fn Entry.has_waited_longer(self, other: Entry) -> Bool {
-  (@arrived, @serial) < (other.arrived, other.serial)
+// Starts to load the entry that follows this one.
+pub inline fn Queue.prefetch_after(self, slot: Slot) { @entries.prefetch(@entries[slot].newer) }
+
+// Most callers release what's due before they add, and then the first test is all that's needed.
+pub inline fn Queue.is_due(self, slot: Slot, now: MonotonicTime) -> Bool {
+  now >= @first_due and now >= @entries[slot].arrived + @hold
+}
+
+pub inline fn Queue.has_waited_longer(self, slot: Slot, other: Slot) -> Bool {
+  (arrived, other_arrived) = (@entries[slot].arrived, @entries[other].arrived)
+  arrived < other_arrived or (arrived == other_arrived and @ranks[slot] < @ranks[other])
 }
 
 // Stores an order and returns its slot, or returns none if the array is full. Slots are used in
 // order, and a new one is only taken when all those before it are in use.
-pub fn Queue.push(edit self, order: Order, arrived: MonotonicTime) -> Slot? {
-  slot = @first_free
-  if slot == no_slot { return none }
-  @first_free = @entries[slot].newer
-
-  // Callers that read the clock and then wait for a lock can come slightly out of order.
-  var older = @entries[no_slot].older, newer = no_slot
-  while older != no_slot and @entries[older].arrived > arrived {
-    (older, newer) = (@entries[older].older, older)
+pub inline fn Queue.push(edit self, order: Order, arrived: MonotonicTime) -> Slot? {
+  var slot = @first_free
+  if slot != no_slot {
+    @first_free = @entries[slot].newer
+  } else if @size + 1 < @entries.size {
+    slot = Slot(@size + 1)
+  } else {
+    return none
   }
 
-  @entries[slot] = Entry { order, arrived, serial: @pushed, older, newer }
+  var older = @entries[no_slot].older, newer = no_slot
+  if older == no_slot or @entries[older].arrived >= arrived {
+    hint.cold_path()
+
+    // Callers that read the clock and then wait for a lock can come slightly out of order.
+    while older != no_slot and @entries[older].arrived > arrived {
+      (older, newer) = (@entries[older].older, older)
+    }
+
+    if older == no_slot {
+      @first_due = arrived + @hold
+    } else if @entries[older].arrived == arrived {
+      @ranks[slot] = @ranks[older] + 1
+    }
+  }
+
+  Order { id, pickup, dropoff, max_detour } = order
+  @entries[slot] = Entry { id, pickup, dropoff, max_detour, block: 0, arrived, older, newer }
   @entries[older].newer = slot
   @entries[newer].older = slot
-  @pushed += 1
   @size += 1
   slot
 }
 
-// Frees a slot that's in use, and returns its order.
-pub fn Queue.remove(edit self, slot: Slot) -> Order {
-  Entry { order, older, newer, .. } = @entries[slot]
+// Frees a slot that's in use.
+pub inline fn Queue.remove(edit self, slot: Slot) {
+  Entry { older, newer, .. } = @entries[slot]
   @entries[older].newer = newer
   @entries[newer].older = older
   @entries[slot].newer = replace(edit @first_free, slot)
   @size -= 1
-  order
+  if older == no_slot {
+    @first_due = if newer == no_slot {
+      MonotonicTime.distant_future()
+    } else {
+      @entries[newer].arrived + @hold
+    }
+  }
 }

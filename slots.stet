@@ -6,6 +6,9 @@ pub type Slot = u32
 
 pub const no_slot: Slot = 0
 
+// Names the part of the cell index that has a slot.
+pub type Block = u32
+
 // The upper limit is the highest slot that a u32 can name.
 pub type Capacity = Int where 1 <= it <= 0xffff_ffff
 
