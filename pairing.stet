@@ -69,13 +69,13 @@ pub fn Table.new(settings: Settings) -> Table {
 pub fn Table.size(self) -> Size { @queue.size }
 
 // Returns the order with this id, if it's in the table.
-pub fn Table.get(self, id: u64) -> Order? { @queue.order(try @ids.find(id)) }
+pub fn Table.get(self, id: u64) -> Order? { @queue.order(try @find(id)) }
 
 // Pairs the order with the waiting one that saves the most distance, or else holds it. A tie goes
 // to the longest wait. An order whose hold is over is no longer a partner.
 pub simd fn Table.add(edit self, order: Order, now: MonotonicTime) -> Outcome fails AlreadyWaiting {
   claim never allocates
-  claim fails == ((old @ids).find(order.id) is not none)
+  claim fails == ((old self).find(order.id) is not none)
   claim if fails { identical(self, old self) }
   claim if succeeds {
     match result {
@@ -85,11 +85,9 @@ pub simd fn Table.add(edit self, order: Order, now: MonotonicTime) -> Outcome fa
     }
   }
 
-  // The search changes nothing, so it can go first, while the id's bucket loads.
-  @ids.prefetch_id(order.id)
-  (partner, offer) = @best_partner(order, now)
-  if @ids.find(order.id) is not none { fail AlreadyWaiting { id: order.id } }
+  if @find(order.id) is not none { fail AlreadyWaiting { id: order.id } }
 
+  (partner, offer) = @best_partner(order, now)
   if offer.saving() > 0 { return :paired(pair_up(@remove(partner), order, offer)) }
 
   slot = @queue.push(order, now) else return :alone
@@ -110,7 +108,7 @@ pub simd fn Table.cancel(edit self, id: u64) -> Order? {
   claim result == (old self).get(id)
   claim if result is none { identical(self, old self) } else { @size() == old @size() - 1 }
 
-  @remove(try @ids.find(id))
+  @remove(try @find(id))
 }
 
 // Takes out the order that has waited longest, if its hold is over. Call it until it returns none.
@@ -133,8 +131,6 @@ pub simd fn Table.release_oldest(edit self) -> Order? {
   if @queue.oldest() is some(next) {
     @queue.prefetch_after(next)
     @cells.prefetch(@queue.block(next))
-    @ids.prefetch_slot(next)
-    @ids.prefetch_id(@queue.order(next).id)
   }
 
   order
@@ -144,6 +140,8 @@ pub simd fn Table.release_oldest(edit self) -> Order? {
 pub fn Table.next_due(self) -> MonotonicTime? {
   if @queue.oldest() is none { none } else { @queue.first_due }
 }
+
+inline fn Table.find(self, id: u64) -> Slot? { @ids.find(id, slot => @queue.order(slot).id) }
 
 // If there's no partner, the offer saves nothing.
 inline fn Table.best_partner(self, order: Order, now: MonotonicTime) -> (Slot, Offer) {
@@ -188,7 +186,7 @@ simd fn Table.grow_cells(edit self, newest: Slot) {
 inline fn Table.remove(edit self, slot: Slot) -> Order {
   (order, block) = (@queue.order(slot), @queue.block(slot))
   @queue.remove(slot)
-  @ids.remove(slot)
+  @ids.remove(slot, order.id)
   if not order.goes_nowhere() and @cells.remove(slot, block) is some(moved) {
     @queue.set_block(moved, block)
   }

@@ -11,10 +11,3 @@ pub type Block = u32
 
 // The upper limit is the highest slot that a u32 can name.
 pub type Capacity = Int where 1 <= it <= 0xffff_ffff
-
-// Returns log2 of the number of hash buckets that gives each slot at least `per_slot` of them.
-pub fn bucket_bits(capacity: Capacity, per_slot: Int) -> Int {
-  require 2 <= per_slot <= 64
-
-  u64(capacity * per_slot - 1).bit_width()
-}
