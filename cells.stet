@@ -22,10 +22,9 @@ const fraction_bits = 24
 // How far a search reaches to each side, in ticks with a fraction. Rounding takes up the last tick.
 const reach = (cell_ticks - 1) << (fraction_bits - 1)
 
-// A cell pair's hash is the sum of its four coordinates, each times one of these. So a neighbor's
-// hash is one addition away. They came from a search for numbers that keep nearby cell pairs in
-// different buckets, at every size of table.
-const strides: [u32; 4] = [0x040d_2a90, 0x02f8_54fb, 0x0862_5ab0, 1]
+// A cell pair's hash is the sum of its four coordinates, each times one of these odd numbers. So a
+// neighbor's hash is one addition away.
+const strides: [u32; 4] = [0x9e37_79b9, 0xc2b2_ae3d, 0xd6e8_feb9, 0xa076_1d65]
 const neighbors: [u32; 16] = neighbor_strides()
 
 // A tag is an odd number that has a trip's ticks added in, 8 bits apart. Subtract the tag of a
@@ -42,8 +41,8 @@ const lanes = 15
 
 // The index starts small and doubles as it fills, so that it takes no more of the processor's cache
 // than it needs. Trips come in clumps, so if the buckets were any fuller, many would overflow.
-const first_buckets = 16
-const trips_per_bucket = 6
+const first_bucket_bits = 4
+const trips_per_bucket = 7
 
 // The last lane has a link in place of a trip. Among the tags, it's the next block of the bucket's
 // chain. Among the slots of an overflow block, it's the bucket that the chain starts at.
@@ -56,8 +55,9 @@ type Key { hash: u32, tag: u32 }
 pub type CellIndex {
   // The ticks in a unit of distance, with a fraction.
   scale: Int where 0 <= it <= 2 * reach,
-  // This is one less than the number of buckets, which is a power of two.
-  mask: u32,
+  // A hash's top bits choose its bucket. With its low bits, trips whose tags are alike by chance
+  // would tend to share a bucket too.
+  hash_shift: Int where 0 < it < 32,
   tags: List<Row>,
   slots: List<Row>,
   // Overflow blocks are taken from a list of those that were freed, and then in order.
@@ -66,29 +66,29 @@ pub type CellIndex {
 }
 
 pub fn CellIndex.new(capacity: Capacity, radius: u32) -> CellIndex {
-  most_buckets = 1 << u64((capacity - 1) / trips_per_bucket).bit_width()
-  buckets = min(most_buckets, first_buckets)
-  blocks = most_buckets + capacity / lanes
+  most_bits = max(u64((capacity - 1) / trips_per_bucket).bit_width(), 1)
+  bits = min(most_bits, first_bucket_bits)
+  blocks = (1 << most_bits) + capacity / lanes
   CellIndex {
     scale: 2 * reach / max(2 * Int(radius), 1),
-    mask: u32(buckets - 1),
+    hash_shift: 32 - bits,
     tags: List.filled(blocks, [u32(0); 16]),
     slots: List.filled(blocks, [u32(0); 16]),
     first_free: no_block,
-    first_unused: Block(buckets),
+    first_unused: Block(1 << bits),
   }
 }
 
 // How many trips the index is meant to hold at its present size.
-pub fn CellIndex.room(self) -> Int { (Int(@mask) + 1) * trips_per_bucket }
+pub fn CellIndex.room(self) -> Int { @buckets() * trips_per_bucket }
 
 // Forgets every trip, and doubles the room. The room must be less than the capacity.
 pub fn CellIndex.clear_and_double(edit self) {
   @tags[..@first_unused].fill([u32(0); 16])
   @slots[..@first_unused].fill([u32(0); 16])
-  @mask = 2 * @mask + 1
+  @hash_shift -= 1
   @first_free = no_block
-  @first_unused = @mask + 1
+  @first_unused = Block(@buckets())
 }
 
 // Returns the block that now has the slot, which must not be in the index already.
@@ -111,7 +111,7 @@ pub inline fn CellIndex.insert(edit self, slot: Slot, pickup: Point, dropoff: Po
 // returned.
 pub inline fn CellIndex.remove(edit self, slot: Slot, block: Block) -> Slot? {
   lane = first_set_bit(lanes_with(@slots[block], slot))
-  if block > @mask or @tags[block][link] != no_block {
+  if block >= @buckets() or @tags[block][link] != no_block {
     hint.cold_path()
     return @remove_from_chain(block, lane)
   }
@@ -132,7 +132,7 @@ pub inline fn CellIndex.prefetch(self, block: Block) {
 // cell pairs share its bucket.
 pub inline fn CellIndex.each_near(self, pickup: Point, dropoff: Point, visit: fn(Slot)) {
   corner = @key(pickup, dropoff, reach)
-  buckets = @tags[..Int(@mask) + 1]
+  buckets = @tags[..@buckets()]
 
   // For each lane, this has a bit for each probe that found a near trip there.
   var found = [u32(0); 16], links = [u32(0); 16]
@@ -202,7 +202,7 @@ fn CellIndex.overflow_with_room(edit self, bucket: Block) -> Block {
 
 // Fills the gap with a trip from the one block of the chain that needn't be full.
 fn CellIndex.remove_from_chain(edit self, block: Block, lane: Int) -> Slot? {
-  bucket = if block <= @mask { block } else { @slots[block][link] }
+  bucket = if block < @buckets() { block } else { @slots[block][link] }
   donor = @tags[bucket][link]
   used = ~lanes_with(@tags[donor], 0) & trip_lanes
   from = first_set_bit(used)
@@ -220,7 +220,9 @@ fn CellIndex.remove_from_chain(edit self, block: Block, lane: Int) -> Slot? {
   if block == donor { none } else { moved }
 }
 
-inline fn CellIndex.bucket_of(self, hash: u32) -> Block { hash & @mask }
+inline fn CellIndex.bucket_of(self, hash: u32) -> Block { hash >> @hash_shift }
+
+inline fn CellIndex.buckets(self) -> Int { Int(@bucket_of(u32.max_value())) + 1 }
 
 // Returns the key of the place that's `back` ticks before this trip on every axis.
 inline fn CellIndex.key(self, pickup: Point, dropoff: Point, back: Int) -> Key {

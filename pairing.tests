@@ -136,7 +136,7 @@ test "orders that go nowhere are held like any other, but no search visits them"
 
 // The orders on the first street are too short to pair, and pile up in one bucket's overflow.
 test "every order can still be paired or canceled after the index has grown" {
-  capacity = each(96, 97, 800)
+  capacity = each(112, 113, 800)
   var waiting = Table.new(Settings { capacity, radius: 1000, hold: 60s })
   orders = List.filled_by(capacity, n => match n % 4 {
     0 => trip(u64(n), i32(n), i32(n + 1))
