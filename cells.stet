@@ -27,10 +27,11 @@ const reach = (cell_ticks - 1) << (fraction_bits - 1)
 const strides: [u32; 4] = [0x9e37_79b9, 0xc2b2_ae3d, 0xd6e8_feb9, 0xa076_1d65]
 const neighbors: [u32; 16] = neighbor_strides()
 
-// A tag is an odd number that has a trip's ticks added in, 8 bits apart. Subtract the tag of a
-// search's low corner, and a trip inside it leaves four numbers below 32, with none of these bits
-// set. An empty lane is 0, which leaves an odd number.
-const far_bits: u32 = ~u32(0x1f1f_1f1f << 1)
+// A tag is an odd number that has a trip's ticks added in, 8 bits apart. Subtract it from the tag
+// of a search's high corner, and a trip inside leaves four numbers below 32, with none of the far
+// bits set. An empty lane is 0, which leaves an odd number.
+const low_to_high: u32 = 0x1f1f_1f1f << 1
+const far_bits = ~low_to_high
 
 // Trips are kept in blocks, one to a lane. The first blocks are the buckets, and the rest are for
 // their overflow.
@@ -44,11 +45,18 @@ const lanes = 15
 const first_bucket_bits = 4
 const trips_per_bucket = 7
 
-// The last lane has a link in place of a trip. Among the tags, it's the next block of the bucket's
-// chain. Among the slots of an overflow block, it's the bucket that the chain starts at.
+// The last lane has a link in place of a trip. Among the tags, it names the next block of the
+// bucket's chain. Among the slots of an overflow block, it's the bucket that the chain starts at.
 //
 // Every block of a chain is full, but for the first one after the bucket, which is never empty.
 const link = 15
+const trip_lanes: u64 = (1 << lanes) - 1
+
+// A link is odd, or 0 at the end of a chain. So a search that tests only its lowest bit finds that
+// a bucket has overflowed at no extra cost.
+fn link_to(block: Block) -> u32 { 2 * block + 1 }
+
+inline fn next_block(tags: Row) -> Block { tags[link] >> 1 }
 
 type Key { hash: u32, tag: u32 }
 
@@ -111,7 +119,7 @@ pub inline fn CellIndex.insert(edit self, slot: Slot, pickup: Point, dropoff: Po
 // returned.
 pub inline fn CellIndex.remove(edit self, slot: Slot, block: Block) -> Slot? {
   lane = first_set_bit(lanes_with(@slots[block], slot))
-  if block >= @buckets() or @tags[block][link] != no_block {
+  if block >= @buckets() or next_block(@tags[block]) != no_block {
     hint.cold_path()
     return @remove_from_chain(block, lane)
   }
@@ -132,21 +140,21 @@ pub inline fn CellIndex.prefetch(self, block: Block) {
 // cell pairs share its bucket.
 pub inline fn CellIndex.each_near(self, pickup: Point, dropoff: Point, visit: fn(Slot)) {
   corner = @key(pickup, dropoff, reach)
+  high = corner.tag +% low_to_high
   buckets = @tags[..@buckets()]
 
   // For each lane, this has a bit for each probe that found a near trip there.
-  var found = [u32(0); 16], links = [u32(0); 16]
+  var found = [u32(0); 16]
   for probe in 0..16 {
     row = buckets[@bucket_of(corner.hash +% neighbors[probe])]
     for lane in 0..16 {
-      found[lane] |= if is_near(row[lane], corner.tag) { u32(1) << probe } else { 0 }
+      found[lane] |= if is_near(row, lane, high) { u32(1) << probe } else { 0 }
     }
-
-    for lane in 0..16 { links[lane] |= row[lane] }
   }
 
   // One loop takes all the bits, since the end of each loop is a branch that can't be predicted.
-  var busy = u64(bitmask_x16(lane => found[lane] != 0)) & trip_lanes
+  hit_lanes = u64(bitmask_x16(lane => found[lane] != 0))
+  var busy = hit_lanes & trip_lanes
   while busy != 0 {
     lane = first_set_bit(busy)
     probes = u64(found[lane])
@@ -156,34 +164,34 @@ pub inline fn CellIndex.each_near(self, pickup: Point, dropoff: Point, visit: fn
     visit(@slots[@bucket_of(corner.hash +% neighbors[first_set_bit(probes)])][lane])
   }
 
-  if links[link] == no_block { return }
+  if hit_lanes >> link == 0 { return }
   hint.cold_path()
   for stride in neighbors {
-    var block = @tags[@bucket_of(corner.hash +% stride)][link]
+    var block = next_block(buckets[@bucket_of(corner.hash +% stride)])
     while block != no_block {
       row = @tags[block]
-      var near = u64(bitmask_x16(lane => is_near(row[lane], corner.tag))) & trip_lanes
+      var near = u64(bitmask_x16(lane => is_near(row, lane, high))) & trip_lanes
       while near != 0 {
         visit(@slots[block][first_set_bit(near)])
         near = clear_first_set_bit(near)
       }
 
-      block = row[link]
+      block = next_block(row)
     }
   }
 }
-
-const trip_lanes: u64 = (1 << lanes) - 1
 
 inline fn lanes_with(row: Row, value: u32) -> u64 {
   u64(bitmask_x16(lane => row[lane] == value)) & trip_lanes
 }
 
-inline fn is_near(tag: u32, corner: u32) -> Bool { (tag -% corner) & far_bits == 0 }
+inline fn is_near(tags: Row, lane: Lane16, high: u32) -> Bool {
+  (high -% tags[lane]) & (if lane == link { 1 } else { far_bits }) == 0
+}
 
 // Returns the block after a full bucket, and first adds a new one there if that has no free lane.
 fn CellIndex.overflow_with_room(edit self, bucket: Block) -> Block {
-  next = @tags[bucket][link]
+  next = next_block(@tags[bucket])
   if next != no_block and lanes_with(@tags[next], 0) != 0 { return next }
 
   var block = @first_free
@@ -191,19 +199,18 @@ fn CellIndex.overflow_with_room(edit self, bucket: Block) -> Block {
     block = @first_unused
     @first_unused += 1
   } else {
-    @first_free = @tags[block][link]
+    @first_free = next_block(@tags[block])
   }
 
-  @tags[block][link] = next
+  @tags[block][link] = replace(edit @tags[bucket][link], link_to(block))
   @slots[block][link] = bucket
-  @tags[bucket][link] = block
   block
 }
 
 // Fills the gap with a trip from the one block of the chain that needn't be full.
 fn CellIndex.remove_from_chain(edit self, block: Block, lane: Int) -> Slot? {
   bucket = if block < @buckets() { block } else { @slots[block][link] }
-  donor = @tags[bucket][link]
+  donor = next_block(@tags[bucket])
   used = ~lanes_with(@tags[donor], 0) & trip_lanes
   from = first_set_bit(used)
   moved = @slots[donor][from]
@@ -213,7 +220,7 @@ fn CellIndex.remove_from_chain(edit self, block: Block, lane: Int) -> Slot? {
   @slots[donor][from] = no_slot
 
   if clear_first_set_bit(used) == 0 {
-    @tags[bucket][link] = replace(edit @tags[donor][link], @first_free)
+    @tags[bucket][link] = replace(edit @tags[donor][link], link_to(@first_free))
     @first_free = donor
   }
 

@@ -16,7 +16,7 @@ const buckets_per_word = 32
 type Bucket = Size
 
 pub type IdIndex {
-  prime: u64 where it > 0,
+  prime: u64 where 0 < it < 1 << 33,
   marks: List<u64>,
   // The first slot of each bucket's list. It means nothing unless the bucket is taken.
   heads: List<Slot>,

@@ -85,9 +85,9 @@ pub simd fn Table.add(edit self, order: Order, now: MonotonicTime) -> Outcome fa
     }
   }
 
-  if @find(order.id) is not none { fail AlreadyWaiting { id: order.id } }
-
+  // The search changes nothing, and has the longest waits for memory, so it goes first.
   (partner, offer) = @best_partner(order, now)
+  if @find(order.id) is not none { fail AlreadyWaiting { id: order.id } }
   if offer.saving() > 0 { return :paired(pair_up(@remove(partner), order, offer)) }
 
   slot = @queue.push(order, now) else return :alone

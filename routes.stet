@@ -49,16 +49,14 @@ pub fn Pairing.stops(self) -> [Stop; 4] {
 
   claim every at in 0..4 { result[at].at == path(@first, @second, @unloading)[at] }
 
-  (early, late) = match @unloading {
-    :first_in_first_out => (@first, @second)
-    :last_in_first_out => (@second, @first)
-  }
-
+  // Indexing picks the order without a branch, which would be hard to predict.
+  ends = [(@first.id, @first.dropoff), (@second.id, @second.dropoff)]
+  early = Int(@unloading is :last_in_first_out)
   [
     Stop { action: :pick_up, id: @first.id, at: @first.pickup },
     Stop { action: :pick_up, id: @second.id, at: @second.pickup },
-    Stop { action: :drop_off, id: early.id, at: early.dropoff },
-    Stop { action: :drop_off, id: late.id, at: late.dropoff },
+    Stop { action: :drop_off, id: ends[early].0, at: ends[early].1 },
+    Stop { action: :drop_off, id: ends[1 - early].0, at: ends[1 - early].1 },
   ]
 }
 
