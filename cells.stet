@@ -165,7 +165,6 @@ pub inline fn CellIndex.each_near(self, pickup: Point, dropoff: Point, visit: fn
   }
 
   if hit_lanes >> link == 0 { return }
-  hint.cold_path()
   for stride in neighbors {
     var block = next_block(buckets[@bucket_of(corner.hash +% stride)])
     while block != no_block {

@@ -149,6 +149,7 @@ inline fn Table.best_partner(self, order: Order, now: MonotonicTime) -> (Slot, O
 
   var partner = no_slot, best = Offer.apart()
   @cells.each_near(order.pickup, order.dropoff, slot => {
+    @queue.prefetch(slot)
     if @queue.is_due(slot, now) { return }
 
     offer = best_offer(@queue.order(slot), order, @settings.radius)

@@ -31,6 +31,9 @@ const unused = Entry {
   newer: no_slot,
 }
 
+// This many entries take 1.5 MB.
+const large_size = 1 << 15
+
 pub type Queue {
   hold: Duration,
   // The list is a ring through entry 0, whose `newer` is the oldest order and `older` the newest.
@@ -69,8 +72,18 @@ pub inline fn Queue.oldest(self) -> Slot? {
   if slot == no_slot { none } else { slot }
 }
 
-// Starts to load the entry that follows this one.
-pub inline fn Queue.prefetch_after(self, slot: Slot) { @entries.prefetch(@entries[slot].newer) }
+// Starts to load an entry, which may lie across two cache lines.
+//
+// A large queue outgrows a core's own cache, and other programs push its entries out of the shared
+// one while they wait. Loading the next few as well costs no more delay, and saves a later one.
+pub inline fn Queue.prefetch(self, slot: Slot) {
+  @entries.prefetch(slot)
+  if @size > large_size {
+    for step in 1..5 { @entries.prefetch(Int(slot) + 2 * step) }
+  }
+}
+
+pub inline fn Queue.prefetch_after(self, slot: Slot) { @prefetch(@entries[slot].newer) }
 
 // Most callers release what's due before they add, and then the first test is all that's needed.
 pub inline fn Queue.is_due(self, slot: Slot, now: MonotonicTime) -> Bool {

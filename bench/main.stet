@@ -15,6 +15,8 @@ const loads: List<Load> = [
   Load { name: "city", capacity: 20_000, width: 30_000, reach: 4000, radius: 500 },
   Load { name: "city, wide search", capacity: 20_000, width: 30_000, reach: 4000, radius: 1100 },
   Load { name: "region", capacity: 1_000_000, width: 200_000, reach: 4000, radius: 500 },
+  Load { name: "piles", capacity: 2000, width: 2000, reach: 20, radius: 500 },
+  Load { name: "tiny", capacity: 4, width: 2000, reach: 2000, radius: 500 },
   Load { name: "one address", capacity: 1_000_000, width: 1, reach: 0, radius: 500 },
 ]
 
