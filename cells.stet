@@ -17,7 +17,7 @@ type Axis = Int where 0 <= it < 4
 
 const cell_bits = 5
 const cell_ticks = 1 << cell_bits
-const fraction_bits = 24
+const fraction_bits = 26
 
 // How far a search reaches to each side, in ticks with a fraction. Rounding takes up the last tick.
 const reach = (cell_ticks - 1) << (fraction_bits - 1)

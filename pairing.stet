@@ -145,7 +145,7 @@ inline fn Table.find(self, id: u64) -> Slot? { @ids.find(id, slot => @queue.orde
 
 // If there's no partner, the offer saves nothing.
 inline fn Table.best_partner(self, order: Order, now: MonotonicTime) -> (Slot, Offer) {
-  tested claim if result.1.saving() > 0 { result.1.is_route_for(@queue.order(result.0), order) }
+  claim if result.1.saving() > 0 { result.1.is_route_for(@queue.order(result.0), order) }
 
   var partner = no_slot, best = Offer.apart()
   @cells.each_near(order.pickup, order.dropoff, slot => {

@@ -82,20 +82,20 @@ pub fn Offer.apart() -> Offer { Offer { rank: 0 } }
 // Only four of the six stop sequences are tried. The other two finish one order before they start
 // the other, which can't save anything.
 pub inline fn best_offer(a: Order, b: Order, radius: u32) -> Offer {
-  tested claim if result.saving() > 0 { are_near(a, b, radius) and result.is_route_for(a, b) }
-  tested claim every unloading: Unloading {
+  claim if result.saving() > 0 { are_near(a, b, radius) and result.is_route_for(a, b) }
+  claim every unloading: Unloading {
     if are_near(a, b, radius) and keeps_limits(a, b, unloading) {
       saved(a, b, unloading) <= result.saving()
     }
   }
 
-  tested claim every unloading: Unloading {
+  claim every unloading: Unloading {
     if are_near(a, b, radius) and keeps_limits(b, a, unloading) {
       saved(b, a, unloading) <= result.saving()
     }
   }
 
-  tested claim if a.goes_nowhere() or b.goes_nowhere() { result.saving() <= 0 }
+  claim if a.goes_nowhere() or b.goes_nowhere() { result.saving() <= 0 }
 
   a_trip = distance(a.pickup, a.dropoff)
   b_trip = distance(b.pickup, b.dropoff)
@@ -112,18 +112,28 @@ pub inline fn best_offer(a: Order, b: Order, radius: u32) -> Offer {
   b_room = b_trip + b.max_detour
 
   // Whether a limit holds is hard to predict, so each `if` only picks a number, with no branch.
+  // A route is named by its stops.
   abba = 4 * (most - b_trip) + a_is_first
+  abba_fits = b_trip <= a_room - ends
+  prove is_rank_of(abba, abba_fits, a, b, :last_in_first_out)
+  var rank = if abba_fits { abba } else { barred }
+
   baab = 4 * (most - a_trip)
-  var rank = if b_trip <= a_room - ends { abba } else { barred }
-  rank = max(rank, if a_trip <= b_room - ends { baab } else { barred })
+  baab_fits = a_trip <= b_room - ends
+  prove is_rank_of(baab, baab_fits, b, a, :last_in_first_out)
+  rank = max(rank, if baab_fits { baab } else { barred })
 
   b_to_a = distance(b.pickup, a.dropoff)
   abab = 4 * (most - b_to_a) + a_is_first + is_first_in_first_out
-  rank = max(rank, if b_to_a <= min(a_room - pickups, b_room - dropoffs) { abab } else { barred })
+  abab_fits = b_to_a <= min(a_room - pickups, b_room - dropoffs)
+  prove is_rank_of(abab, abab_fits, a, b, :first_in_first_out)
+  rank = max(rank, if abab_fits { abab } else { barred })
 
   a_to_b = distance(a.pickup, b.dropoff)
   baba = 4 * (most - a_to_b) + is_first_in_first_out
-  rank = max(rank, if a_to_b <= min(b_room - pickups, a_room - dropoffs) { baba } else { barred })
+  baba_fits = a_to_b <= min(b_room - pickups, a_room - dropoffs)
+  prove is_rank_of(baba, baba_fits, b, a, :first_in_first_out)
+  rank = max(rank, if baba_fits { baba } else { barred })
 
   Offer { rank: if max(pickups, dropoffs) <= radius { rank } else { barred } }
 }
@@ -131,9 +141,8 @@ pub inline fn best_offer(a: Order, b: Order, radius: u32) -> Offer {
 // Puts two orders on the route that `best_offer` found for them.
 pub inline fn pair_up(a: Order, b: Order, offer: Offer) -> Pairing {
   proved require offer.saving() > 0, offer.is_route_for(a, b)
-  tested claim result.saving == offer.saving()
-  tested claim (result.first == a and result.second == b)
-    or (result.first == b and result.second == a)
+  claim result.saving == offer.saving()
+  claim (result.first == a and result.second == b) or (result.first == b and result.second == a)
 
   // Indexing picks the order without a branch.
   orders = [b, a]
@@ -160,7 +169,18 @@ pub spec fn Offer.is_route_for(self, a: Order, b: Order) -> Bool {
   keeps_limits(first, second, unloading) and saved(first, second, unloading) == @saving()
 }
 
-pub spec fn are_near(a: Order, b: Order, radius: u32) -> Bool {
+spec fn is_rank_of(
+  rank: Int,
+  fits: Bool,
+  first: Order,
+  second: Order,
+  unloading: Unloading,
+) -> Bool {
+  fits == keeps_limits(first, second, unloading)
+    and 0 <= rank - 4 * saved(first, second, unloading) < 4
+}
+
+spec fn are_near(a: Order, b: Order, radius: u32) -> Bool {
   blocks(a.pickup, b.pickup) <= radius and blocks(a.dropoff, b.dropoff) <= radius
 }
 
