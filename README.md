@@ -37,7 +37,7 @@ can build and run with `stet build demo/main.stet -o tmp/demo && tmp/demo`.
 
 | Call | What it does |
 |-|-|
-| `Table.new(settings)` | Takes all the memory that the table will use: 128 to 160 bytes for each order of its capacity. |
+| `Table.new(settings)` | Reserves all the memory that the table will use: 90 to 110 bytes for each order of its capacity. In a large table, most of that isn't touched until so many orders are waiting at once. |
 | `add(order, now)` | Returns `:paired(pair)`, `:held`, or `:alone` if there's no partner and no room. It fails with `AlreadyWaiting` if that id is in the table. An id is forgotten once its order has left. |
 | `cancel(id)` | Takes an order out and returns it, or returns none if it isn't there. |
 | `release_due(now)` | Takes out the longest-waiting order, if its hold is over. Call it until it returns none. |
@@ -57,27 +57,36 @@ waiting order is a possible partner for a new one if:
 The largest saving wins, and a tie goes to the longest wait.
 
 ## Speed
-A search probes at most 16 pairs of map cells, each 2 to 4 times `radius` wide, and reads only the
-orders in their hash buckets. So `add` slows down if many orders that can't pair start and end close
-together, as when the radius is much longer than the trips. It also steps past each waiting order
-with a later time than `now`, so replay a log in order of time. The other calls take constant time
-on average.
+A search probes 16 pairs of map cells, each about twice `radius` wide. It compares each one's hash
+bucket with vector instructions, and reads only the orders that are close to the radius or inside it.
+The other calls take constant time on average. Some things are slower:
+- `add` slows down if many orders that can't pair start and end close together, as when the radius is
+  much longer than the trips.
+- It steps past each waiting order with a later time than `now`, so replay a log in order of time.
+- Each time the most orders ever waiting has doubled, one `add` rebuilds the index of cells. That
+  takes a millisecond or two at 60,000 orders.
+- Ids that count up are quickest. Random ones add about a tenth, or more in a large table.
 
-These times are from bench/main.stet, on one core of an AMD EPYC. They cover adding an order and its
-later leaving.
+These times are from one core of a shared AMD EPYC, where the large tables vary by up to twice. They
+cover adding an order and its later leaving. The dinner rush is bench/rush.stet, and the rest are
+from bench/main.stet.
 
-| Waiting orders | Radius | Paired | Time for an order |
-|-:|-:|-:|-:|
-| 900 | 500 m | 14% | 70 ns |
-| 18,000 | 500 m | 12% | 90 ns |
-| 9,000 | 1,100 m | 72% | 200 ns |
-| 870,000 | 500 m | 12% | 500 ns |
+| Load | Waiting orders | Radius | Paired | Time for an order | Memory in use |
+|-|-:|-:|-:|-:|-:|
+| Dinner rush, 1 city | 4,600 | 500 m | 63% | 53 ns | 0.5 MB |
+| | 1,100 | 1,500 m | 93% | 64 ns | 0.2 MB |
+| Dinner rush, 20 cities | 88,000 | 500 m | 63% | 95 ns | 9 MB |
+| | 20,000 | 1,500 m | 93% | 90 ns | 4 MB |
+| Evenly spread | 900 | 500 m | 14% | 40 ns | |
+| | 870,000 | 500 m | 12% | 260 ns | |
+| Piles of 20 m trips | 1,700 | 500 m | 15% | 3,000 ns | |
 
 ## What's proved
 - No pairing exceeds either order's detour limit, measured along the stops that it lists. Its saving
   is exact, and more than zero.
-- For two given orders, the route is the shortest that has both on board together and keeps both
-  limits, and one is found whenever such a route saves distance. That code can't panic.
+- For two given orders within the radius, the route is the shortest that has both on board together
+  and keeps both limits, and one is found whenever such a route saves distance. That code can't
+  panic.
 - A pairing from `add` includes the new order, and an order that's held can be found by its id.
 - A refused `add`, an order that's sent alone, and a cancel or release that returns none all leave
   the table as it was.
