@@ -65,7 +65,8 @@ The other calls take constant time on average. Some things are slower:
 - It steps past each waiting order with a later time than `now`, so replay a log in order of time.
 - Each time the most orders ever waiting has doubled, one `add` rebuilds the index of cells. That
   takes a millisecond or two at 60,000 orders.
-- Ids that count up are quickest. Random ones add about a tenth, or more in a large table.
+- Ids that count up are quickest. Random ones take about a tenth longer, or up to three quarters
+  longer in a large table.
 
 These times are from one core of a shared AMD EPYC, where the large tables vary by up to twice. They
 cover adding an order and its later leaving. The dinner rush is bench/rush.stet, and the rest are

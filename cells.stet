@@ -8,7 +8,6 @@
 // A bucket is one cache line of tags. A tag packs a trip's four ticks into 32 bits, so that two
 // vector instructions tell which trips of a bucket are near, without reading any of them.
 
-import hint
 import masks { Lane16, bitmask_x16, clear_first_set_bit, first_set_bit }
 import ./routes { Point }
 import ./slots { Block, Capacity, Slot, no_slot }
@@ -104,7 +103,6 @@ pub inline fn CellIndex.insert(edit self, slot: Slot, pickup: Point, dropoff: Po
   Key { hash, tag } = @key(pickup, dropoff, 0)
   var block = @bucket_of(hash), free = lanes_with(@tags[block], 0)
   if free == 0 {
-    hint.cold_path()
     block = @overflow_with_room(block)
     free = lanes_with(@tags[block], 0)
   }
@@ -120,7 +118,6 @@ pub inline fn CellIndex.insert(edit self, slot: Slot, pickup: Point, dropoff: Po
 pub inline fn CellIndex.remove(edit self, slot: Slot, block: Block) -> Slot? {
   lane = first_set_bit(lanes_with(@slots[block], slot))
   if block >= @buckets() or next_block(@tags[block]) != no_block {
-    hint.cold_path()
     return @remove_from_chain(block, lane)
   }
 

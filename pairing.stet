@@ -6,7 +6,6 @@
 
 pub module
 
-import hint
 import ./cells { CellIndex }
 import ./ids { IdIndex }
 import ./queue { Queue }
@@ -92,11 +91,7 @@ pub simd fn Table.add(edit self, order: Order, now: MonotonicTime) -> Outcome fa
 
   slot = @queue.push(order, now) else return :alone
   @ids.insert(slot, order.id)
-  if slot > @cells.room() {
-    hint.cold_path()
-    @grow_cells(slot)
-  }
-
+  if slot > @cells.room() { @grow_cells(slot) }
   @index_trip(slot, order)
   :held
 }
@@ -153,12 +148,8 @@ inline fn Table.best_partner(self, order: Order, now: MonotonicTime) -> (Slot, O
     if @queue.is_due(slot, now) { return }
 
     offer = best_offer(@queue.order(slot), order, @settings.radius)
-    if offer.saving() == best.saving() {
-      hint.cold_path()
-      if partner != no_slot and @queue.has_waited_longer(slot, partner) {
-        (partner, best) = (slot, offer)
-      }
-    }
+    is_tie = offer.saving() == best.saving() and partner != no_slot
+    if is_tie and @queue.has_waited_longer(slot, partner) { (partner, best) = (slot, offer) }
 
     // Ties are rare, but this is hard to predict, so it's written to need no branch.
     is_better = offer.saving() > best.saving()

@@ -1,6 +1,5 @@
 // The waiting orders, in a fixed array, linked from the longest wait to the shortest.
 
-import hint
 import ./routes { Order, Point }
 import ./slots { Block, Capacity, Slot, no_slot }
 
@@ -109,8 +108,6 @@ pub inline fn Queue.push(edit self, order: Order, arrived: MonotonicTime) -> Slo
 
   var older = @entries[no_slot].older, newer = no_slot
   if older == no_slot or @entries[older].arrived >= arrived {
-    hint.cold_path()
-
     // Callers that read the clock and then wait for a lock can come slightly out of order.
     while older != no_slot and @entries[older].arrived > arrived {
       (older, newer) = (@entries[older].older, older)
