@@ -143,3 +143,19 @@ test "a search finds just what a scan of every trip does" {
     expect trips.near(at(probe[0], probe[1]), at(probe[2], probe[3])) == expected
   }
 }
+
+// The freed block's number belongs to a bucket once the index has doubled.
+test "blocks that were freed before the index grew aren't used after it" {
+  var trips = Trips { index: CellIndex.new(500, 5), radius: 5 }
+  for slot in 1..=50 { trips.insert(Slot(slot), at(0, 0), at(0, 0)) }
+  for slot in 1..=50 { trips.remove(Slot(slot)) }
+  expect trips.index.first_free != no_block
+
+  trips.index.clear_and_double()
+  pickups = List.filled_by(200, n => at(if n < 150 { 1000 * (n + 1) } else { 0 }, 0))
+  for n, pickup in pickups { trips.insert(Slot(n + 1), pickup, at(0, 0)) }
+  for n, pickup in pickups {
+    expect trips.near(pickup, at(0, 0)).has(Slot(n + 1))
+    trips.remove(Slot(n + 1))
+  }
+}

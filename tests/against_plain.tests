@@ -168,6 +168,38 @@ test "a rush from a few kitchens" {
   trial.finish()
 }
 
+// Each wave piles up orders that overflow their bucket, and cancels some to free those blocks. Then
+// it spreads out enough orders to double the cell index. At the end, each one's twin comes for it.
+test "piles come and go while the table grows" (seed: u8) {
+  var trial = Trial.new(Settings { capacity: 500, radius: 1000, hold: 1h })
+  var rng = random.new(seed), id = u64(0)
+  for wave, peak in [120, 230, 460] {
+    pile = 32 + rng.below(30)
+    for n in 0..pile {
+      trial.make(:add(short_trip(id, n, -5000 * (wave + 1))))
+      id += 1
+    }
+
+    for back in 1..=pile {
+      if rng.below(4) > 0 { trial.make(:cancel(id - u64(back))) }
+    }
+
+    while trial.real.size() < peak {
+      trial.make(:add(short_trip(id, rng.below(1_000_000), 3000 * Int(id))))
+      id += 1
+    }
+  }
+
+  for order in trial.inside.values() { trial.make(:add(Order { ..order, id: id + order.id })) }
+  expect trial.inside.is_empty()
+}
+
+// Such an order can only pair with its twin.
+fn short_trip(id: u64, x: Int, y: Int) -> Order {
+  pickup = Point { x: i32(x), y: i32(y) }
+  Order { id, pickup, dropoff: Point { ..pickup, x: pickup.x + 1 }, max_detour: 0 }
+}
+
 fn near(edit rng: random.Rng, center: Int, spread: Int) -> Point {
   Point {
     x: i32(center + rng.between(-spread, spread)),
