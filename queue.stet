@@ -1,5 +1,7 @@
 // The waiting orders, in a fixed array, linked from the longest wait to the shortest.
 
+part proofs/queue
+
 import ./routes { Order, Point }
 import ./slots { Block, Capacity, Slot, no_slot }
 
@@ -33,8 +35,11 @@ const unused = Entry {
 // This many entries take 1.5 MB.
 const large_size = 1 << 15
 
+// An order in the table, and the time that it was added with.
+pub spec data Waiting { order: Order, since: MonotonicTime }
+
 pub type Queue {
-  hold: Duration,
+  pub readonly hold: Duration,
   // The list is a ring through entry 0, whose `newer` is the oldest order and `older` the newest.
   entries: List<Entry>,
   // Among orders that arrived at the same time, this rises in the order they were pushed. It's only
@@ -44,9 +49,49 @@ pub type Queue {
   pub readonly size: Size,
   // When the oldest order's hold is over, or the distant future if there's none.
   pub readonly first_due: MonotonicTime,
+  // What the links stand for.
+  layout: ProofOnly<Layout>,
+}
+  claim @has_sizes()
+  claim @is_listed()
+  claim @is_linked()
+  claim @is_ranked()
+  claim @has_free_list()
+  claim @first_due
+    == if @size == 0 { MonotonicTime.distant_future() } else { @waiting()[0].since + @hold }
+
+// The orders, from the longest wait to the shortest.
+pub spec fn Queue.waiting(self) -> [Waiting] { @layout.waiting }
+
+// The slot of each of those.
+pub spec fn Queue.line(self) -> [Slot] { @layout.line }
+
+// Where a slot's order is among them, or a negative number if it has none.
+pub spec fn Queue.place(self, slot: Int) -> Int { @layout.places.get(slot) else -1 }
+
+pub spec fn Queue.has(self, slot: Int) -> Bool { @place(slot) >= 0 }
+
+pub spec fn Queue.capacity(self) -> Int { @entries.size - 1 }
+
+// The most orders that have ever waited at once, which is also the highest slot used so far.
+pub spec fn Queue.peak(self) -> Int { @size + @layout.free.size }
+
+// Whether all slots but one hold the orders that they did before, with the same blocks.
+pub spec fn Queue.keeps_others(self, before: Queue, changed: Int) -> Bool {
+  @capacity() == before.capacity() and @hold == before.hold and every slot: Slot {
+    if slot != changed {
+      @has(slot) == before.has(slot)
+        and if @has(slot) {
+          @order(slot) == before.order(slot) and @block(slot) == before.block(slot)
+        }
+    }
+  }
 }
 
 pub fn Queue.new(capacity: Capacity, hold: Duration) -> Queue {
+  claim result.size == 0 and result.peak() == 0
+  claim result.capacity() == capacity and result.hold == hold
+
   Queue {
     hold,
     entries: List.filled(capacity + 1, unused),
@@ -54,6 +99,7 @@ pub fn Queue.new(capacity: Capacity, hold: Duration) -> Queue {
     first_free: no_slot,
     size: 0,
     first_due: MonotonicTime.distant_future(),
+    layout: proof_only(Layout.empty(capacity)),
   }
 }
 
@@ -64,9 +110,17 @@ pub inline fn Queue.order(self, slot: Slot) -> Order {
 
 pub inline fn Queue.block(self, slot: Slot) -> Block { @entries[slot].block }
 
-pub inline fn Queue.set_block(edit self, slot: Slot, block: Block) { @entries[slot].block = block }
+pub inline fn Queue.set_block(edit self, slot: Slot, block: Block) {
+  proved require @has(slot)
+  claim identical(@layout, old @layout) and @size == old @size and @keeps_others(old self, slot)
+  claim @order(slot) == (old self).order(slot) and @block(slot) == block
+
+  @entries[slot].block = block
+}
 
 pub inline fn Queue.oldest(self) -> Slot? {
+  claim result == @line().first()
+
   slot = @entries[no_slot].newer
   if slot == no_slot { none } else { slot }
 }
@@ -86,10 +140,16 @@ pub inline fn Queue.prefetch_after(self, slot: Slot) { @prefetch(@entries[slot].
 
 // Most callers release what's due before they add, and then the first test is all that's needed.
 pub inline fn Queue.is_due(self, slot: Slot, now: MonotonicTime) -> Bool {
+  proved require @has(slot)
+  claim result == (now >= @waiting()[@place(slot)].since + @hold)
+
   now >= @first_due and now >= @entries[slot].arrived + @hold
 }
 
 pub inline fn Queue.has_waited_longer(self, slot: Slot, other: Slot) -> Bool {
+  proved require @has(slot), @has(other)
+  claim result == (@place(slot) < @place(other))
+
   (arrived, other_arrived) = (@entries[slot].arrived, @entries[other].arrived)
   arrived < other_arrived or (arrived == other_arrived and @ranks[slot] < @ranks[other])
 }
@@ -97,6 +157,26 @@ pub inline fn Queue.has_waited_longer(self, slot: Slot, other: Slot) -> Bool {
 // Stores an order and returns its slot, or returns none if the array is full. Slots are used in
 // order, and a new one is only taken when all those before it are in use.
 pub inline fn Queue.push(edit self, order: Order, arrived: MonotonicTime) -> Slot? {
+  claim never panics except [too_many_ties]
+  claim terminates
+  claim (result is none) == (old @size == @capacity())
+  claim if result is none { identical(self, old self) }
+  claim if result is some(slot) {
+    not (old self).has(slot)
+      and @has(slot)
+      and @order(slot) == order
+      and @keeps_others(old self, slot)
+      and joins(@waiting(), (old self).waiting(), @place(slot), Waiting { order, since: arrived })
+  }
+
+  claim if result is some(slot) {
+    @peak() == max((old self).peak(), slot)
+      and if slot > (old self).peak() {
+        slot == @size and every earlier in 1..slot { @has(earlier) }
+      }
+  }
+
+  spec was = @layout
   var slot = @first_free
   if slot != no_slot {
     @first_free = @entries[slot].newer
@@ -107,16 +187,22 @@ pub inline fn Queue.push(edit self, order: Order, arrived: MonotonicTime) -> Slo
   }
 
   var older = @entries[no_slot].older, newer = no_slot
+  spec var at = was.line.size
   if older == no_slot or @entries[older].arrived >= arrived {
     // Callers that read the clock and then wait for a lock can come slightly out of order.
     while older != no_slot and @entries[older].arrived > arrived {
+      invariant 0 <= at <= was.line.size, older == was.slot_at(at - 1), newer == was.slot_at(at)
+      invariant every i in at..was.line.size { was.waiting[i].since > arrived }
+      decreases at
+
       (older, newer) = (@entries[older].older, older)
+      spec at -= 1
     }
 
     if older == no_slot {
       @first_due = arrived + @hold
     } else if @entries[older].arrived == arrived {
-      @ranks[slot] = @ranks[older] + 1
+      @ranks[slot] = @ranks[older].checked_add(1) else too_many_ties()
     }
   }
 
@@ -125,16 +211,34 @@ pub inline fn Queue.push(edit self, order: Order, arrived: MonotonicTime) -> Slo
   @entries[older].newer = slot
   @entries[newer].older = slot
   @size += 1
+  @layout = proof_only(was.with_order(at, slot, Waiting { order, since: arrived }))
   slot
+}
+
+// Each tie raises the highest rank by one at most, so this takes 2^63 orders.
+fn too_many_ties() -> never { panic("a table sees fewer than 2^63 orders") }
+
+// Whether `after` is `before` with one more order at this place, which is behind all that came no
+// later than it did, and ahead of the rest.
+pub spec fn joins(after: [Waiting], before: [Waiting], at: Int, new: Waiting) -> Bool {
+  0 <= at <= before.size
+    and after == before[..at] + [new] + before[at..]
+    and every i, other in before { (i < at) == (other.since <= new.since) }
 }
 
 // Frees a slot that's in use.
 pub inline fn Queue.remove(edit self, slot: Slot) {
+  proved require @has(slot)
+  claim never panics
+  claim @waiting() == (old self).waiting().without((old self).place(slot))
+  claim not @has(slot) and @keeps_others(old self, slot) and @peak() == (old self).peak()
+
   Entry { older, newer, .. } = @entries[slot]
   @entries[older].newer = newer
   @entries[newer].older = older
   @entries[slot].newer = replace(edit @first_free, slot)
   @size -= 1
+  @layout = proof_only(@layout.without(slot))
   if older == no_slot {
     @first_due = if newer == no_slot {
       MonotonicTime.distant_future()

@@ -1,0 +1,108 @@
+// What the queue's links stand for, and the rules that tie them to it.
+
+part of queue
+
+spec type Layout {
+  waiting: List<Waiting>,
+  line: List<Slot>,
+  // The free slots, with the next one to be taken last.
+  free: List<Slot>,
+  // Each slot's index in `line`, or -1.
+  places: List<Int>,
+}
+
+spec fn Layout.empty(capacity: Int) -> Layout {
+  Layout { waiting: [], line: [], free: [], places: range_list(0, capacity + 1).map(_ => -1) }
+}
+
+// The ring is closed by `no_slot`, which is both before the line and after it.
+spec fn Layout.slot_at(self, at: Int) -> Slot { @line.get(at) else no_slot }
+
+spec fn Layout.with_order(self, at: Int, slot: Slot, new: Waiting) -> Layout {
+  require 0 <= at <= @line.size, at <= @waiting.size, slot < @places.size
+
+  Layout {
+    waiting: @waiting[..at] + [new] + @waiting[at..],
+    line: @line[..at] + [slot] + @line[at..],
+    free: @free[..max(@free.size - 1, 0)],
+    places: @places
+      .map(place => if place >= at { place + 1 } else { place })
+      .with_item_at(slot, at),
+  }
+}
+
+spec fn Layout.without(self, slot: Slot) -> Layout {
+  require slot < @places.size, 0 <= @places[slot] < min(@line.size, @waiting.size)
+
+  at = @places[slot]
+  Layout {
+    waiting: @waiting.without(at),
+    line: @line.without(at),
+    free: @free + [slot],
+    places: @places.map(place => if place > at { place - 1 } else { place }).with_item_at(slot, -1),
+  }
+}
+
+spec fn Entry.waiting(self) -> Waiting {
+  Entry { id, pickup, dropoff, max_detour, arrived, .. } = self
+  Waiting { order: Order { id, pickup, dropoff, max_detour }, since: arrived }
+}
+
+spec fn Queue.has_sizes(self) -> Bool {
+  @peak() <= @capacity() <= u32.max_value()
+    and @ranks.size == @entries.size
+    and @layout.places.size == @entries.size
+    and @line().size == @size
+    and @waiting().size == @size
+}
+
+// `line` and `places` undo each other, and `waiting` is what those slots hold.
+spec fn Queue.is_listed(self) -> Bool {
+  @has_sizes()
+    and (every at, slot in @line() { 1 <= slot <= @peak() and @layout.places[slot] == at })
+    and every slot, at in @layout.places {
+      if at >= 0 {
+        at < @size and @line()[at] == slot and @waiting()[at] == @entries[slot].waiting()
+      }
+    }
+}
+
+spec fn Queue.is_linked(self) -> Bool {
+  opaque
+  @has_sizes()
+    and @entries[no_slot].newer == @layout.slot_at(0)
+    and @entries[no_slot].older == @layout.slot_at(@size - 1)
+    and every slot, at in @layout.places {
+      if at >= 0 {
+        @entries[slot].older == @layout.slot_at(at - 1)
+          and @entries[slot].newer == @layout.slot_at(at + 1)
+      }
+    }
+}
+
+// The line is in order of time, and then of rank.
+spec fn Queue.is_ranked(self) -> Bool {
+  opaque
+  @has_sizes() and every a, a_at in @layout.places {
+    every b, b_at in @layout.places {
+      if 0 <= a_at < b_at {
+        @entries[a].arrived < @entries[b].arrived
+          or (@entries[a].arrived == @entries[b].arrived and @ranks[a] < @ranks[b])
+      }
+    }
+  }
+}
+
+spec fn Queue.has_free_list(self) -> Bool {
+  opaque
+  free = @layout.free
+  @has_sizes()
+    and @first_free == (free.last() else no_slot)
+    and free.all_distinct(slot => slot)
+    and (every at, slot in free {
+      1 <= slot <= @peak()
+        and not @has(slot)
+        and @entries[slot].newer == (free.get(at - 1) else no_slot)
+    })
+    and every slot in 1..@peak() + 1 { @has(slot) or free.has(Slot(slot)) }
+}
