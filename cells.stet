@@ -8,6 +8,8 @@
 // A bucket is one cache line of tags. A tag packs a trip's four ticks into 32 bits, so that two
 // vector instructions tell which trips of a bucket are near, without reading any of them.
 
+part proofs/keys
+
 import masks { Lane16, bitmask_x16, clear_first_set_bit, first_set_bit }
 import ./routes { Point }
 import ./slots { Block, Capacity, Slot, no_slot }
@@ -59,9 +61,13 @@ inline fn next_block(tags: Row) -> Block { tags[link] >> 1 }
 
 type Key { hash: u32, tag: u32 }
 
+// The ticks in a unit of distance, with a fraction.
+type Scale = Int where 0 <= it <= 2 * reach
+
+type Back = Int where 0 <= it <= reach
+
 pub type CellIndex {
-  // The ticks in a unit of distance, with a fraction.
-  scale: Int where 0 <= it <= 2 * reach,
+  scale: Scale,
   // A hash's top bits choose its bucket. With its low bits, trips whose tags are alike by chance
   // would tend to share a bucket too.
   hash_shift: Int where 0 < it < 32,
@@ -77,7 +83,7 @@ pub fn CellIndex.new(capacity: Capacity, radius: u32) -> CellIndex {
   bits = min(most_bits, first_bucket_bits)
   blocks = (1 << most_bits) + capacity / lanes
   CellIndex {
-    scale: 2 * reach / max(2 * Int(radius), 1),
+    scale: scale_for(radius),
     hash_shift: 32 - bits,
     tags: List.filled(blocks, [u32(0); 16]),
     slots: List.filled(blocks, [u32(0); 16]),
@@ -100,7 +106,7 @@ pub fn CellIndex.clear_and_double(edit self) {
 
 // Returns the block that now has the slot, which must not be in the index already.
 pub inline fn CellIndex.insert(edit self, slot: Slot, pickup: Point, dropoff: Point) -> Block {
-  Key { hash, tag } = @key(pickup, dropoff, 0)
+  Key { hash, tag } = key_of(pickup, dropoff, @scale, 0)
   var block = @bucket_of(hash), free = lanes_with(@tags[block], 0)
   if free == 0 {
     block = @overflow_with_room(block)
@@ -136,7 +142,7 @@ pub inline fn CellIndex.prefetch(self, block: Block) {
 // order. It also visits a few that don't, and visits a trip more than once if several of the probed
 // cell pairs share its bucket.
 pub inline fn CellIndex.each_near(self, pickup: Point, dropoff: Point, visit: fn(Slot)) {
-  corner = @key(pickup, dropoff, reach)
+  corner = key_of(pickup, dropoff, @scale, reach)
   high = corner.tag +% low_to_high
   buckets = @tags[..@buckets()]
 
@@ -227,11 +233,24 @@ inline fn CellIndex.bucket_of(self, hash: u32) -> Block { hash >> @hash_shift }
 
 inline fn CellIndex.buckets(self) -> Int { Int(@bucket_of(u32.max_value())) + 1 }
 
+fn scale_for(radius: u32) -> Scale {
+  claim result * radius <= reach
+
+  2 * reach / max(2 * Int(radius), 1)
+}
+
 // Returns the key of the place that's `back` ticks before this trip on every axis.
-inline fn CellIndex.key(self, pickup: Point, dropoff: Point, back: Int) -> Key {
+inline fn key_of(pickup: Point, dropoff: Point, scale: Scale, back: Back) -> Key {
+  claim never panics
+  claim result.tag & 1 == 1
+
   // As a loop over the axes, this becomes vector code that takes several times as long to answer.
-  (a, b) = @ticks(pickup, back)
-  (c, d) = @ticks(dropoff, back)
+  (a, b) = ticks(pickup, scale, back)
+  (c, d) = ticks(dropoff, scale, back)
+  pack(a, b, c, d)
+}
+
+inline fn pack(a: Int, b: Int, c: Int, d: Int) -> Key {
   Key {
     hash: hash_of(a, 0) +% hash_of(b, 1) +% (hash_of(c, 2) +% hash_of(d, 3)),
     tag: 1 +% tag_of(a, 0) +% tag_of(b, 1) +% (tag_of(c, 2) +% tag_of(d, 3)),
@@ -242,8 +261,8 @@ inline fn hash_of(tick: Int, axis: Axis) -> u32 { u32.wrap(tick >> cell_bits) *%
 
 inline fn tag_of(tick: Int, axis: Axis) -> u32 { u32.wrap(tick) <<% (8 * axis + 1) }
 
-inline fn CellIndex.ticks(self, at: Point, back: Int) -> (Int, Int) {
-  (x, y) = (Int(at.x) * @scale - back, Int(at.y) * @scale)
+inline fn ticks(at: Point, scale: Scale, back: Back) -> (Int, Int) {
+  (x, y) = (Int(at.x) * scale - back, Int(at.y) * scale)
   ((x + y) >> fraction_bits, (x - y) >> fraction_bits)
 }
 
