@@ -8,7 +8,7 @@
 // A bucket is one cache line of tags. A tag packs a trip's four ticks into 32 bits, so that two
 // vector instructions tell which trips of a bucket are near, without reading any of them.
 
-part proofs/keys
+part proofs/cells, proofs/keys
 
 import masks { Lane16, bitmask_x16, clear_first_set_bit, first_set_bit }
 import ./routes { Point }
@@ -76,9 +76,34 @@ pub type CellIndex {
   // Overflow blocks are taken from a list of those that were freed, and then in order.
   first_free: Block,
   first_unused: Block,
+  // What the blocks stand for.
+  layout: ProofOnly<Layout>,
+}
+
+pub spec data Trip { pickup: Point, dropoff: Point, block: Block }
+
+// The trip that's filed under a slot, if there is one.
+pub spec fn CellIndex.trip(self, slot: Int) -> Trip? { @layout.trips.get(slot) else none }
+
+pub spec fn CellIndex.capacity(self) -> Int { @layout.trips.size - 1 }
+
+pub spec fn CellIndex.radius(self) -> u32 { @layout.radius }
+
+// Each trip is in one lane of its bucket's chain, and the lanes hold nothing else.
+pub spec fn CellIndex.is_valid(self) -> Bool {
+  opaque
+  @is_valid_except(no_block)
+}
+
+pub spec fn CellIndex.is_shaped_like(self, other: CellIndex) -> Bool {
+  @capacity() == other.capacity() and @radius() == other.radius() and @room() == other.room()
 }
 
 pub fn CellIndex.new(capacity: Capacity, radius: u32) -> CellIndex {
+  claim never panics
+  claim result.is_valid() and result.capacity() == capacity and result.radius() == radius
+  claim every slot: Slot { result.trip(slot) is none }
+
   most_bits = max(u64((capacity - 1) / trips_per_bucket).bit_width(), 1)
   bits = min(most_bits, first_bucket_bits)
   blocks = (1 << most_bits) + capacity / lanes
@@ -89,23 +114,37 @@ pub fn CellIndex.new(capacity: Capacity, radius: u32) -> CellIndex {
     slots: List.filled(blocks, [u32(0); 16]),
     first_free: no_block,
     first_unused: Block(1 << bits),
+    layout: proof_only(Layout.empty(capacity, radius, most_bits, 1 << bits)),
   }
 }
 
 // How many trips the index is meant to hold at its present size.
 pub fn CellIndex.room(self) -> Int { @buckets() * trips_per_bucket }
 
-// Forgets every trip, and doubles the room. The room must be less than the capacity.
+// Forgets every trip, and doubles the room.
 pub fn CellIndex.clear_and_double(edit self) {
+  proved require @is_valid(), @room() < @capacity()
+  claim never panics
+  claim @is_valid() and @capacity() == (old self).capacity() and @radius() == (old self).radius()
+  claim @room() == 2 * (old self).room()
+  claim every slot: Slot { @trip(slot) is none }
+
   @tags[..@first_unused].fill([u32(0); 16])
   @slots[..@first_unused].fill([u32(0); 16])
   @hash_shift -= 1
   @first_free = no_block
   @first_unused = Block(@buckets())
+  @layout = proof_only(Layout.empty(@capacity(), @radius(), @layout.most_bits, @buckets()))
 }
 
-// Returns the block that now has the slot, which must not be in the index already.
+// Returns the block that now has the slot.
 pub inline fn CellIndex.insert(edit self, slot: Slot, pickup: Point, dropoff: Point) -> Block {
+  proved require @is_valid(), 1 <= slot <= @capacity(), @trip(slot) is none
+  claim never panics
+  claim @is_valid() and @is_shaped_like(old self)
+  claim @trip(slot) == Trip { pickup, dropoff, block: result }
+  claim every other: Slot { other == slot or @trip(other) == (old self).trip(other) }
+
   Key { hash, tag } = key_of(pickup, dropoff, @scale, 0)
   var block = @bucket_of(hash), free = lanes_with(@tags[block], 0)
   if free == 0 {
@@ -114,22 +153,65 @@ pub inline fn CellIndex.insert(edit self, slot: Slot, pickup: Point, dropoff: Po
   }
 
   lane = first_set_bit(free)
+  spec before = self
+  prove @is_valid_except(block) and @is_in_chain(block, @bucket_of(hash))
+  prove 0 <= lane < lanes and @tags[block][lane] == 0
   @tags[block][lane] = tag
   @slots[block][lane] = slot
+  @layout =
+    proof_only(@layout.with_trip(slot, Trip { pickup, dropoff, block }, lane, Key { hash, tag }))
+  prove @has_sizes()
+  prove @has_chains()
+  prove @has_trips()
+  prove @has_keys()
+  prove @is_packed(no_block)
   block
 }
 
 // Takes a slot out of its block. If another slot moves to that block to fill the gap, it's
 // returned.
 pub inline fn CellIndex.remove(edit self, slot: Slot, block: Block) -> Slot? {
+  proved require @is_valid(), @trip(slot)?.block == block
+  claim never panics
+  claim terminates
+  claim @is_valid() and @is_shaped_like(old self) and @has_removed(old self, slot, block, result)
+
   lane = first_set_bit(lanes_with(@slots[block], slot))
+  prove lane == @layout.lanes[slot]
   if block >= @buckets() or next_block(@tags[block]) != no_block {
     return @remove_from_chain(block, lane)
   }
 
+  prove block < @layout.buckets and @height(block) == 0
+  spec before = self
   @tags[block][lane] = 0
   @slots[block][lane] = no_slot
+  @layout = proof_only(@layout.without(slot))
+  prove @has_sizes()
+  prove @has_chains()
+  prove @has_trips()
+  prove @has_keys()
+  prove every other in 0..@tags.size { other == block or @tags[other] == before.tags[other] }
+  prove @is_packed(no_block)
   none
+}
+
+// Whether just this slot's trip has gone, and the rest are where they were, but for one that has
+// moved to its block.
+pub spec fn CellIndex.has_removed(
+  self,
+  before: CellIndex,
+  slot: Slot,
+  block: Block,
+  moved: Slot?,
+) -> Bool {
+  @trip(slot) is none
+    and (if moved is some(other) {
+      before.trip(other) is some(trip) and @trip(other) == Trip { ..trip, block }
+    })
+    and every other: Slot {
+      other == slot or other == moved or @trip(other) == before.trip(other)
+    }
 }
 
 // Starts to load what `remove` will read.
@@ -184,6 +266,12 @@ pub inline fn CellIndex.each_near(self, pickup: Point, dropoff: Point, visit: fn
 }
 
 inline fn lanes_with(row: Row, value: u32) -> u64 {
+  claim every lane in 0..64 {
+    has_bit(result, lane) == (lane < lanes and row[lane] == value)
+  }
+
+  claim (result == 0) == every lane in 0..lanes { row[lane] != value }
+
   u64(bitmask_x16(lane => row[lane] == value)) & trip_lanes
 }
 
@@ -193,11 +281,20 @@ inline fn is_near(tags: Row, lane: Lane16, high: u32) -> Bool {
 
 // Returns the block after a full bucket, and first adds a new one there if that has no free lane.
 fn CellIndex.overflow_with_room(edit self, bucket: Block) -> Block {
+  proved require @is_valid(), bucket < @layout.buckets, is_full(@tags[bucket])
+  claim never panics
+  claim @is_valid_except(result)
+    and @is_shaped_like(old self)
+    and @layout.trips == old @layout.trips
+  claim @hash_shift == old @hash_shift and @scale == old @scale
+  claim @is_in_chain(result, bucket) and not is_full(@tags[result])
+
   next = next_block(@tags[bucket])
   if next != no_block and lanes_with(@tags[next], 0) != 0 { return next }
 
   var block = @first_free
   if block == no_block {
+    proof has_a_spare_block(self, bucket)
     block = @first_unused
     @first_unused += 1
   } else {
@@ -206,27 +303,97 @@ fn CellIndex.overflow_with_room(edit self, bucket: Block) -> Block {
 
   @tags[block][link] = replace(edit @tags[bucket][link], link_to(block))
   @slots[block][link] = bucket
+  @layout = proof_only(@layout.with_overflow(bucket, block))
+  prove @has_sizes()
+  prove @has_chains()
+  prove @has_trips()
+  prove @has_keys()
+  prove @is_packed(block)
   block
 }
 
 // Fills the gap with a trip from the one block of the chain that needn't be full.
 fn CellIndex.remove_from_chain(edit self, block: Block, lane: Int) -> Slot? {
+  proved require @is_valid(), block < @slots.size, 0 <= lane < lanes, @slots[block][lane] != no_slot
+  proved require block >= @layout.buckets or @next(block) != no_block
+  claim never panics
+  claim terminates
+  claim @is_valid() and @is_shaped_like(old self)
+  claim @has_removed(old self, old @slots[block][lane], block, result)
+
   bucket = if block < @buckets() { block } else { @slots[block][link] }
   donor = next_block(@tags[bucket])
-  used = ~lanes_with(@tags[donor], 0) & trip_lanes
+  prove @is_in_chain(block, bucket) and @is_in_chain(donor, bucket) and donor >= @layout.buckets
+  used = used_lanes(@tags[donor])
   from = first_set_bit(used)
+  prove from < lanes and @tags[donor][from] != 0
   moved = @slots[donor][from]
+  @move_trip(donor, from, block, lane)
+
+  prove every k in 0..lanes {
+    has_bit(clear_first_set_bit(used), k) == (@tags[donor][k] != 0)
+  }
+
+  prove (clear_first_set_bit(used) == 0) == is_empty(@tags[donor])
+  if clear_first_set_bit(used) == 0 { @free_overflow(bucket, donor) }
+  if block == donor { none } else { moved }
+}
+
+inline fn used_lanes(tags: Row) -> u64 {
+  claim every lane in 0..64 { has_bit(result, lane) == (lane < lanes and tags[lane] != 0) }
+
+  ~lanes_with(tags, 0) & trip_lanes
+}
+
+// Moves a trip from the block after a bucket, over another trip of that chain.
+inline fn CellIndex.move_trip(edit self, donor: Block, from: Int, block: Block, lane: Int) {
+  proved require @is_valid(), donor != no_block, 0 <= from < lanes, 0 <= lane < lanes
+  proved require @is_in_chain(block, @owner(block)), donor == @next(@owner(block))
+  proved require @tags[donor][from] != 0, @slots[block][lane] != no_slot
+  claim never panics
+  claim @is_valid_except(donor) and @is_shaped_like(old self) and @hash_shift == old @hash_shift
+  claim @has_removed(
+    old self,
+    old @slots[block][lane],
+    block,
+    if block == donor { none } else { old @slots[donor][from] },
+  )
+  claim every k in 0..lanes {
+    (@tags[donor][k] != 0) == (k != from and old @tags[donor][k] != 0)
+  }
+
+  claim @next((old self).owner(block)) == donor
+
+  spec gone = @slots[block][lane]
+  moved = @slots[donor][from]
+  prove @trip(moved)?.block == donor and @trip(gone)?.block == block
   @tags[block][lane] = @tags[donor][from]
   @slots[block][lane] = moved
   @tags[donor][from] = 0
   @slots[donor][from] = no_slot
+  @layout = proof_only(@layout.with_move(moved, block, lane).without(gone))
+  prove @has_sizes()
+  prove @has_chains()
+  prove @has_trips()
+  prove @has_keys()
+  prove @is_packed(donor)
+}
 
-  if clear_first_set_bit(used) == 0 {
-    @tags[bucket][link] = replace(edit @tags[donor][link], link_to(@first_free))
-    @first_free = donor
-  }
+// Moves the empty block that follows a bucket to the list of free ones.
+inline fn CellIndex.free_overflow(edit self, bucket: Block, block: Block) {
+  proved require @is_valid_except(block), bucket < @layout.buckets
+  proved require block != no_block, block == @next(bucket), is_empty(@tags[block])
+  claim never panics
+  claim @is_valid() and @is_shaped_like(old self) and @layout.trips == old @layout.trips
 
-  if block == donor { none } else { moved }
+  @layout = proof_only(@layout.with_free(bucket, block, @first_free))
+  @tags[bucket][link] = replace(edit @tags[block][link], link_to(@first_free))
+  @first_free = block
+  prove @has_sizes()
+  prove @has_chains()
+  prove @has_trips()
+  prove @has_keys()
+  prove @is_packed(no_block)
 }
 
 inline fn CellIndex.bucket_of(self, hash: u32) -> Block { hash >> @hash_shift }
