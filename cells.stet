@@ -8,7 +8,7 @@
 // A bucket is one cache line of tags. A tag packs a trip's four ticks into 32 bits, so that two
 // vector instructions tell which trips of a bucket are near, without reading any of them.
 
-part proofs/cells, proofs/keys
+part proofs/cells, proofs/keys, proofs/search
 
 import masks { Lane16, bitmask_x16, clear_first_set_bit, first_set_bit }
 import ./routes { Point }
@@ -81,6 +81,10 @@ pub type CellIndex {
 }
 
 pub spec data Trip { pickup: Point, dropoff: Point, block: Block }
+
+pub spec fn Trip.is_within(self, radius: u32, pickup: Point, dropoff: Point) -> Bool {
+  routes.blocks(@pickup, pickup) <= radius and routes.blocks(@dropoff, dropoff) <= radius
+}
 
 // The trip that's filed under a slot, if there is one.
 pub spec fn CellIndex.trip(self, slot: Int) -> Trip? { @layout.trips.get(slot) else none }
@@ -223,46 +227,185 @@ pub inline fn CellIndex.prefetch(self, block: Block) {
 // Visits every trip that both starts and ends within the radius of this one, in no particular
 // order. It also visits a few that don't, and visits a trip more than once if several of the probed
 // cell pairs share its bucket.
-pub inline fn CellIndex.each_near(self, pickup: Point, dropoff: Point, visit: fn(Slot)) {
+pub inline fn CellIndex.each_near(
+  self,
+  pickup: Point,
+  dropoff: Point,
+  visit: fn(Slot),
+) -> ProofOnly<List<Slot>> {
+  proved require @is_valid()
+  claim every slot: Slot {
+    if @trip(slot) is some(trip) and trip.is_within(@radius(), pickup, dropoff) { result.has(slot) }
+  }
+
   corner = key_of(pickup, dropoff, @scale, reach)
   high = corner.tag +% low_to_high
-  buckets = @tags[..@buckets()]
-
-  // For each lane, this has a bit for each probe that found a near trip there.
-  var found = [u32(0); 16]
-  for probe in 0..16 {
-    row = buckets[@bucket_of(corner.hash +% neighbors[probe])]
-    for lane in 0..16 {
-      found[lane] |= if is_near(row, lane, high) { u32(1) << probe } else { 0 }
-    }
-  }
+  prove @has_sizes() and @buckets() == @layout.buckets and high & 1 == 1
+  var found = @probe(corner)
+  spec hits = found
+  spec var visited = List<Slot>()
 
   // One loop takes all the bits, since the end of each loop is a branch that can't be predicted.
   hit_lanes = u64(bitmask_x16(lane => found[lane] != 0))
   var busy = hit_lanes & trip_lanes
+  prove every lane in 0..64 { has_bit(hit_lanes, lane) == (lane < 16 and found[lane] != 0) }
   while busy != 0 {
+    invariant every lane in 0..64 { has_bit(busy, lane) == (lane < lanes and found[lane] != 0) }
+    invariant every lane in 0..lanes {
+      every probe in 0..64 {
+        if has_bit(found[lane], probe) { has_bit(hits[lane], probe) }
+      }
+    }
+
+    invariant every lane in 0..lanes {
+      every probe in 0..16 {
+        if has_bit(hits[lane], probe) {
+          has_bit(found[lane], probe) or visited.has(@slots[@probed(corner, probe)][lane])
+        }
+      }
+    }
+
+    decreases found.sum()
+
     lane = first_set_bit(busy)
     probes = u64(found[lane])
     rest = clear_first_set_bit(probes)
     found[lane] = u32(rest)
+    prove busy & (busy - 1) == clear_first_set_bit(busy)
     busy &= busy - u64(rest == 0)
-    visit(@slots[@bucket_of(corner.hash +% neighbors[first_set_bit(probes)])][lane])
+    prove first_set_bit(probes) < 16 and has_bit(hits[lane], first_set_bit(probes))
+    slot = @slots[@probed(corner, first_set_bit(probes))][lane]
+    prove @trip(slot) is not none by {
+      near_lane_has_a_trip(self, @probed(corner, first_set_bit(probes)), lane, high)
+    }
+
+    visit(slot)
+    spec visited = visited + [slot]
   }
 
-  if hit_lanes >> link == 0 { return }
-  for stride in neighbors {
-    var block = next_block(buckets[@bucket_of(corner.hash +% stride)])
+  prove every probe in 0..16 { @has_seen(visited, @probed(corner, probe), high) }
+  if hit_lanes >> link == 0 {
+    prove every probe in 0..16 { @tags[@probed(corner, probe)][link] % 2 == 0 } by {
+      prove not has_bit(hits[link], probe)
+      prove not is_near(@tags[@probed(corner, probe)], link, high)
+    }
+
+    prove every probe in 0..16 { @has_seen_chain(visited, @probed(corner, probe), 0, high) } by {
+      starts_a_chain(self, @probed(corner, probe))
+    }
+
+    proof misses_nothing(self, visited, pickup, dropoff)
+    return proof_only(visited)
+  }
+
+  for probe in 0..16 {
+    invariant every other in 0..16 { @has_seen(visited, @probed(corner, other), high) }
+    invariant every done in 0..probe { @has_seen_chain(visited, @probed(corner, done), 0, high) }
+
+    bucket = @probed(corner, probe)
+    spec start = visited
+    spec var left = @height(bucket)
+    var block = next_block(@tags[bucket])
+    proof starts_a_chain(self, bucket)
+    proof follows_a_link(self, bucket, bucket)
     while block != no_block {
+      invariant every slot in start { visited.has(slot) }
+      invariant if block == no_block {
+        left == 0
+      } else {
+        @is_in_chain(block, bucket) and left == @height(block) + 1 and left > 0
+      }
+
+      invariant @has_seen_chain(visited, bucket, left, high)
+      decreases left
+
       row = @tags[block]
-      var near = u64(bitmask_x16(lane => is_near(row, lane, high))) & trip_lanes
+      spec earlier = visited
+      var near = near_lanes(row, high)
       while near != 0 {
-        visit(@slots[block][first_set_bit(near)])
+        invariant every slot in earlier { visited.has(slot) }
+        invariant every lane in 0..64 {
+          if has_bit(near, lane) { lane < lanes and is_near(row, lane, high) }
+        }
+
+        invariant every lane in 0..lanes {
+          if is_near(row, lane, high) { has_bit(near, lane) or visited.has(@slots[block][lane]) }
+        }
+
+        decreases near
+
+        slot = @slots[block][first_set_bit(near)]
+        prove @trip(slot) is not none by {
+          near_lane_has_a_trip(self, block, first_set_bit(near), high)
+        }
+
+        visit(slot)
+        spec visited = visited + [slot]
         near = clear_first_set_bit(near)
       }
 
+      proof follows_a_link(self, bucket, block)
       block = next_block(row)
+      spec left -= 1
     }
   }
+
+  proof misses_nothing(self, visited, pickup, dropoff)
+  proof_only(visited)
+}
+
+// For each lane, the result has a bit for each probe that found a near trip there.
+inline fn CellIndex.probe(self, corner: Key) -> [u32; 16] {
+  proved require @has_sizes()
+  claim never panics
+  claim every lane in 0..16 {
+    every probe in 0..64 {
+      has_bit(result[lane], probe)
+        == (probe < 16 and is_near(@tags[@probed(corner, probe)], lane, corner.tag +% low_to_high))
+    }
+  }
+
+  high = corner.tag +% low_to_high
+  buckets = @tags[..@buckets()]
+  var found = [u32(0); 16]
+  for probe in 0..16 {
+    invariant every lane in 0..16 {
+      every bit in 0..64 {
+        has_bit(found[lane], bit)
+          == (bit < probe and is_near(@tags[@probed(corner, bit)], lane, high))
+      }
+    }
+
+    row = buckets[@probed(corner, probe)]
+    spec before = found
+    for lane in 0..16 {
+      invariant every other in lane..16 { found[other] == before[other] }
+      invariant every done in 0..lane {
+        every bit in 0..64 {
+          has_bit(found[done], bit)
+            == (has_bit(before[done], bit) or (bit == probe and is_near(row, done, high)))
+        }
+      }
+
+      found[lane] |= if is_near(row, lane, high) { u32(1) << probe } else { 0 }
+    }
+  }
+
+  found
+}
+
+inline fn CellIndex.probed(self, corner: Key, probe: Lane16) -> Block {
+  claim result < @buckets()
+
+  @bucket_of(corner.hash +% neighbors[probe])
+}
+
+inline fn near_lanes(tags: Row, high: u32) -> u64 {
+  claim every lane in 0..64 {
+    has_bit(result, lane) == (lane < lanes and is_near(tags, lane, high))
+  }
+
+  u64(bitmask_x16(lane => is_near(tags, lane, high))) & trip_lanes
 }
 
 inline fn lanes_with(row: Row, value: u32) -> u64 {

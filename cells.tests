@@ -30,7 +30,7 @@ fn Trips.remove(edit self, slot: Slot) {
 
 fn Trips.visited(self, pickup: Point, dropoff: Point) -> Set<Slot> {
   var found = Set<Slot>()
-  @index.each_near(pickup, dropoff, slot => { found.add(slot) })
+  _ = @index.each_near(pickup, dropoff, slot => { found.add(slot) })
   found
 }
 

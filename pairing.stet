@@ -6,10 +6,12 @@
 
 pub module
 
-import ./cells { CellIndex }
+part proofs/table
+
+import ./cells { CellIndex, Trip }
 import ./ids { IdIndex }
-import ./queue { Queue }
-import ./routes { Offer, best_offer, pair_up }
+import ./queue { Queue, joins }
+import ./routes { Offer, are_near, best_offer, best_saving, pair_up }
 import ./slots { Slot, no_slot }
 
 pub type Point = routes.Point
@@ -19,6 +21,7 @@ pub type Unloading = routes.Unloading
 pub type Stop = routes.Stop
 pub type Action = routes.Action
 pub type Capacity = slots.Capacity
+pub type Waiting = queue.Waiting
 
 pub type Hold = Duration where it >= 0s
 
@@ -54,8 +57,48 @@ pub unique type Table {
   cells: CellIndex,
   ids: IdIndex,
 }
+  // No id is in the table twice, and its orders are in order of time.
+  claim @waiting().all_distinct(entry => entry.order.id)
+  claim every later in 0..@waiting().size {
+    every earlier in 0..later { @waiting()[earlier].since <= @waiting()[later].since }
+  }
+  claim @fits_settings()
+  claim has_every_id(@ids, @queue)
+  claim has_trips_below(@cells, @queue, @settings.capacity + 1)
+  claim every pub method { @settings == old @settings }
+
+// The orders in the table, from the longest wait to the shortest. The claims of each call say just
+// what it does to this list, so an order is here from when it's held until one call hands it back.
+pub spec fn Table.waiting(self) -> [Waiting] { @queue.waiting() }
+
+pub spec fn Table.due_time(self, entry: Waiting) -> MonotonicTime { entry.since + @settings.hold }
+
+// What a new order would save with a waiting one, or 0 if they can't pair.
+pub spec fn Table.saving(self, entry: Waiting, order: Order, now: MonotonicTime) -> Int {
+  if now < @due_time(entry) { best_saving(entry.order, order, @settings.radius) } else { 0 }
+}
+
+// Whether the order at this place saves the most, and more than any that has waited longer.
+pub spec fn Table.is_best_partner(self, at: Int, order: Order, now: MonotonicTime) -> Bool {
+  require 0 <= at < @waiting().size
+
+  most = @saving(@waiting()[at], order, now)
+  most > 0 and every other, entry in @waiting() {
+    if other < at { @saving(entry, order, now) < most } else { @saving(entry, order, now) <= most }
+  }
+}
+
+pub spec fn Table.has_no_partner(self, order: Order, now: MonotonicTime) -> Bool {
+  every entry in @waiting() { @saving(entry, order, now) == 0 }
+}
+
+pub spec fn is_pair_of(pair: Pairing, a: Order, b: Order) -> Bool {
+  (pair.first == a and pair.second == b) or (pair.first == b and pair.second == a)
+}
 
 pub fn Table.new(settings: Settings) -> Table {
+  claim result.waiting().is_empty() and result.settings == settings
+
   Table {
     settings,
     queue: Queue.new(settings.capacity, settings.hold),
@@ -65,24 +108,53 @@ pub fn Table.new(settings: Settings) -> Table {
 }
 
 // The number of orders in the table, including any that are due but haven't been released.
-pub fn Table.size(self) -> Size { @queue.size }
+pub fn Table.size(self) -> Size {
+  claim result == @waiting().size
+
+  @queue.size
+}
 
 // Returns the order with this id, if it's in the table.
-pub fn Table.get(self, id: u64) -> Order? { @queue.order(try @find(id)) }
+pub fn Table.get(self, id: u64) -> Order? {
+  claim never panics
+  claim terminates
+  claim if result is some(order) {
+    order.id == id and any entry in @waiting() { entry.order == order }
+  } else {
+    every entry in @waiting() { entry.order.id != id }
+  }
+
+  @queue.order(try @find(id))
+}
 
 // Pairs the order with the waiting one that saves the most distance, or else holds it. A tie goes
 // to the longest wait. An order whose hold is over is no longer a partner.
 pub simd fn Table.add(edit self, order: Order, now: MonotonicTime) -> Outcome fails AlreadyWaiting {
+  spec before = old self
+
   claim never allocates
-  claim fails == ((old self).find(order.id) is not none)
+  claim never panics except [queue.too_many_ties]
+  claim terminates
+  claim fails == any entry in before.waiting() { entry.order.id == order.id }
   claim if fails { identical(self, old self) }
   claim if succeeds {
     match result {
-      :paired(pair) => (pair.first == order or pair.second == order) and @size() == old @size() - 1
-      :held => @get(order.id) == order and @size() == old @size() + 1
-      :alone => identical(self, old self)
+      :paired(pair) => any at, partner in before.waiting() {
+        before.is_best_partner(at, order, now)
+          and is_pair_of(pair, partner.order, order)
+          and pair.saving == before.saving(partner, order, now)
+          and @waiting() == before.waiting().without(at)
+      }
+      :held => before.has_no_partner(order, now) and any at in 0..@waiting().size {
+        joins(@waiting(), before.waiting(), at, Waiting { order, since: now })
+      }
+      :alone => before.has_no_partner(order, now)
+        and @size() == @settings.capacity
+        and identical(self, old self)
     }
   }
+
+  claim if succeeds and result is :held { @get(order.id) == order }
 
   // The search changes nothing, and has the longest waits for memory, so it goes first.
   (partner, offer) = @best_partner(order, now)
@@ -91,8 +163,8 @@ pub simd fn Table.add(edit self, order: Order, now: MonotonicTime) -> Outcome fa
 
   slot = @queue.push(order, now) else return :alone
   @ids.insert(slot, order.id)
-  if slot > @cells.room() { @grow_cells(slot) }
-  @index_trip(slot, order)
+  if slot > @cells.room() { grow_cells(edit @cells, edit @queue, slot) }
+  index_trip(edit @cells, edit @queue, slot, order)
   :held
 }
 
@@ -100,8 +172,16 @@ pub simd fn Table.add(edit self, order: Order, now: MonotonicTime) -> Outcome fa
 // left.
 pub simd fn Table.cancel(edit self, id: u64) -> Order? {
   claim never allocates
+  claim never panics
+  claim terminates
   claim result == (old self).get(id)
-  claim if result is none { identical(self, old self) } else { @size() == old @size() - 1 }
+  claim if result is some(order) {
+    any at, entry in (old self).waiting() {
+      entry.order == order and @waiting() == (old self).waiting().without(at)
+    }
+  } else {
+    identical(self, old self)
+  }
 
   @remove(try @find(id))
 }
@@ -109,8 +189,17 @@ pub simd fn Table.cancel(edit self, id: u64) -> Order? {
 // Takes out the order that has waited longest, if its hold is over. Call it until it returns none.
 pub inline fn Table.release_due(edit self, now: MonotonicTime) -> Order? {
   claim never allocates
+  claim never panics
+  claim terminates
   claim (result is not none) == ((old self).next_due() is some(due) and due <= now)
-  claim if result is none { identical(self, old self) } else { @size() == old @size() - 1 }
+  claim if result is none { identical(self, old self) } else { @has_released(old self, result) }
+
+  // No order goes early, and none that's due is stuck behind another.
+  claim if result is none {
+    every entry in @waiting() { now < @due_time(entry) }
+  } else {
+    @due_time((old self).waiting()[0]) <= now
+  }
 
   if now < @queue.first_due { none } else { @release_oldest() }
 }
@@ -118,7 +207,10 @@ pub inline fn Table.release_due(edit self, now: MonotonicTime) -> Order? {
 // Takes out the order that has waited longest, even if it isn't due, as when shutting down.
 pub simd fn Table.release_oldest(edit self) -> Order? {
   claim never allocates
-  claim if result is none { identical(self, old self) } else { @size() == old @size() - 1 }
+  claim never panics
+  claim terminates
+  claim (result is none) == (old self).waiting().is_empty()
+  claim if result is none { identical(self, old self) } else { @has_released(old self, result) }
 
   order = @remove(try @queue.oldest())
 
@@ -131,19 +223,52 @@ pub simd fn Table.release_oldest(edit self) -> Order? {
   order
 }
 
+// Whether this is the order that had waited longest, and it's the only one to have gone.
+pub spec fn Table.has_released(self, before: Table, order: Order?) -> Bool {
+  before.waiting().first() is some(oldest)
+    and oldest.order == order
+    and @waiting() == before.waiting()[1..]
+}
+
 // When `release_due` will next have an order, or none if the table is empty.
 pub fn Table.next_due(self) -> MonotonicTime? {
+  claim never panics
+  claim result == if @waiting().first() is some(oldest) { @due_time(oldest) } else { none }
+
   if @queue.oldest() is none { none } else { @queue.first_due }
 }
 
-inline fn Table.find(self, id: u64) -> Slot? { @ids.find(id, slot => @queue.order(slot).id) }
+inline fn Table.find(self, id: u64) -> Slot? {
+  claim never panics
+  claim terminates
+  claim if result is some(slot) {
+    @queue.has(slot) and @queue.order(slot).id == id
+  } else {
+    every entry in @waiting() { entry.order.id != id }
+  }
+
+  @ids.find(id, slot => @queue.order(slot).id)
+}
 
 // If there's no partner, the offer saves nothing.
 inline fn Table.best_partner(self, order: Order, now: MonotonicTime) -> (Slot, Offer) {
-  claim if result.1.saving() > 0 { result.1.is_route_for(@queue.order(result.0), order) }
+  claim never panics
+  claim terminates
+  claim @is_offer_of(result.0, result.1, order, now)
+  claim if result.1.saving() > 0 {
+    @is_best_partner(@queue.place(result.0), order, now)
+  } else {
+    @has_no_partner(order, now)
+  }
 
   var partner = no_slot, best = Offer.apart()
-  @cells.each_near(order.pickup, order.dropoff, slot => {
+  spec var seen = List<Slot>()
+  _visited = @cells.each_near(order.pickup, order.dropoff, slot => {
+    invariant @is_offer_of(partner, best, order, now)
+    invariant every other in seen { @is_no_better(other, partner, best, order, now) }
+
+    spec seen = seen + [slot]
+    prove @queue.has(slot)
     @queue.prefetch(slot)
     if @queue.is_due(slot, now) { return }
 
@@ -157,25 +282,62 @@ inline fn Table.best_partner(self, order: Order, now: MonotonicTime) -> (Slot, O
     best = if is_better { offer } else { best }
   })
 
+  prove _visited == seen
+  proof best_seen_is_best(self, seen, partner, best, order, now)
   (partner, best)
 }
 
 // Orders on one route normally pair off. Those that go nowhere never do, so if an app gave many of
 // them one placeholder address, every search near it would have to step through them all.
-inline fn Table.index_trip(edit self, slot: Slot, order: Order) {
+inline fn index_trip(edit cells: CellIndex, edit queue: Queue, slot: Slot, order: Order) {
+  proved require cells.is_valid(), cells.capacity() == queue.capacity(), cells.trip(slot) is none
+  proved require queue.has(slot), queue.order(slot) == order
+  claim never panics
+  claim cells.is_valid() and cells.is_shaped_like(old cells) and queue.has_same_orders(old queue)
+  claim cells.trip(slot) == trip_in(queue, slot)
+  claim every other: Slot {
+    if other != slot {
+      cells.trip(other) == (old cells).trip(other)
+        and trip_in(queue, other) == trip_in(old queue, other)
+    }
+  }
+
   if not order.goes_nowhere() {
-    @queue.set_block(slot, @cells.insert(slot, order.pickup, order.dropoff))
+    queue.set_block(slot, cells.insert(slot, order.pickup, order.dropoff))
   }
 }
 
-// The queue has just used this slot for the first time, so every slot before it holds an order.
-simd fn Table.grow_cells(edit self, newest: Slot) {
-  @cells.clear_and_double()
-  for slot in 1..newest { @index_trip(Slot(slot), @queue.order(Slot(slot))) }
+// Doubles the cell index, and files the orders that were there before the newest one.
+simd fn grow_cells(edit cells: CellIndex, edit queue: Queue, newest: Slot) {
+  proved require cells.is_valid(), cells.capacity() == queue.capacity()
+  proved require cells.room() < newest <= queue.capacity(),
+    every slot in 1..newest { queue.has(slot) }
+  claim never panics
+  claim terminates
+  claim cells.is_valid()
+    and cells.capacity() == queue.capacity()
+    and cells.radius() == (old cells).radius()
+  claim cells.room() == 2 * (old cells).room() and queue.has_same_orders(old queue)
+  claim has_trips_below(cells, queue, newest)
+
+  cells.clear_and_double()
+  spec empty = cells
+  for slot in 1..newest {
+    invariant cells.is_valid() and cells.is_shaped_like(empty) and queue.has_same_orders(old queue)
+    invariant has_trips_below(cells, queue, slot)
+
+    index_trip(edit cells, edit queue, Slot(slot), queue.order(Slot(slot)))
+  }
 }
 
 // Every waiting order leaves through here, so that no index is left pointing at it.
 inline fn Table.remove(edit self, slot: Slot) -> Order {
+  proved require @queue.has(slot)
+  claim never panics
+  claim terminates
+  claim result == (old @queue).order(slot) and @settings == old @settings
+  claim @waiting() == (old self).waiting().without((old @queue).place(slot))
+
   (order, block) = (@queue.order(slot), @queue.block(slot))
   @queue.remove(slot)
   @ids.remove(slot, order.id)

@@ -124,7 +124,7 @@ test "orders that go nowhere are held like any other, but no search visits them"
   waiting.hold(trip(2, 0, 0))
   waiting.hold(trip(3, 0, 0))
   origin = Point { x: 0, y: 0 }
-  waiting.cells.each_near(origin, origin, slot => {
+  _ = waiting.cells.each_near(origin, origin, slot => {
     visits += Int(waiting.queue.order(slot).id != 1)
   })
 

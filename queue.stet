@@ -76,6 +76,17 @@ pub spec fn Queue.capacity(self) -> Int { @entries.size - 1 }
 // The most orders that have ever waited at once, which is also the highest slot used so far.
 pub spec fn Queue.peak(self) -> Int { @size + @layout.free.size }
 
+// Whether nothing but the orders' blocks can differ.
+pub spec fn Queue.has_same_orders(self, before: Queue) -> Bool {
+  identical(@layout, before.layout)
+    and @size == before.size
+    and @capacity() == before.capacity()
+    and @hold == before.hold
+    and every slot: Slot {
+      if @has(slot) { @order(slot) == before.order(slot) }
+    }
+}
+
 // Whether all slots but one hold the orders that they did before, with the same blocks.
 pub spec fn Queue.keeps_others(self, before: Queue, changed: Int) -> Bool {
   @capacity() == before.capacity() and @hold == before.hold and every slot: Slot {
@@ -112,8 +123,7 @@ pub inline fn Queue.block(self, slot: Slot) -> Block { @entries[slot].block }
 
 pub inline fn Queue.set_block(edit self, slot: Slot, block: Block) {
   proved require @has(slot)
-  claim identical(@layout, old @layout) and @size == old @size and @keeps_others(old self, slot)
-  claim @order(slot) == (old self).order(slot) and @block(slot) == block
+  claim @has_same_orders(old self) and @keeps_others(old self, slot) and @block(slot) == block
 
   @entries[slot].block = block
 }
@@ -140,15 +150,13 @@ pub inline fn Queue.prefetch_after(self, slot: Slot) { @prefetch(@entries[slot].
 
 // Most callers release what's due before they add, and then the first test is all that's needed.
 pub inline fn Queue.is_due(self, slot: Slot, now: MonotonicTime) -> Bool {
-  proved require @has(slot)
-  claim result == (now >= @waiting()[@place(slot)].since + @hold)
+  claim if @has(slot) { result == (now >= @waiting()[@place(slot)].since + @hold) }
 
   now >= @first_due and now >= @entries[slot].arrived + @hold
 }
 
 pub inline fn Queue.has_waited_longer(self, slot: Slot, other: Slot) -> Bool {
-  proved require @has(slot), @has(other)
-  claim result == (@place(slot) < @place(other))
+  claim if @has(slot) and @has(other) { result == (@place(slot) < @place(other)) }
 
   (arrived, other_arrived) = (@entries[slot].arrived, @entries[other].arrived)
   arrived < other_arrived or (arrived == other_arrived and @ranks[slot] < @ranks[other])

@@ -95,6 +95,7 @@ pub inline fn best_offer(a: Order, b: Order, radius: u32) -> Offer {
     }
   }
 
+  claim max(result.saving(), 0) == best_saving(a, b, radius)
   claim if a.goes_nowhere() or b.goes_nowhere() { result.saving() <= 0 }
 
   a_trip = distance(a.pickup, a.dropoff)
@@ -162,6 +163,29 @@ pub spec fn blocks(from: Point, to: Point) -> Int {
   max(from.x, to.x) - min(from.x, to.x) + max(from.y, to.y) - min(from.y, to.y)
 }
 
+// The most that two orders can save on a route that keeps both limits, or 0 if none saves anything
+// or they aren't within the radius.
+pub spec fn best_saving(a: Order, b: Order, radius: u32) -> Int {
+  opaque
+
+  claim result >= 0
+  claim if result > 0 { are_near(a, b, radius) and a.pickup != a.dropoff }
+
+  if not are_near(a, b, radius) { return 0 }
+  max(max(best_saving_in_turn(a, b), best_saving_in_turn(b, a)), 0)
+}
+
+spec fn best_saving_in_turn(first: Order, second: Order) -> Int {
+  max(
+    allowed_saving(first, second, :first_in_first_out),
+    allowed_saving(first, second, :last_in_first_out),
+  )
+}
+
+spec fn allowed_saving(first: Order, second: Order, unloading: Unloading) -> Int {
+  if keeps_limits(first, second, unloading) { saved(first, second, unloading) } else { 0 }
+}
+
 // Whether the offer's route keeps both limits, and saves just what the offer says.
 pub spec fn Offer.is_route_for(self, a: Order, b: Order) -> Bool {
   (first, second) = if @rank % 4 >= 2 { (a, b) } else { (b, a) }
@@ -180,7 +204,7 @@ spec fn is_rank_of(
     and 0 <= rank - 4 * saved(first, second, unloading) < 4
 }
 
-spec fn are_near(a: Order, b: Order, radius: u32) -> Bool {
+pub spec fn are_near(a: Order, b: Order, radius: u32) -> Bool {
   blocks(a.pickup, b.pickup) <= radius and blocks(a.dropoff, b.dropoff) <= radius
 }
 

@@ -1,0 +1,102 @@
+// The rules that tie the table's two indexes to its queue.
+
+part of pairing
+
+spec fn Table.fits_settings(self) -> Bool {
+  @queue.capacity() == @settings.capacity
+    and @queue.hold == @settings.hold
+    and @ids.is_valid()
+    and @ids.capacity() == @settings.capacity
+    and @cells.is_valid()
+    and @cells.capacity() == @settings.capacity
+    and @cells.radius() == @settings.radius
+    and @queue.peak() <= @cells.room()
+}
+
+spec fn has_every_id(ids: IdIndex, queue: Queue) -> Bool {
+  every slot: Slot {
+    ids.id(slot) == if queue.has(slot) { queue.order(slot).id } else { none }
+  }
+}
+
+// What the cell index should have for a slot.
+spec fn trip_in(queue: Queue, slot: Slot) -> Trip? {
+  if not queue.has(slot) { return none }
+  Order { pickup, dropoff, .. } = queue.order(slot)
+  if pickup == dropoff { none } else { Trip { pickup, dropoff, block: queue.block(slot) } }
+}
+
+spec fn has_trips_below(cells: CellIndex, queue: Queue, end: Int) -> Bool {
+  every slot: Slot {
+    cells.trip(slot) == if slot < end { trip_in(queue, slot) } else { none }
+  }
+}
+
+spec fn Table.saving_with(self, slot: Slot, order: Order, now: MonotonicTime) -> Int {
+  if @waiting().get(@queue.place(slot)) is some(entry) { @saving(entry, order, now) } else { 0 }
+}
+
+// Either the offer is the best route with this slot's order, or there's no partner yet.
+spec fn Table.is_offer_of(
+  self,
+  slot: Slot,
+  offer: Offer,
+  order: Order,
+  now: MonotonicTime,
+) -> Bool {
+  offer.saving() == @saving_with(slot, order, now)
+    and (slot == no_slot) == (offer.saving() == 0)
+    and if slot != no_slot {
+      @queue.has(slot) and offer.is_route_for(@queue.order(slot), order)
+    }
+}
+
+spec fn Table.is_no_better(
+  self,
+  slot: Slot,
+  partner: Slot,
+  best: Offer,
+  order: Order,
+  now: MonotonicTime,
+) -> Bool {
+  saving = @saving_with(slot, order, now)
+  saving <= best.saving()
+    and if saving == best.saving() and saving > 0 { @queue.place(partner) <= @queue.place(slot) }
+}
+
+// An order that the search didn't visit is too far away, or goes nowhere, so it saves nothing.
+proof fn best_seen_is_best(
+  waiting: Table,
+  seen: [Slot],
+  partner: Slot,
+  best: Offer,
+  order: Order,
+  now: MonotonicTime,
+) {
+  require waiting.is_offer_of(partner, best, order, now)
+  require every slot in seen { waiting.is_no_better(slot, partner, best, order, now) }
+  require every slot: Slot {
+    if waiting.cells.trip(slot) is some(trip)
+        and trip.is_within(waiting.cells.radius(), order.pickup, order.dropoff) {
+      seen.has(slot)
+    }
+  }
+
+  claim if best.saving() > 0 {
+    waiting.is_best_partner(waiting.queue.place(partner), order, now)
+  } else {
+    waiting.has_no_partner(order, now)
+  }
+
+  prove every at, slot in waiting.queue.line() {
+    waiting.queue.place(slot) == at and waiting.is_no_better(slot, partner, best, order, now)
+  } by {
+    prove waiting.queue.place(slot) == at
+    prove waiting.waiting()[at].order == waiting.queue.order(slot)
+    prove waiting.saving_with(slot, order, now) == 0 or seen.has(slot)
+  }
+
+  prove every at, entry in waiting.waiting() {
+    waiting.saving(entry, order, now) == waiting.saving_with(waiting.queue.line()[at], order, now)
+  }
+}
