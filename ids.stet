@@ -59,14 +59,10 @@ pub fn IdIndex.new(capacity: Capacity) -> IdIndex {
 // The index doesn't keep the ids, so it asks for those of the slots that it looks at.
 pub inline fn IdIndex.find(self, id: u64, id_of: fn(Slot) -> u64) -> Slot? {
   proved require @is_valid()
-  proved require every slot: Slot {
-    if @id(slot) is some(filed) { id_of(slot) == filed }
-  }
-
   claim if result is some(slot) {
-    @id(slot) == id
+    @id(slot) is not none and id_of(slot) == id
   } else {
-    every slot: Slot { @id(slot) != id }
+    every slot: Slot { @id(slot) != id or id_of(slot) != id }
   }
 
   bucket = @bucket_of(id)
@@ -76,7 +72,7 @@ pub inline fn IdIndex.find(self, id: u64, id_of: fn(Slot) -> u64) -> Slot? {
   while id_of(slot) != id {
     invariant @is_in(slot, bucket)
     invariant every other: Slot {
-      if @id(other) == id { @stamp(other) <= @stamp(slot) }
+      if @id(other) == id and id_of(other) == id { @stamp(other) <= @stamp(slot) }
     }
 
     decreases @stamp(slot)

@@ -11,7 +11,7 @@ part proofs/table
 import ./cells { CellIndex, Trip }
 import ./ids { IdIndex }
 import ./queue { Queue, joins }
-import ./routes { Offer, are_near, best_offer, best_saving, pair_up }
+import ./routes { Offer, best_offer, best_saving, pair_up }
 import ./slots { Slot, no_slot }
 
 pub type Point = routes.Point
@@ -242,7 +242,7 @@ inline fn Table.find(self, id: u64) -> Slot? {
   claim never panics
   claim terminates
   claim if result is some(slot) {
-    @queue.has(slot) and @queue.order(slot).id == id
+    @queue.has(slot) and @queue.order_in(slot).id == id
   } else {
     every entry in @waiting() { entry.order.id != id }
   }
@@ -291,7 +291,7 @@ inline fn Table.best_partner(self, order: Order, now: MonotonicTime) -> (Slot, O
 // them one placeholder address, every search near it would have to step through them all.
 inline fn index_trip(edit cells: CellIndex, edit queue: Queue, slot: Slot, order: Order) {
   proved require cells.is_valid(), cells.capacity() == queue.capacity(), cells.trip(slot) is none
-  proved require queue.has(slot), queue.order(slot) == order
+  proved require queue.has(slot), queue.order_in(slot) == order
   claim never panics
   claim cells.is_valid() and cells.is_shaped_like(old cells) and queue.has_same_orders(old queue)
   claim cells.trip(slot) == trip_in(queue, slot)
@@ -335,7 +335,7 @@ inline fn Table.remove(edit self, slot: Slot) -> Order {
   proved require @queue.has(slot)
   claim never panics
   claim terminates
-  claim result == (old @queue).order(slot) and @settings == old @settings
+  claim result == (old @queue).order_in(slot) and @settings == old @settings
   claim @waiting() == (old self).waiting().without((old @queue).place(slot))
 
   (order, block) = (@queue.order(slot), @queue.block(slot))

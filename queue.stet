@@ -71,6 +71,13 @@ pub spec fn Queue.place(self, slot: Int) -> Int { @layout.places.get(slot) else 
 
 pub spec fn Queue.has(self, slot: Int) -> Bool { @place(slot) >= 0 }
 
+// These are `order` and `block`, but have a value for any slot.
+pub spec fn Queue.order_in(self, slot: Int) -> Order {
+  (@entries.get(slot) else unused).waiting().order
+}
+
+pub spec fn Queue.block_of(self, slot: Int) -> Block { (@entries.get(slot) else unused).block }
+
 pub spec fn Queue.capacity(self) -> Int { @entries.size - 1 }
 
 // The most orders that have ever waited at once, which is also the highest slot used so far.
@@ -83,7 +90,7 @@ pub spec fn Queue.has_same_orders(self, before: Queue) -> Bool {
     and @capacity() == before.capacity()
     and @hold == before.hold
     and every slot: Slot {
-      if @has(slot) { @order(slot) == before.order(slot) }
+      if @has(slot) { @order_in(slot) == before.order_in(slot) }
     }
 }
 
@@ -93,7 +100,7 @@ pub spec fn Queue.keeps_others(self, before: Queue, changed: Int) -> Bool {
     if slot != changed {
       @has(slot) == before.has(slot)
         and if @has(slot) {
-          @order(slot) == before.order(slot) and @block(slot) == before.block(slot)
+          @order_in(slot) == before.order_in(slot) and @block_of(slot) == before.block_of(slot)
         }
     }
   }
@@ -123,7 +130,7 @@ pub inline fn Queue.block(self, slot: Slot) -> Block { @entries[slot].block }
 
 pub inline fn Queue.set_block(edit self, slot: Slot, block: Block) {
   proved require @has(slot)
-  claim @has_same_orders(old self) and @keeps_others(old self, slot) and @block(slot) == block
+  claim @has_same_orders(old self) and @keeps_others(old self, slot) and @block_of(slot) == block
 
   @entries[slot].block = block
 }
@@ -172,7 +179,7 @@ pub inline fn Queue.push(edit self, order: Order, arrived: MonotonicTime) -> Slo
   claim if result is some(slot) {
     not (old self).has(slot)
       and @has(slot)
-      and @order(slot) == order
+      and @order_in(slot) == order
       and @keeps_others(old self, slot)
       and joins(@waiting(), (old self).waiting(), @place(slot), Waiting { order, since: arrived })
   }

@@ -15,15 +15,15 @@ spec fn Table.fits_settings(self) -> Bool {
 
 spec fn has_every_id(ids: IdIndex, queue: Queue) -> Bool {
   every slot: Slot {
-    ids.id(slot) == if queue.has(slot) { queue.order(slot).id } else { none }
+    ids.id(slot) == if queue.has(slot) { queue.order_in(slot).id } else { none }
   }
 }
 
 // What the cell index should have for a slot.
 spec fn trip_in(queue: Queue, slot: Slot) -> Trip? {
   if not queue.has(slot) { return none }
-  Order { pickup, dropoff, .. } = queue.order(slot)
-  if pickup == dropoff { none } else { Trip { pickup, dropoff, block: queue.block(slot) } }
+  Order { pickup, dropoff, .. } = queue.order_in(slot)
+  if pickup == dropoff { none } else { Trip { pickup, dropoff, block: queue.block_of(slot) } }
 }
 
 spec fn has_trips_below(cells: CellIndex, queue: Queue, end: Int) -> Bool {
@@ -47,7 +47,7 @@ spec fn Table.is_offer_of(
   offer.saving() == @saving_with(slot, order, now)
     and (slot == no_slot) == (offer.saving() == 0)
     and if slot != no_slot {
-      @queue.has(slot) and offer.is_route_for(@queue.order(slot), order)
+      @queue.has(slot) and offer.is_route_for(@queue.order_in(slot), order)
     }
 }
 
@@ -92,7 +92,7 @@ proof fn best_seen_is_best(
     waiting.queue.place(slot) == at and waiting.is_no_better(slot, partner, best, order, now)
   } by {
     prove waiting.queue.place(slot) == at
-    prove waiting.waiting()[at].order == waiting.queue.order(slot)
+    prove waiting.waiting()[at].order == waiting.queue.order_in(slot)
     prove waiting.saving_with(slot, order, now) == 0 or seen.has(slot)
   }
 
