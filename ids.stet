@@ -45,8 +45,7 @@ pub fn IdIndex.new(capacity: Capacity) -> IdIndex {
   claim result.is_valid() and result.capacity() == capacity
   claim every slot: Slot { result.id(slot) is none }
 
-  // The first prime after a round number, such as 1,000,003, is a likely step between ids.
-  prime = first_prime(capacity + capacity / 64 + 40)
+  prime = prime_for(capacity)
   IdIndex {
     prime: u64(prime),
     marks: List.filled(prime.ceil_div(buckets_per_word), u64(0)),
@@ -175,6 +174,9 @@ inline fn IdIndex.unmark(edit self, bucket: Bucket, flag: Flag) {
 }
 
 inline fn shift_of(bucket: Bucket) -> Int { 2 * (bucket % buckets_per_word) }
+
+// The first prime after a round number, such as 1,000,003, is a likely step between ids.
+fn prime_for(capacity: Capacity) -> Int { first_prime(capacity + capacity / 64 + 40) }
 
 fn first_prime(from: Int) -> Int {
   var candidate = from | 1, divisor = 3

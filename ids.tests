@@ -51,3 +51,8 @@ test "ids in a regular pattern spread over the buckets" {
 
 expect [first_prime(41), first_prime(48), first_prime(114), first_prime(1 << 32)]
   == [41, 53, 127, 4_294_967_311]
+
+// That this search ends isn't proved. No smaller capacity can make it go further.
+test "the largest capacity has a prime that fits" {
+  expect prime_for(Int(u32.max_value())) < 1 << 33
+}

@@ -11,7 +11,7 @@ part proofs/table
 import ./cells { CellIndex, Trip }
 import ./ids { IdIndex }
 import ./queue { Queue, joins }
-import ./routes { Offer, best_offer, best_saving, pair_up }
+import ./routes { Offer, are_near, best_offer, best_saving, pair_up }
 import ./slots { Slot, no_slot }
 
 pub type Point = routes.Point
@@ -156,6 +156,15 @@ pub simd fn Table.add(edit self, order: Order, now: MonotonicTime) -> Outcome fa
 
   claim if succeeds and result is :held { @get(order.id) == order }
 
+  // No order is paired with itself or with one that's far away, or is still here once it's paired.
+  claim if succeeds and result is :paired(pair) {
+    pair.first.id != pair.second.id
+      and are_near(pair.first, pair.second, @settings.radius)
+      and every entry in @waiting() {
+        entry.order.id != pair.first.id and entry.order.id != pair.second.id
+      }
+  }
+
   // The search changes nothing, and has the longest waits for memory, so it goes first.
   (partner, offer) = @best_partner(order, now)
   if @find(order.id) is not none { fail AlreadyWaiting { id: order.id } }
@@ -174,7 +183,7 @@ pub simd fn Table.cancel(edit self, id: u64) -> Order? {
   claim never allocates
   claim never panics
   claim terminates
-  claim result == (old self).get(id)
+  claim result == (old self).get(id) and @get(id) is none
   claim if result is some(order) {
     any at, entry in (old self).waiting() {
       entry.order == order and @waiting() == (old self).waiting().without(at)
@@ -233,6 +242,7 @@ pub spec fn Table.has_released(self, before: Table, order: Order?) -> Bool {
 // When `release_due` will next have an order, or none if the table is empty.
 pub fn Table.next_due(self) -> MonotonicTime? {
   claim never panics
+  claim terminates
   claim result == if @waiting().first() is some(oldest) { @due_time(oldest) } else { none }
 
   if @queue.oldest() is none { none } else { @queue.first_due }
