@@ -64,6 +64,7 @@ type Key { hash: u32, tag: u32 }
 // The ticks in a unit of distance, with a fraction.
 type Scale = Int where 0 <= it <= 2 * reach
 
+// How far a search's corner is before its center, on every axis.
 type Back = Int where 0 <= it <= reach
 
 pub type CellIndex {
@@ -157,7 +158,6 @@ pub inline fn CellIndex.insert(edit self, slot: Slot, pickup: Point, dropoff: Po
   }
 
   lane = first_set_bit(free)
-  spec before = self
   prove @is_valid_except(block) and @is_in_chain(block, @bucket_of(hash))
   prove 0 <= lane < lanes and @tags[block][lane] == 0
   @tags[block][lane] = tag
@@ -187,15 +187,12 @@ pub inline fn CellIndex.remove(edit self, slot: Slot, block: Block) -> Slot? {
   }
 
   prove block < @layout.buckets and @height(block) == 0
-  spec before = self
   @tags[block][lane] = 0
   @slots[block][lane] = no_slot
   @layout = proof_only(@layout.without(slot))
-  prove @has_sizes()
   prove @has_chains()
   prove @has_trips()
   prove @has_keys()
-  prove every other in 0..@tags.size { other == block or @tags[other] == before.tags[other] }
   prove @is_packed(no_block)
   none
 }
@@ -226,7 +223,7 @@ pub inline fn CellIndex.prefetch(self, block: Block) {
 
 // Visits every trip that both starts and ends within the radius of this one, in no particular
 // order. It also visits a few that don't, and visits a trip more than once if several of the probed
-// cell pairs share its bucket.
+// cell pairs share its bucket. The result lists the slots that it visited.
 pub inline fn CellIndex.each_near(
   self,
   pickup: Point,
@@ -377,16 +374,7 @@ inline fn CellIndex.probe(self, corner: Key) -> [u32; 16] {
     }
 
     row = buckets[@probed(corner, probe)]
-    spec before = found
     for lane in 0..16 {
-      invariant every other in lane..16 { found[other] == before[other] }
-      invariant every done in 0..lane {
-        every bit in 0..64 {
-          has_bit(found[done], bit)
-            == (has_bit(before[done], bit) or (bit == probe and is_near(row, done, high)))
-        }
-      }
-
       found[lane] |= if is_near(row, lane, high) { u32(1) << probe } else { 0 }
     }
   }
@@ -450,7 +438,6 @@ fn CellIndex.overflow_with_room(edit self, bucket: Block) -> Block {
   prove @has_sizes()
   prove @has_chains()
   prove @has_trips()
-  prove @has_keys()
   prove @is_packed(block)
   block
 }

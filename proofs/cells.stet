@@ -231,8 +231,10 @@ proof fn has_a_spare_block(index: CellIndex, bucket: Block) {
 
   (first, end) = (index.layout.buckets, index.first_unused)
   full = range_list(first, end + 1).map(block => index.stand_in(block, bucket))
-  prove every block in full { 0 <= block < end and is_full(index.tags[block]) }
-  prove full.all_distinct(block => block)
+
+  // These blocks are all full, and all different.
+  prove (every block in full { 0 <= block < end and is_full(index.tags[block]) }),
+    full.all_distinct(block => block)
   full_blocks_fit(index, full)
 }
 
@@ -255,13 +257,8 @@ proof fn full_blocks_fit(index: CellIndex, full: [Int]) {
   claim lanes * full.size <= index.capacity()
 
   held = range_list(0, lanes * full.size).map(at => index.slot_in(full, at))
-  prove every at, slot in held {
-    index.trip(slot) is some(trip)
-      and trip.block == full[at / lanes]
-      and index.layout.lanes[slot] == at % lanes
-      and slot >= 1
-  }
 
+  // Each slot has one block and one lane, so none comes up twice.
   prove held.all_distinct(slot => slot)
   pigeonhole_in_range(held, slot => slot, 1, index.capacity() + 1)
 }

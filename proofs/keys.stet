@@ -37,17 +37,9 @@ proof fn near_ticks(center: Point, at: Point, scale: Scale, radius: u32) {
   require scale * radius <= reach, routes.blocks(at, center) <= radius
   claim is_in_window(ticks(center, scale, reach).0, ticks(at, scale, 0).0)
   claim is_in_window(ticks(center, scale, reach).1, ticks(at, scale, 0).1)
-
-  (east, north) = (at.x - center.x, at.y - center.y)
-  scaled_gap(east + north, scale, radius)
-  scaled_gap(east - north, scale, radius)
 }
 
-proof fn scaled_gap(gap: Int, scale: Scale, radius: u32) {
-  require scale * radius <= reach, -Int(radius) <= gap <= radius
-  claim -reach <= gap * scale <= reach
-}
-
+// The first four numbers are a corner's ticks, and the rest are a trip's.
 proof fn window_is_covered(a: Int, b: Int, c: Int, d: Int, e: Int, f: Int, g: Int, h: Int) {
   require is_in_window(a, e), is_in_window(b, f), is_in_window(c, g), is_in_window(d, h)
   claim covers(pack(a, b, c, d), pack(e, f, g, h))
@@ -64,14 +56,13 @@ proof fn window_is_covered(a: Int, b: Int, c: Int, d: Int, e: Int, f: Int, g: In
     u32(g - c),
     u32(h - d),
   )
-  prove (corner.tag +% low_to_high -% trip.tag) & far_bits == 0
 
+  // On each axis, the trip is in the corner's cell or the next. Those four bits choose the probe.
   hash_moves(a, e, 0)
   hash_moves(b, f, 1)
   hash_moves(c, g, 2)
   hash_moves(d, h, 3)
   probe = cells_apart(a, e) + 2 * cells_apart(b, f) + 4 * cells_apart(c, g) + 8 * cells_apart(d, h)
-  prove 0 <= probe < 16
   prove neighbors[probe] == step(a, e, 0) +% step(b, f, 1) +% step(c, g, 2) +% step(d, h, 3)
   prove corner.hash +% neighbors[probe] == trip.hash
 }
@@ -85,16 +76,15 @@ spec fn step(corner: Int, tick: Int, axis: Axis) -> u32 {
 proof fn hash_moves(corner: Int, tick: Int, axis: Axis) {
   require is_in_window(corner, tick)
   claim 0 <= cells_apart(corner, tick) <= 1
-  claim hash_of(tick, axis) == hash_of(corner, axis) +% step(corner, tick, axis) by { cases axis }
+  claim hash_of(tick, axis) == hash_of(corner, axis) +% step(corner, tick, axis)
 }
 
 proof fn tag_moves(corner: Int, tick: Int, axis: Axis) {
   require is_in_window(corner, tick)
-  claim tag_of(tick, axis) == tag_of(corner, axis) +% (u32(tick - corner) <<% (8 * axis + 1)) by {
-    cases axis
-  }
+  claim tag_of(tick, axis) == tag_of(corner, axis) +% (u32(tick - corner) <<% (8 * axis + 1))
 }
 
+// Four gaps of under 32 ticks borrow nothing from each other, whatever the corner's tag is.
 proof fn tags_add_up(tags: [u32; 4], a: u32, b: u32, c: u32, d: u32) {
   require a < 32, b < 32, c < 32, d < 32
   claim (

@@ -20,8 +20,6 @@ proof fn near_lane_has_a_trip(index: CellIndex, block: Block, lane: Lane16, high
   require index.is_valid(), block < index.tags.size, lane < lanes
   require high & 1 == 1, is_near(index.tags[block], lane, high)
   claim index.trip(index.slots[block][lane]) is not none
-
-  prove index.tags[block][lane] != 0
 }
 
 proof fn starts_a_chain(index: CellIndex, bucket: Block) {
@@ -70,9 +68,7 @@ proof fn misses_nothing(index: CellIndex, visited: [Slot], pickup: Point, dropof
       bucket = index.bucket_of(key.hash)
       prove index.is_in_chain(trip.block, bucket)
       prove any probe in 0..16 { index.probed(corner, probe) == bucket }
-      starts_a_chain(index, bucket)
       follows_a_link(index, bucket, trip.block)
-      prove index.has_seen(visited, trip.block, high)
     }
   }
 }
