@@ -83,23 +83,42 @@ from bench/main.stet.
 | Piles of 20 m trips | 1,700 | 500 m | 15% | 3,000 ns | |
 
 ## What's proved
-- No pairing exceeds either order's detour limit, measured along the stops that it lists. Its saving
-  is exact, and more than zero.
-- For two given orders within the radius, the route is the shortest that has both on board together
-  and keeps both limits, and one is found whenever such a route saves distance. That code can't
-  panic.
-- A pairing from `add` includes the new order, and an order that's held can be found by its id.
+These hold of the real table, with its hash tables and lists, for any settings and any calls, even
+with times out of order.
+- **Every order leaves exactly once.** After any calls and then a shutdown, the orders that came out
+  are just those that were accepted, unchanged. Each call adds or takes out only the order that it
+  reports, and leaves the other waiting orders, their times and their turns as they were.
+- **The best partner wins.** `add` pairs an order whenever it has a possible partner, as defined
+  above. It takes the one that saves the most, and of those the one that has waited longest. That
+  partner was waiting, is within the radius, isn't overdue, and has left the table afterward.
+- **No pairing exceeds either order's detour limit,** measured along the stops that it lists. Its
+  saving is exact, and more than zero. Its route is the shortest that has both orders on board
+  together and keeps both limits.
+- **An order is held for its whole hold.** `release_due` returns the longest-waiting order exactly
+  when its time plus the hold has come, and returns none only if no order is due. `next_due` gives
+  that time. `release_oldest` returns the same order, due or not, unless the table is empty.
+- An order with no partner is sent alone only if the table is full, and is otherwise held.
+- An id is refused exactly while its order is in the table, which is also when `get` and `cancel`
+  find it.
 - A refused `add`, an order that's sent alone, and a cancel or release that returns none all leave
   the table as it was.
-- `release_due` returns an order exactly when the time that `next_due` gives has come.
+- Once a table is made, every call ends and none panics. So no index is out of range, and the
+  reserved overflow blocks never run out. The one exception is a count of ties in time, which is
+  checked at run time, and can't overflow in fewer than 2^63 orders.
 - Adding, canceling and releasing never allocate memory.
 
+The claims are in pairing.stet, and are about the list `Table.waiting()`. They measure routes by the
+spec functions at the end of routes.stet. proved.stet has the law about a series of calls, and
+proofs/ ties the links and buckets to that list.
+
 ## What's only tested
-These depend on the hash tables and linked lists, which aren't proved. Their indexes are checked at
-run time.
-- Every order leaves exactly once, and is due when its hold is over.
-- The partner is the best one within the radius, with ties going to the longest wait.
-- An id is refused exactly while its order is in the table.
+- `Table.new` returns without a panic. Its search for a prime isn't proved to end, but is tested at
+  the largest capacity.
+- Which of two equally short routes a pair gets.
+- A route that finishes one order before it starts the other never saves distance, so the proofs
+  compare only the other four stop sequences.
+
+No claim limits a call's time, so the speeds and sizes above are only measured.
 
 tests/ compares every call with a plain table that scans all orders and walks all six stop
 sequences, and test/million.stet takes a million orders through a full table.
