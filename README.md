@@ -103,13 +103,14 @@ with times out of order.
 - A refused `add`, an order that's sent alone, and a cancel or release that returns none all leave
   the table as it was.
 - Once a table is made, every call ends and none panics. So no index is out of range, and the
-  reserved overflow blocks never run out. The one exception is a count of ties in time, which is
-  checked at run time, and can't overflow in fewer than 2^63 orders.
+  reserved overflow blocks never run out. The one exception is a 64-bit count of ties in time, whose
+  overflow is checked at run time.
 - Adding, canceling and releasing never allocate memory.
 
 The claims are in pairing.stet, and are about the list `Table.waiting()`. They measure routes by the
 spec functions at the end of routes.stet. proved.stet has the law about a series of calls, and
-proofs/ ties the links and buckets to that list.
+proofs/ ties the links and buckets to that list. An app that imports the package proves some of this
+again, which adds most of a minute to its first `stet prove`.
 
 ## What's only tested
 - `Table.new` returns without a panic. Its search for a prime isn't proved to end, but is tested at

@@ -109,6 +109,8 @@ pub fn Table.new(settings: Settings) -> Table {
 
 // The number of orders in the table, including any that are due but haven't been released.
 pub fn Table.size(self) -> Size {
+  claim never panics
+  claim terminates
   claim result == @waiting().size
 
   @queue.size
