@@ -1,30 +1,96 @@
 // Loads waiting orders into a table with the times that they were placed, as an app does after a
-// restart. They needn't come in order of time.
+// restart. However those times are arranged, it has to be quick, and the orders have to come out
+// from the longest wait to the shortest.
 
 import pairing { Order, Point, Settings, Table }
-import random
+import random { Rng }
 
 const count = 100_000
 
 // This is over ten times what a load should take, so that a slow machine passes.
 const time_limit = 5s
 
-// The pickups are 100 apart, so no two orders pair.
-fn order_at(place: Int) -> Order {
-  (x, y) = (i32(place % 1000 * 100), i32(place / 1000 * 100))
-  Order { id: u64(place), pickup: Point { x, y }, dropoff: Point { x: x + 900, y }, max_detour: 50 }
+// How the times are arranged within one source, such as a log or a database's shard.
+type Sorting = oldest_first | newest_first | shuffled
+
+data Load {
+  sorting: Sorting,
+  sources: Int,
+  // Whether the sources take turns, each with its own span of time. If not, they're read one after
+  // another, and all cover the same span.
+  takes_turns: Bool,
+  // How many orders of a source share each time.
+  ties: Int,
+  // Whether the table has been filled before, so that it hands out its slots in no order.
+  is_used: Bool,
 }
 
-fn main() {
-  var times = List.filled_by(count, n => n * 1ms), rng = random.new(1)
-  rng.shuffle(edit times)
+fn times_for(load: Load, edit rng: Rng) -> List<Duration> {
+  length = count.ceil_div(load.sources)
+  var steps = List.filled_by(length, n => n / load.ties)
+  match load.sorting {
+    :oldest_first => {}
+    :newest_first => steps.reverse()
+    :shuffled => rng.shuffle(edit steps)
+  }
 
+  List.filled_by(count, n => if load.takes_turns {
+    (steps[n / load.sources] + n % load.sources * length) * 1ms
+  } else {
+    steps[n % length] * 1ms
+  })
+}
+
+// The pickups are 100 apart, so no two orders pair.
+fn hold(edit waiting: Table, id: Int, now: MonotonicTime) {
+  (x, y) = (i32(id % 1000 * 100), i32(id / 1000 * 100))
+  pickup = Point { x, y }
+  order = Order { id: u64(id), pickup, dropoff: Point { x: x + 900, y }, max_detour: 50 }
+  if waiting.add(order, now) != :held { panic("each order is held") }
+}
+
+// Returns what went wrong, if anything did.
+fn fault_in(load: Load, edit rng: Rng) -> Text? {
   var waiting = Table.new(Settings { capacity: count, radius: 99, hold: 3m })
+  var ids = List.filled_by(count, id => id)
+  if load.is_used {
+    for id in ids { hold(edit waiting, id, Clock.monotonic()) }
+    for id in rng.sample(ids, count) { _ = waiting.cancel(u64(id)) }
+  }
+
+  times = times_for(load, edit rng)
   start = Clock.monotonic()
-  for place, time in times {
-    if waiting.add(order_at(place), start + time) != :held { panic("each order is held") }
-    if Clock.monotonic() - start > time_limit {
-      panic("only {place} of {count} orders were loaded in {time_limit}")
+  for id, time in times {
+    hold(edit waiting, id, start + time)
+    if Clock.monotonic() - start > time_limit { return "only {id} were loaded in {time_limit}" }
+  }
+
+  // The sort is stable, so orders with the same time stay in the order that they were added.
+  ids.sort_by(id => times[id])
+  for id in ids {
+    if waiting.release_oldest()?.id != u64(id) { return "order {id} didn't leave in its turn" }
+  }
+
+  none
+}
+
+fn main() -> u8 {
+  var rng = random.new(1), faults = 0
+  for sorting in Sorting.all {
+    for (sources, takes_turns) in [
+      (1, false),
+      (rng.between(2, 64), false),
+      (rng.between(2, 64), true),
+    ] {
+      for is_used in [false, true] {
+        load = Load { sorting, sources, takes_turns, ties: [1, 10, 1000][rng.below(3)], is_used }
+        if fault_in(load, edit rng) is some(fault) {
+          Console.print("{load}: {fault}")
+          faults += 1
+        }
+      }
     }
   }
+
+  u8(faults > 0)
 }
