@@ -62,7 +62,9 @@ bucket with vector instructions, and reads only the orders that are close to the
 The other calls take constant time on average. Some things are slower:
 - `add` slows down if many orders that can't pair start and end close together, as when the radius is
   much longer than the trips.
-- It steps past each waiting order with a later time than `now`, so replay a log in order of time.
+- If some waiting orders have a later time than `now`, it searches for the new one's turn, in about
+  the square root of the most orders ever waiting. Loading 88,000 orders with shuffled times takes a
+  quarter of a second, but 870,000 take most of a minute, so sort a load of that size first.
 - Each time the most orders ever waiting has doubled, one `add` rebuilds the index of cells. That
   takes a millisecond or two at 60,000 orders.
 - Ids that count up are quickest. Random ones take about a tenth longer, or up to three quarters
@@ -122,4 +124,5 @@ again, which adds most of a minute to its first `stet prove`.
 No claim limits a call's time, so the speeds and sizes above are only measured.
 
 tests/ compares every call with a plain table that scans all orders and walks all six stop
-sequences, and test/million.stet takes a million orders through a full table.
+sequences. test/million.stet takes a million orders through a full table, and test/reload.stet puts
+a time limit on loading orders whose times aren't sorted.

@@ -14,6 +14,7 @@ type Entry {
   // Where the cell index has this order. It's kept here so that one cache miss finds both.
   block: Block,
   arrived: MonotonicTime,
+  // In a free slot, this is `no_slot`.
   older: Slot,
   // In a free slot, this is the next free one.
   newer: Slot,
@@ -35,6 +36,12 @@ const unused = Entry {
 // This many entries take 1.5 MB.
 const large_size = 1 << 15
 
+// A step has to wait for memory, and a guess doesn't. With more than this, it was no faster.
+const guesses_per_step = 4
+
+// The golden ratio's fraction, in 32 bits. Any run of its multiples is spread evenly.
+const golden_fraction: u32 = 0x9e37_79b9
+
 // An order in the table, and the time that it was added with.
 pub spec data Waiting { order: Order, since: MonotonicTime }
 
@@ -47,6 +54,8 @@ pub type Queue {
   ranks: List<Int>,
   first_free: Slot,
   pub readonly size: Size,
+  // The most orders that have ever waited at once, which is also the highest slot used so far.
+  pub readonly peak: Slot,
   // When the oldest order's hold is over, or the distant future if there's none.
   pub readonly first_due: MonotonicTime,
   // What the links stand for.
@@ -80,13 +89,11 @@ pub spec fn Queue.block_of(self, slot: Int) -> Block { (@entries.get(slot) else 
 
 pub spec fn Queue.capacity(self) -> Int { @entries.size - 1 }
 
-// The most orders that have ever waited at once, which is also the highest slot used so far.
-pub spec fn Queue.peak(self) -> Int { @size + @layout.free.size }
-
 // Whether nothing but the orders' blocks can differ.
 pub spec fn Queue.has_same_orders(self, before: Queue) -> Bool {
   identical(@layout, before.layout)
     and @size == before.size
+    and @peak == before.peak
     and @capacity() == before.capacity()
     and @hold == before.hold
     and every slot: Slot {
@@ -107,7 +114,7 @@ pub spec fn Queue.keeps_others(self, before: Queue, changed: Int) -> Bool {
 }
 
 pub fn Queue.new(capacity: Capacity, hold: Duration) -> Queue {
-  claim result.size == 0 and result.peak() == 0
+  claim result.size == 0 and result.peak == 0
   claim result.capacity() == capacity and result.hold == hold
 
   Queue {
@@ -116,6 +123,7 @@ pub fn Queue.new(capacity: Capacity, hold: Duration) -> Queue {
     ranks: List.filled(capacity + 1, 0),
     first_free: no_slot,
     size: 0,
+    peak: 0,
     first_due: MonotonicTime.distant_future(),
     layout: proof_only(Layout.empty(capacity)),
   }
@@ -185,40 +193,33 @@ pub inline fn Queue.push(edit self, order: Order, arrived: MonotonicTime) -> Slo
   }
 
   claim if result is some(slot) {
-    @peak() == max((old self).peak(), slot)
-      and if slot > (old self).peak() {
+    @peak == max(old @peak, slot)
+      and if slot > old @peak {
         slot == @size and every earlier in 1..slot { @has(earlier) }
       }
   }
 
-  spec was = @layout
+  if @size + 1 == @entries.size { return none }
+
+  var older = @entries[no_slot].older, newer = no_slot
+  if older != no_slot and @entries[older].arrived > arrived {
+    newer = @first_after(arrived)
+    older = @entries[newer].older
+  }
+
+  spec at = if newer == no_slot { @size } else { @place(newer) }
   var slot = @first_free
   if slot != no_slot {
     @first_free = @entries[slot].newer
-  } else if @size + 1 < @entries.size {
-    slot = Slot(@size + 1)
   } else {
-    return none
+    @peak += 1
+    slot = @peak
   }
 
-  var older = @entries[no_slot].older, newer = no_slot
-  spec var at = was.line.size
-  if older == no_slot or @entries[older].arrived >= arrived {
-    // Callers that read the clock and then wait for a lock can come slightly out of order.
-    while older != no_slot and @entries[older].arrived > arrived {
-      invariant 0 <= at <= was.line.size, older == was.slot_at(at - 1), newer == was.slot_at(at)
-      invariant every i in at..was.line.size { was.waiting[i].since > arrived }
-      decreases at
-
-      (older, newer) = (@entries[older].older, older)
-      spec at -= 1
-    }
-
-    if older == no_slot {
-      @first_due = arrived + @hold
-    } else if @entries[older].arrived == arrived {
-      @ranks[slot] = @ranks[older].checked_add(1) else too_many_ties()
-    }
+  if older == no_slot {
+    @first_due = arrived + @hold
+  } else if @entries[older].arrived == arrived {
+    @ranks[slot] = @ranks[older].checked_add(1) else too_many_ties()
   }
 
   Order { id, pickup, dropoff, max_detour } = order
@@ -226,8 +227,45 @@ pub inline fn Queue.push(edit self, order: Order, arrived: MonotonicTime) -> Slo
   @entries[older].newer = slot
   @entries[newer].older = slot
   @size += 1
-  @layout = proof_only(was.with_order(at, slot, Waiting { order, since: arrived }))
+  @layout = proof_only(@layout.with_order(at, slot, Waiting { order, since: arrived }))
   slot
+}
+
+// Finds the longest-waiting order of those that arrived after this time.
+//
+// It walks back from the newest, which is quick for a caller that read the clock and then waited
+// for a lock. But an app that reloads its orders may give their times in any order. So each step
+// also tries a few slots from all over the array, and jumps to any that's further along the way.
+// After k guesses about `peak / k` steps are left, so the work grows as the square root of `peak`.
+fn Queue.first_after(self, time: MonotonicTime) -> Slot {
+  proved require @waiting().last() is some(newest) and newest.since > time
+  claim never panics
+  claim terminates
+  claim @has(result)
+    and every at, other in @waiting() { (at < @place(result)) == (other.since <= time) }
+
+  oldest = @entries[no_slot].newer
+  if @entries[oldest].arrived > time { return oldest }
+
+  var first = @entries[no_slot].older, fraction = u32(0)
+  while @entries[@entries[first].older].arrived > time {
+    invariant @place(first) > 0 and @entries[first].arrived > time
+    decreases @place(first)
+
+    first = @entries[first].older
+    spec stepped = first
+    for _ in 0..guesses_per_step {
+      invariant 0 < @place(first) <= @place(stepped) and @entries[first].arrived > time
+
+      fraction +%= golden_fraction
+      guess = Slot(1 + ((u64(fraction) * @peak) >> 32))
+      Entry { arrived, older, .. } = @entries[guess]
+      is_between = time < arrived <= @entries[first].arrived
+      if is_between and older != no_slot and @has_waited_longer(guess, first) { first = guess }
+    }
+  }
+
+  first
 }
 
 // Each tie raises the highest rank by one at most, so this takes 2^63 orders.
@@ -246,11 +284,12 @@ pub inline fn Queue.remove(edit self, slot: Slot) {
   proved require @has(slot)
   claim never panics
   claim @waiting() == (old self).waiting().without((old self).place(slot))
-  claim not @has(slot) and @keeps_others(old self, slot) and @peak() == (old self).peak()
+  claim not @has(slot) and @keeps_others(old self, slot) and @peak == old @peak
 
   Entry { older, newer, .. } = @entries[slot]
   @entries[older].newer = newer
   @entries[newer].older = older
+  @entries[slot].older = no_slot
   @entries[slot].newer = replace(edit @first_free, slot)
   @size -= 1
   @layout = proof_only(@layout.without(slot))

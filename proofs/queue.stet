@@ -49,7 +49,8 @@ spec fn Entry.waiting(self) -> Waiting {
 }
 
 spec fn Queue.has_sizes(self) -> Bool {
-  @peak() <= @capacity() <= u32.max_value()
+  @peak <= @capacity() <= u32.max_value()
+    and @peak == @size + @layout.free.size
     and @ranks.size == @entries.size
     and @layout.places.size == @entries.size
     and @line().size == @size
@@ -59,7 +60,7 @@ spec fn Queue.has_sizes(self) -> Bool {
 // `line` and `places` undo each other, and `waiting` is what those slots hold.
 spec fn Queue.is_listed(self) -> Bool {
   @has_sizes()
-    and (every at, slot in @line() { 1 <= slot <= @peak() and @layout.places[slot] == at })
+    and (every at, slot in @line() { 1 <= slot <= @peak and @layout.places[slot] == at })
     and every slot, at in @layout.places {
       if at >= 0 {
         at < @size and @line()[at] == slot and @waiting()[at] == @entries[slot].waiting()
@@ -100,9 +101,10 @@ spec fn Queue.has_free_list(self) -> Bool {
     and @first_free == (free.last() else no_slot)
     and free.all_distinct(slot => slot)
     and (every at, slot in free {
-      1 <= slot <= @peak()
+      1 <= slot <= @peak
         and not @has(slot)
+        and @entries[slot].older == no_slot
         and @entries[slot].newer == (free.get(at - 1) else no_slot)
     })
-    and every slot in 1..@peak() + 1 { @has(slot) or free.has(Slot(slot)) }
+    and every slot in 1..@peak + 1 { @has(slot) or free.has(Slot(slot)) }
 }

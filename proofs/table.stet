@@ -10,7 +10,7 @@ spec fn Table.fits_settings(self) -> Bool {
     and @cells.is_valid()
     and @cells.capacity() == @settings.capacity
     and @cells.radius() == @settings.radius
-    and @queue.peak() <= @cells.room()
+    and @queue.peak <= @cells.room()
 }
 
 spec fn has_every_id(ids: IdIndex, queue: Queue) -> Bool {
