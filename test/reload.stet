@@ -7,8 +7,9 @@ import random { Rng }
 
 const count = 100_000
 
-// This is over ten times what a load should take, so that a slow machine passes.
-const time_limit = 5s
+// This is about ten times what the slowest load takes, so that a slow machine passes. Walking the
+// whole queue for each order takes over a minute.
+const time_limit = 15s
 
 // How the times are arranged within one source, such as a log or a database's shard.
 type Sorting = oldest_first | newest_first | shuffled
@@ -74,21 +75,35 @@ fn fault_in(load: Load, edit rng: Rng) -> Text? {
   none
 }
 
+fn draw_loads(edit rng: Rng) -> List<Load> {
+  var loads = List<Load>()
+  for sorting in Sorting.all {
+    for is_used in [false, true] {
+      (few, many) = (rng.between(2, 8), rng.between(9, 64))
+      for (sources, takes_turns) in [(1, false), (few, true), (many, false), (many, true)] {
+        loads.push(Load {
+          sorting,
+          sources,
+          takes_turns,
+          ties: [1, 10, 1000][rng.below(3)],
+          is_used,
+        })
+      }
+
+      // Times that were saved to the minute have only a few values.
+      loads.push(Load { sorting, sources: 1, takes_turns: false, ties: count / 3, is_used })
+    }
+  }
+
+  loads
+}
+
 fn main() -> u8 {
   var rng = random.new(1), faults = 0
-  for sorting in Sorting.all {
-    for (sources, takes_turns) in [
-      (1, false),
-      (rng.between(2, 64), false),
-      (rng.between(2, 64), true),
-    ] {
-      for is_used in [false, true] {
-        load = Load { sorting, sources, takes_turns, ties: [1, 10, 1000][rng.below(3)], is_used }
-        if fault_in(load, edit rng) is some(fault) {
-          Console.print("{load}: {fault}")
-          faults += 1
-        }
-      }
+  for load in draw_loads(edit rng) {
+    if fault_in(load, edit rng) is some(fault) {
+      Console.print("{load}: {fault}")
+      faults += 1
     }
   }
 
