@@ -23,7 +23,5 @@ SPEC.md leaves these open. Each line says what the package does today.
 6. A call that's refused changes nothing.
 
 ## Other rules
-- Of two equally short routes for a pair, the one that picks up the waiting order first wins, and
-  then the one that drops off in pickup order.
 - Of orders added with the same time, the one that was added first has waited longest.
 - A hold that would run past the last time that the clock can give ends at that time.

@@ -94,8 +94,9 @@ with times out of order.
   above. It takes the one that saves the most, and of those the one that has waited longest. That
   partner was waiting, is within the radius, isn't overdue, and has left the table afterward.
 - **No pairing exceeds either order's detour limit,** measured along the stops that it lists. Its
-  saving is exact, and more than zero. Its route is the shortest that has both orders on board
-  together and keeps both limits.
+  saving is exact, and more than zero. Of all six stop sequences, its route is the shortest that
+  keeps both limits. Of equally short ones, it picks up the waiting order first if it can, and then
+  drops off in pickup order if it can.
 - **An order is held for its whole hold.** `release_due` returns the longest-waiting order exactly
   when its time plus the hold has come, and returns none only if no order is due. `next_due` gives
   that time. `release_oldest` returns the same order, due or not, unless the table is empty.
@@ -117,9 +118,6 @@ again, which adds most of a minute to its first `stet prove`.
 ## What's only tested
 - `Table.new` returns without a panic. Its search for a prime isn't proved to end, but is tested at
   the largest capacity.
-- Which of two equally short routes a pair gets.
-- A route that finishes one order before it starts the other never saves distance, so the proofs
-  compare only the other four stop sequences.
 
 No claim limits a call's time, so the speeds and sizes above are only measured.
 

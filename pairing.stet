@@ -11,7 +11,7 @@ part proofs/table
 import ./cells { CellIndex, Trip }
 import ./ids { IdIndex }
 import ./queue { Queue, joins }
-import ./routes { Offer, are_near, best_offer, best_saving, pair_up }
+import ./routes { Offer, are_near, best_offer, best_saving, pair_up, wins_ties }
 import ./slots { Slot, no_slot }
 
 pub type Point = routes.Point
@@ -145,6 +145,7 @@ pub simd fn Table.add(edit self, order: Order, now: MonotonicTime) -> Outcome fa
         before.is_best_partner(at, order, now)
           and is_pair_of(pair, partner.order, order)
           and pair.saving == before.saving(partner, order, now)
+          and wins_ties(pair.first, pair.second, pair.unloading, partner.order)
           and @waiting() == before.waiting().without(at)
       }
       :held => before.has_no_partner(order, now) and any at in 0..@waiting().size {

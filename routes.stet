@@ -48,6 +48,7 @@ pub fn Pairing.stops(self) -> [Stop; 4] {
   }
 
   claim every at in 0..4 { result[at].at == path(@first, @second, @unloading)[at] }
+  claim result[2].id == if @unloading is :first_in_first_out { @first.id } else { @second.id }
 
   // Indexing picks the order without a branch, which would be hard to predict.
   ends = [(@first.id, @first.dropoff), (@second.id, @second.dropoff)]
@@ -144,6 +145,7 @@ pub inline fn pair_up(a: Order, b: Order, offer: Offer) -> Pairing {
   proved require offer.saving() > 0, offer.is_route_for(a, b)
   claim result.saving == offer.saving()
   claim (result.first == a and result.second == b) or (result.first == b and result.second == a)
+  claim wins_ties(result.first, result.second, result.unloading, a)
 
   // Indexing picks the order without a branch.
   orders = [b, a]
@@ -171,6 +173,9 @@ pub spec fn best_saving(a: Order, b: Order, radius: u32) -> Int {
   claim result >= 0
   claim if result > 0 { are_near(a, b, radius) and a.pickup != a.dropoff }
 
+  // It leaves out the two routes that finish one order first, since they never save anything.
+  claim saved_one_by_one(a, b) <= 0 and saved_one_by_one(b, a) <= 0
+
   if not are_near(a, b, radius) { return 0 }
   max(max(best_saving_in_turn(a, b), best_saving_in_turn(b, a)), 0)
 }
@@ -186,11 +191,22 @@ spec fn allowed_saving(first: Order, second: Order, unloading: Unloading) -> Int
   if keeps_limits(first, second, unloading) { saved(first, second, unloading) } else { 0 }
 }
 
-// Whether the offer's route keeps both limits, and saves just what the offer says.
+// Whether each route that's preferred to this one saves less. Picking up the `favored` order first
+// is preferred, and after that, dropping off in pickup order.
+pub spec fn wins_ties(first: Order, second: Order, unloading: Unloading, favored: Order) -> Bool {
+  saving = saved(first, second, unloading)
+  (first == favored or best_saving_in_turn(second, first) < saving)
+    and (unloading is :first_in_first_out
+      or allowed_saving(first, second, :first_in_first_out) < saving)
+}
+
+// Whether the offer's route keeps both limits, saves just what the offer says, and wins any tie.
 pub spec fn Offer.is_route_for(self, a: Order, b: Order) -> Bool {
   (first, second) = if @rank % 4 >= 2 { (a, b) } else { (b, a) }
   unloading: Unloading = if @rank % 2 == 1 { :first_in_first_out } else { :last_in_first_out }
-  keeps_limits(first, second, unloading) and saved(first, second, unloading) == @saving()
+  keeps_limits(first, second, unloading)
+    and saved(first, second, unloading) == @saving()
+    and wins_ties(first, second, unloading, a)
 }
 
 spec fn is_rank_of(
@@ -226,6 +242,11 @@ spec fn direct(order: Order) -> Int { blocks(order.pickup, order.dropoff) }
 
 spec fn saved(first: Order, second: Order, unloading: Unloading) -> Int {
   direct(first) + direct(second) - odometer(path(first, second, unloading), 3)
+}
+
+spec fn saved_one_by_one(first: Order, second: Order) -> Int {
+  stops = [first.pickup, first.dropoff, second.pickup, second.dropoff]
+  direct(first) + direct(second) - odometer(stops, 3)
 }
 
 spec fn keeps_limits(first: Order, second: Order, unloading: Unloading) -> Bool {
