@@ -19,15 +19,20 @@ pub fn serve(settings: Settings, calls: [Call]) -> ProofOnly<Ledger> {
     result.left.count_of(order) == result.accepted.count_of(order)
   }
 
+  // An empty ledger would meet that. So each order is also accepted, unless its id already was.
+  claim every call in calls { has_accepted(result, call) }
+
   var orders = Table.new(settings), ledger: ProofOnly<Ledger> = proof_only(Ledger {})
-  for call in calls {
+  for at, call in calls {
     invariant balances(ledger, orders)
+    invariant every done in calls[..at] { has_accepted(ledger, done) }
 
     make(edit orders, edit ledger, call)
   }
 
   while orders.size() > 0 {
     invariant balances(ledger, orders)
+    invariant every call in calls { has_accepted(ledger, call) }
 
     release(edit ledger, orders.release_oldest())
   }
@@ -42,9 +47,18 @@ spec fn balances(ledger: Ledger, orders: Table) -> Bool {
   }
 }
 
+spec fn has_accepted(ledger: Ledger, call: Call) -> Bool {
+  if call is :add(order, _) {
+    any accepted in ledger.accepted { accepted.id == order.id }
+  } else {
+    true
+  }
+}
+
 fn make(edit orders: Table, edit ledger: ProofOnly<Ledger>, call: Call) {
   proved require balances(ledger, orders)
-  claim balances(ledger, orders)
+  claim balances(ledger, orders) and has_accepted(ledger, call)
+  claim every order in old ledger.accepted { ledger.accepted.has(order) }
 
   match call {
     :add(order, now) => {
