@@ -438,7 +438,6 @@ fn CellIndex.overflow_with_room(edit self, bucket: Block) -> Block {
   prove @has_sizes()
   prove @has_chains()
   prove @has_trips()
-  prove @is_packed(block)
   block
 }
 

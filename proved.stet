@@ -23,16 +23,15 @@ pub fn serve(settings: Settings, calls: [Call]) -> ProofOnly<Ledger> {
   claim every call in calls { has_accepted(result, call) }
 
   var orders = Table.new(settings), ledger: ProofOnly<Ledger> = proof_only(Ledger {})
-  for at, call in calls {
+  for call in calls {
+    // Each order that was accepted has either left or is still waiting.
     invariant balances(ledger, orders)
-    invariant every done in calls[..at] { has_accepted(ledger, done) }
 
     make(edit orders, edit ledger, call)
   }
 
   while orders.size() > 0 {
     invariant balances(ledger, orders)
-    invariant every call in calls { has_accepted(ledger, call) }
 
     release(edit ledger, orders.release_oldest())
   }

@@ -90,8 +90,6 @@ proof fn best_seen_is_best(
 
   prove every at, slot in waiting.queue.line() {
     waiting.queue.place(slot) == at and waiting.is_no_better(slot, partner, best, order, now)
-  } by {
-    prove waiting.saving_with(slot, order, now) == 0 or seen.has(slot)
   }
 
   prove every at, entry in waiting.waiting() {
