@@ -37,10 +37,10 @@ can build and run with `stet build demo/main.stet -o tmp/demo && tmp/demo`.
 
 | Call | What it does |
 |-|-|
-| `Table.new(settings)` | Reserves all the memory that the table will use: 90 to 110 bytes for each order of its capacity. In a large table, most of that isn't touched until so many orders are waiting at once. |
-| `add(order, now)` | Returns `:paired(pair)`, `:held`, or `:alone` if there's no partner and no room. It fails with `AlreadyWaiting` if that id is in the table. An id is forgotten once its order has left. |
+| `Table.new(settings)` | Reserves all the memory that the table will use: 90 to 110 bytes for each order of its capacity. In a large table, most of that isn't touched until so many orders are waiting at once. If the system won't reserve that much, the program stops. |
+| `add(order, now)` | Returns `:paired(pair)`, `:held`, or `:alone` if there's no partner and no room. It fails with `AlreadyWaiting` if that id is in the table. An id is forgotten once its order has left, so repeating an `add` that paired hands that order out twice. |
 | `cancel(id)` | Takes an order out and returns it, or returns none if it isn't there. |
-| `release_due(now)` | Takes out the longest-waiting order, if its hold is over. Call it until it returns none. |
+| `release_due(now)` | Takes out the longest-waiting order, if its hold is over. Call it until it returns none, and do that before you add, since an overdue order takes up room until it's released. |
 | `next_due()` | Says when to call `release_due` next. |
 | `release_oldest()` | Takes out the longest-waiting order even if it isn't due, as when shutting down. |
 | `get(id)`, `size()` | Look up a waiting order, and count them. |
@@ -61,7 +61,8 @@ A search probes 16 pairs of map cells, each about twice `radius` wide. It compar
 bucket with vector instructions, and reads only the orders that are close to the radius or inside it.
 The other calls take constant time on average. Some things are slower:
 - `add` slows down if many orders that can't pair start and end close together, as when the radius is
-  much longer than the trips.
+  much longer than the trips, or overdue orders aren't released. With 47,000 in one spot, it takes
+  most of a millisecond.
 - If some waiting orders have a later time than `now`, it searches for the new one's turn, in about
   the square root of the most orders ever waiting. Loading 88,000 orders with shuffled times takes a
   quarter of a second, but 870,000 take most of a minute, so sort a load of that size first.
@@ -69,6 +70,8 @@ The other calls take constant time on average. Some things are slower:
   takes a millisecond or two at 60,000 orders.
 - Ids that count up are quickest. Random ones take about a tenth longer, or up to three quarters
   longer in a large table.
+- Don't let strangers choose ids. They're hashed by a prime that follows from the capacity, and a
+  call steps past every waiting id with the same remainder. Adding 88,000 such ids takes 6 s.
 
 These times are from one core of a shared AMD EPYC, where the large tables vary by up to twice. They
 cover adding an order and its later leaving. The dinner rush is bench/rush.stet, and the rest are
@@ -116,8 +119,8 @@ proofs/ ties the links and buckets to that list. An app that imports the package
 again, which adds most of a minute to its first `stet prove`.
 
 ## What's only tested
-- `Table.new` returns without a panic. Its search for a prime isn't proved to end, but is tested at
-  the largest capacity.
+`Table.new` isn't proved to return. It searches for a prime, and that search alone is tested at the
+largest capacity, whose table would need about 400 GB.
 
 No claim limits a call's time, so the speeds and sizes above are only measured.
 
