@@ -1,22 +1,7 @@
 # Notes
 
 ## Open questions about the spec
-SPEC.md leaves these open. Each line says what the package does today.
-- **Does "exactly once" cover an `add` that's repeated?** Only while the order is waiting. Once it
-  has left, its id is forgotten, so an app that retries an `add` which had paired gets that order
-  out a second time. To refuse it, the table would have to remember ids for some set time.
-- **What does a detour limit measure?** The extra distance that an order travels on board, over its
-  direct trip. The rider's way to the second pickup isn't counted against the second order, though
-  it does delay it. The search radius bounds that leg.
-- **Is the search radius a distance or a number of cells?** A distance. The two pickups must be
-  within it, and so must the two drop-offs, so no answer depends on where a cell's edge falls.
-- **Can an order pair once its hold is over, if the caller hasn't released it yet?** No.
-- **What if the fixed array is full?** A new order may still pair. If it can't, it leaves alone at
-  once, and no waiting order is pushed out, even one whose hold is over. So a caller that's slow to
-  release orders can lose pairings. `add` could hand back an overdue order to make room.
-- **Can an order with an old time pair with a much later one?** Yes. Only the waiting order's hold
-  is tested, and only against the time that `add` is given. So an order from five hours ago pairs
-  with one from now, and a log that's replayed out of order can give other pairs.
+None.
 
 ## Rules that must always hold
 1. Every order that the table accepts leaves exactly once: paired, alone or canceled.
@@ -24,10 +9,38 @@ SPEC.md leaves these open. Each line says what the package does today.
 3. If any waiting order within the search radius can share with mine, I get the one that saves the
    most distance. Of those that save the same, I get the one that has waited longest.
 4. Orders are paired only if that's shorter than carrying them apart.
-5. Once my order is held, it stays for the whole hold time, unless it pairs or the caller takes it
-   out early, and is ready to go alone from then on.
+5. Once my order is held, it stays until it's due, unless it pairs or the caller takes it out early,
+   and can go alone from then on. It's due at the end of its hold or at its ready time, whichever is
+   later, but at its last start if that comes sooner.
 6. A call that's refused changes nothing.
+7. Neither waiting nor sharing makes my order late. If it could be on time when it was added, it's
+   on time by its pairing's timetable, or alone, if the app releases it when it's due.
+8. No timetable picks my order up before it's ready.
+9. No order that's due is stuck behind one that isn't.
 
 ## Other rules
+- An `add` that's repeated is refused only while the order is waiting. Once it has left, its id is
+  forgotten, so an app that retries an `add` which had paired gets that order out a second time.
+- A detour limit measures the extra distance that an order travels on board, over its direct trip.
+  The rider's way to the second pickup isn't counted against the second order's limit.
+- The search radius is a distance. The two pickups must be within it, and so must the two drop-offs,
+  so no answer depends on where a cell's edge falls.
+- An order can't pair once it's due, even if the caller hasn't released it yet.
+- If the table is full, a new order may still pair. If it can't, it leaves alone at once, and no
+  waiting order is pushed out, even one that's due.
+- An order with an old time can pair with a much later one. Only the waiting order's due time is
+  tested, and only against the time that `add` is given. So a log that's replayed out of order can
+  give other pairs.
 - Of orders added with the same time, the one that was added first has waited longest.
 - A hold that would run past the last time that the clock can give ends at that time.
+- A route starts at the earliest time that isn't before either order's time of adding, and that
+  reaches neither pickup before its ready time. Each later stop is reached after one stop time and
+  that leg's ride.
+- A route is allowed only if it reaches each drop-off by that order's promise. Exactly on time
+  counts.
+- An order's last start is its promise, less one stop time and its direct ride. A new order with no
+  partner leaves alone at once if that's at or before its time of adding, or before its ready time.
+- Orders that are due are released earliest due first, with ties to the longest wait. The release
+  for shutting down takes the longest wait.
+- Promises are judged exactly, however long the ride. A time that's reported, and lies beyond the
+  clock's range, is given as the nearer end of that range.
