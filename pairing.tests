@@ -183,4 +183,24 @@ test "an id is refused while its order waits, and is free once it has left" {
   waiting.hold(trip(id, 1, 100), at: 60)
 }
 
+test "an order comes back with the times that it was given" {
+  order = Order {
+    ..trip(1, 0, 100),
+    ready: each(none, some(second(0)), some(second(30))),
+    promised: each(none, some(second(500)), some(MonotonicTime.distant_future())),
+  }
+
+  var waiting = new_table(capacity: 1)
+  waiting.hold(order)
+  expect waiting.get(1) == order and waiting.cancel(1) == order
+  waiting.hold(order)
+  expect waiting.release_due(second(60)) == order
+  waiting.hold(order)
+  expect waiting.add(trip(2, 0, 100), second(0)) is :paired(pair) and pair.first == order
+
+  // The slot's next order doesn't inherit them.
+  waiting.hold(trip(3, 0, 100))
+  expect waiting.release_oldest() == trip(3, 0, 100)
+}
+
 expect "{AlreadyWaiting { id: 7 }}" == "order 7 is already waiting"

@@ -4,6 +4,7 @@ part proofs/queue
 
 import ./routes { Order, Point }
 import ./slots { Block, Capacity, Slot, no_slot }
+import ./times { clock_zero }
 
 // The order's fields are spelled out, so that `block` can take the place of its padding.
 type Entry {
@@ -27,11 +28,16 @@ const unused = Entry {
   dropoff: Point { x: 0, y: 0 },
   max_detour: 0,
   block: 0,
-  arrived: MonotonicTime.distant_past()
-    + (MonotonicTime.distant_future() - MonotonicTime.distant_past()) / 2,
+  arrived: clock_zero,
   older: no_slot,
   newer: no_slot,
 }
+
+// The rest of an order. It's kept apart from the entry, so that an app that gives no times doesn't
+// pay for them in memory or cache.
+type Times { ready: MonotonicTime?, promised: MonotonicTime? }
+
+const no_times = Times { ready: none, promised: none }
 
 // This many entries take 1.5 MB.
 const large_size = 1 << 15
@@ -52,6 +58,9 @@ pub type Queue {
   // Among orders that arrived at the same time, this rises in the order they were pushed. It's only
   // written for such a tie, and the first of them keeps whatever its slot had.
   ranks: List<Int>,
+  times: List<Times>,
+  // Whether any order has ever had a time. Until one does, `times` isn't touched.
+  pub readonly has_times: Bool,
   first_free: Slot,
   pub readonly size: Size,
   // The most orders that have ever waited at once, which is also the highest slot used so far.
@@ -66,6 +75,7 @@ pub type Queue {
   claim @is_linked()
   claim @is_ranked()
   claim @has_free_list()
+  claim @has_times or every stored in @times { stored == no_times }
   claim @first_due
     == if @size == 0 { MonotonicTime.distant_future() } else { @waiting()[0].since + @hold }
 
@@ -82,7 +92,7 @@ pub spec fn Queue.has(self, slot: Int) -> Bool { @place(slot) >= 0 }
 
 // These are `order` and `block`, but have a value for any slot.
 pub spec fn Queue.order_in(self, slot: Int) -> Order {
-  (@entries.get(slot) else unused).waiting().order
+  (@entries.get(slot) else unused).waiting(@times.get(slot) else no_times).order
 }
 
 pub spec fn Queue.block_of(self, slot: Int) -> Block { (@entries.get(slot) else unused).block }
@@ -121,6 +131,8 @@ pub fn Queue.new(capacity: Capacity, hold: Duration) -> Queue {
     hold,
     entries: List.filled(capacity + 1, unused),
     ranks: List.filled(capacity + 1, 0),
+    times: List.filled(capacity + 1, no_times),
+    has_times: false,
     first_free: no_slot,
     size: 0,
     peak: 0,
@@ -131,7 +143,8 @@ pub fn Queue.new(capacity: Capacity, hold: Duration) -> Queue {
 
 pub inline fn Queue.order(self, slot: Slot) -> Order {
   Entry { id, pickup, dropoff, max_detour, .. } = @entries[slot]
-  Order { id, pickup, dropoff, max_detour }
+  Times { ready, promised } = if @has_times { @times[slot] } else { no_times }
+  Order { id, pickup, dropoff, max_detour, ready, promised }
 }
 
 pub inline fn Queue.block(self, slot: Slot) -> Block { @entries[slot].block }
@@ -222,7 +235,9 @@ pub inline fn Queue.push(edit self, order: Order, arrived: MonotonicTime) -> Slo
     @ranks[slot] = @ranks[older].checked_add(1) else too_many_ties()
   }
 
-  Order { id, pickup, dropoff, max_detour } = order
+  Order { id, pickup, dropoff, max_detour, ready, promised } = order
+  if ready is not none or promised is not none { @has_times = true }
+  if @has_times { @times[slot] = Times { ready, promised } }
   @entries[slot] = Entry { id, pickup, dropoff, max_detour, block: 0, arrived, older, newer }
   @entries[older].newer = slot
   @entries[newer].older = slot

@@ -2,11 +2,40 @@
 
 must not panic
 
+import format { Coded }
+import ./times { clock_zero }
+
 // A place on the map, in any one unit, such as meters.
 pub data Point { x: i32, y: i32 }
 
-// `max_detour` is how much further than its direct trip the order may travel on board.
-pub data Order { id: u64, pickup: Point, dropoff: Point, max_detour: u32 }
+pub data Order {
+  id: u64,
+  pickup: Point,
+  dropoff: Point,
+  // How much further than its direct trip the order may travel on board.
+  max_detour: u32,
+  // When it can be picked up.
+  ready: MonotonicTime? = none,
+  // When it has to be dropped off by.
+  promised: MonotonicTime? = none,
+}
+
+// A MonotonicTime can't be saved or printed. So without these two, an app that saves or prints its
+// orders wouldn't build, even if it gave them no times. They're left out of what's saved, since a
+// reading of that clock means nothing on another machine or after a reboot.
+pub Order is Coded {
+  skip ready
+  skip promised
+}
+
+Order is Shown {
+  fn text(self) -> Text {
+    "Order \{ id: {@id}, pickup: {@pickup}, dropoff: {@dropoff}, max_detour: {@max_detour}"
+      + (if @ready is some(time) { ", ready: {time - clock_zero}" } else { "" })
+      + (if @promised is some(time) { ", promised: {time - clock_zero}" } else { "" })
+      + " }"
+  }
+}
 
 // Whether the order that was picked up first is also dropped off first.
 pub type Unloading = first_in_first_out | last_in_first_out

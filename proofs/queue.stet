@@ -43,15 +43,17 @@ spec fn Layout.without(self, slot: Slot) -> Layout {
   }
 }
 
-spec fn Entry.waiting(self) -> Waiting {
+spec fn Entry.waiting(self, times: Times) -> Waiting {
   Entry { id, pickup, dropoff, max_detour, arrived, .. } = self
-  Waiting { order: Order { id, pickup, dropoff, max_detour }, since: arrived }
+  Times { ready, promised } = times
+  Waiting { order: Order { id, pickup, dropoff, max_detour, ready, promised }, since: arrived }
 }
 
 spec fn Queue.has_sizes(self) -> Bool {
   @peak <= @capacity() <= u32.max_value()
     and @peak == @size + @layout.free.size
     and @ranks.size == @entries.size
+    and @times.size == @entries.size
     and @layout.places.size == @entries.size
     and @line().size == @size
     and @waiting().size == @size
@@ -63,7 +65,9 @@ spec fn Queue.is_listed(self) -> Bool {
     and (every at, slot in @line() { 1 <= slot <= @peak and @layout.places[slot] == at })
     and every slot, at in @layout.places {
       if at >= 0 {
-        at < @size and @line()[at] == slot and @waiting()[at] == @entries[slot].waiting()
+        at < @size
+          and @line()[at] == slot
+          and @waiting()[at] == @entries[slot].waiting(@times[slot])
       }
     }
 }

@@ -1,0 +1,39 @@
+// An app can print and save orders. What's expected of one with no times is just what the package
+// gave before orders had them.
+
+import bytes { Bytes }
+import json { Json }
+import pairing { Order, Point }
+
+data Backlog is Bytes, Json { orders: List<Order> }
+
+const untimed = Order {
+  id: 1,
+  pickup: Point { x: 0, y: 0 },
+  dropoff: Point { x: 9, y: 0 },
+  max_detour: 4,
+}
+
+const old_json =
+  `{"orders":[{"id":1,"pickup":{"x":0,"y":0},"dropoff":{"x":9,"y":0},"max_detour":4}]}`
+
+const old_bytes: List<u8> = [
+  129, 178, 164, 161, 4, 121, 32, 21, 42, 216, 93, 221, 153, 130, 139, 173, 248, 178, 9, 0, 4, 1,
+  130, 139, 173, 248, 178, 0, 0,
+]
+
+test "an order prints only the times that it has" {
+  start = "Order \{ id: 1, pickup: Point \{ x: 0, y: 0 }, dropoff: Point \{ x: 9, y: 0 }"
+  zero = MonotonicTime.distant_past() + (1 << 59) * 1us
+  expect "{untimed}" == "{start}, max_detour: 4 }"
+  expect "{Order { ..untimed, ready: zero + 5s, promised: zero + 1m }}"
+    == "{start}, max_detour: 4, ready: 5s, promised: 60s }"
+}
+
+test "orders are saved as they always were, without their times" {
+  now = Clock.monotonic()
+  saved = Backlog { orders: [each(untimed, Order { ..untimed, ready: now, promised: now + 1m })] }
+  expect json.encode(saved) == old_json and bytes.encode(saved) == old_bytes
+  expect json.try_decode<Backlog>(old_json) == Backlog { orders: [untimed] }
+  expect bytes.try_decode<Backlog>(old_bytes) == Backlog { orders: [untimed] }
+}
