@@ -11,8 +11,9 @@ part proofs/table
 import ./cells { CellIndex, Trip }
 import ./ids { IdIndex }
 import ./queue { Queue, joins }
-import ./routes { Offer, are_near, best_offer, best_saving, pair_up, wins_ties }
+import ./routes { Offer, are_near, best_offer, best_saving, follows, pair_up, wins_ties }
 import ./slots { Slot, no_slot }
+import ./times { Rider, Timing }
 
 pub type Point = routes.Point
 pub type Order = routes.Order
@@ -21,6 +22,7 @@ pub type Unloading = routes.Unloading
 pub type Stop = routes.Stop
 pub type Action = routes.Action
 pub type Capacity = slots.Capacity
+pub type Span = times.Span
 pub type Waiting = queue.Waiting
 
 pub type Hold = Duration where it >= 0s
@@ -33,6 +35,17 @@ pub data Settings {
   radius: u32,
   // How long an order waits for a partner.
   hold: Hold,
+  // The time to ride one unit of distance.
+  pace: Span = 0s,
+  // The time that's spent at each stop before riding on.
+  stop_time: Span = 0s,
+}
+
+fn Settings.rider(self) -> Rider { Rider { pace: @pace, stop_time: @stop_time } }
+
+// `since` and `now` are the times that the two orders were added with.
+fn Settings.timing(self, since: MonotonicTime, now: MonotonicTime) -> Timing {
+  Timing { rider: @rider(), not_before: max(since, now) }
 }
 
 pub type Outcome =
@@ -146,6 +159,7 @@ pub simd fn Table.add(edit self, order: Order, now: MonotonicTime) -> Outcome fa
           and is_pair_of(pair, partner.order, order)
           and pair.saving == before.saving(partner, order, now)
           and wins_ties(pair.first, pair.second, pair.unloading, partner.order)
+          and follows(pair, @settings.timing(partner.since, now))
           and @waiting() == before.waiting().without(at)
       }
       :held => before.has_no_partner(order, now) and any at in 0..@waiting().size {
@@ -171,7 +185,10 @@ pub simd fn Table.add(edit self, order: Order, now: MonotonicTime) -> Outcome fa
   // The search changes nothing, and has the longest waits for memory, so it goes first.
   (partner, offer) = @best_partner(order, now)
   if @find(order.id) is not none { fail AlreadyWaiting { id: order.id } }
-  if offer.saving() > 0 { return :paired(pair_up(@remove(partner), order, offer)) }
+  if offer.saving() > 0 {
+    timing = @settings.timing(@queue.arrived(partner), now)
+    return :paired(pair_up(@remove(partner), order, offer, timing))
+  }
 
   slot = @queue.push(order, now) else return :alone
   @ids.insert(slot, order.id)

@@ -147,6 +147,12 @@ pub inline fn Queue.order(self, slot: Slot) -> Order {
   Order { id, pickup, dropoff, max_detour, ready, promised }
 }
 
+pub inline fn Queue.arrived(self, slot: Slot) -> MonotonicTime {
+  claim if @has(slot) { result == @waiting()[@place(slot)].since }
+
+  @entries[slot].arrived
+}
+
 pub inline fn Queue.block(self, slot: Slot) -> Block { @entries[slot].block }
 
 pub inline fn Queue.set_block(edit self, slot: Slot, block: Block) {

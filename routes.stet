@@ -3,7 +3,7 @@
 must not panic
 
 import format { Coded }
-import ./times { clock_zero }
+import ./times { Rider, Timing, clock_zero, exact, is_ready_by, reports }
 
 // A place on the map, in any one unit, such as meters.
 pub data Point { x: i32, y: i32 }
@@ -50,9 +50,12 @@ pub type Pairing {
   pub readonly unloading: Unloading,
   // How much shorter the route is than the two direct trips together.
   pub readonly saving: Int,
+  rider: Rider,
+  start: MonotonicTime,
 }
   claim keeps_limits(@first, @second, @unloading)
   claim @saving == saved(@first, @second, @unloading) and @saving > 0
+  claim is_ready_by(@first, @arrival(0)) and is_ready_by(@second, @arrival(1))
 
 Pairing is Equal
 
@@ -88,6 +91,22 @@ pub fn Pairing.stops(self) -> [Stop; 4] {
     Stop { action: :drop_off, id: ends[early].0, at: ends[early].1 },
     Stop { action: :drop_off, id: ends[1 - early].0, at: ends[1 - early].1 },
   ]
+}
+
+// When the rider reaches each of the four stops. A time beyond the clock's range is given as the
+// clock's last.
+pub fn Pairing.times(self) -> [MonotonicTime; 4] {
+  claim every at in 0..4 { reports(result[at], @arrival(at)) }
+
+  // No order is picked up before it's ready.
+  claim every at, order in [@first, @second] {
+    if order.ready is some(ready) { ready <= result[at] }
+  }
+
+  stops = @stops()
+  second = @start + @rider.leg(stops[0].at, stops[1].at)
+  third = second + @rider.leg(stops[1].at, stops[2].at)
+  [@start, second, third, third + @rider.leg(stops[2].at, stops[3].at)]
 }
 
 // A route for two orders, as one number, so that a search can keep its best in a register. It's
@@ -170,11 +189,12 @@ pub inline fn best_offer(a: Order, b: Order, radius: u32) -> Offer {
 }
 
 // Puts two orders on the route that `best_offer` found for them.
-pub inline fn pair_up(a: Order, b: Order, offer: Offer) -> Pairing {
+pub inline fn pair_up(a: Order, b: Order, offer: Offer, timing: Timing) -> Pairing {
   proved require offer.saving() > 0, offer.is_route_for(a, b)
   claim result.saving == offer.saving()
   claim (result.first == a and result.second == b) or (result.first == b and result.second == a)
   claim wins_ties(result.first, result.second, result.unloading, a)
+  claim follows(result, timing)
 
   // Indexing picks the order without a branch.
   orders = [b, a]
@@ -185,6 +205,8 @@ pub inline fn pair_up(a: Order, b: Order, offer: Offer) -> Pairing {
     second: orders[1 - first],
     unloading: if is_fifo { :first_in_first_out } else { :last_in_first_out },
     saving: offer.saving(),
+    rider: timing.rider,
+    start: timing.start(orders[first], orders[1 - first]),
   }
 }
 
@@ -265,6 +287,23 @@ spec fn odometer(points: [Point; 4], stop: Int) -> Int {
   (if stop >= 1 { blocks(points[0], points[1]) } else { 0 })
     + (if stop >= 2 { blocks(points[1], points[2]) } else { 0 })
     + (if stop >= 3 { blocks(points[2], points[3]) } else { 0 })
+}
+
+// The exact time of reaching the stop with this index.
+spec fn arrival(points: [Point; 4], rider: Rider, start: Int, stop: Int) -> Int {
+  start
+    + (if stop >= 1 { rider.exact_leg(points[0], points[1]) } else { 0 })
+    + (if stop >= 2 { rider.exact_leg(points[1], points[2]) } else { 0 })
+    + (if stop >= 3 { rider.exact_leg(points[2], points[3]) } else { 0 })
+}
+
+pub spec fn Pairing.arrival(self, stop: Int) -> Int {
+  arrival(path(@first, @second, @unloading), @rider, exact(@start), stop)
+}
+
+// Whether the timetable is that rider's, and starts as early as it may.
+pub spec fn follows(pair: Pairing, timing: Timing) -> Bool {
+  pair.rider == timing.rider and exact(pair.start) == timing.exact_start(pair.first, pair.second)
 }
 
 spec fn direct(order: Order) -> Int { blocks(order.pickup, order.dropoff) }

@@ -4,11 +4,13 @@ fn order(id: u64, pickup: Point, dropoff: Point, max_detour: u32 = 0) -> Order {
   Order { id, pickup, dropoff, max_detour }
 }
 
+const instant = Timing { rider: Rider { pace: 0s, stop_time: 0s }, not_before: clock_zero }
+
 // Shows the best route as, for example, "+1 +2 -1 -2 saves 8".
 fn route(a: Order, b: Order, radius: u32 = u32.max_value()) -> Text {
   offer = best_offer(a, b, radius)
   if offer.saving() <= 0 { return "apart" }
-  pairing = pair_up(a, b, offer)
+  pairing = pair_up(a, b, offer, instant)
   stops = pairing.stops().map(stop => "{if stop.action is :pick_up { "+" } else { "-" }}{stop.id}")
   "{stops.join(" ")} saves {pairing.saving}"
 }

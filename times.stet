@@ -1,7 +1,74 @@
-// The rules about time.
+// How long a ride takes, and when it can start.
+//
+// Arithmetic on times stops at the ends of their range, and a Duration can span the whole clock. So
+// a time that's worked out here is either exact, or the end of the range that it lies beyond.
 
 must not panic
+
+import ./routes { Order, Point, blocks, distance }
 
 // The middle of the clock's range, whose bits are all zero.
 pub const clock_zero =
   MonotonicTime.distant_past() + (MonotonicTime.distant_future() - MonotonicTime.distant_past()) / 2
+
+pub type Span = Duration where it >= 0s
+
+pub data Rider { pace: Span, stop_time: Span }
+
+// Who rides a route, and the later of the times that its two orders were added with.
+pub data Timing { rider: Rider, not_before: MonotonicTime }
+
+// The time from reaching one stop to reaching the next.
+pub fn Rider.leg(self, from: Point, to: Point) -> Duration {
+  claim result.micros() == min(@exact_leg(from, to), 1 << 60)
+
+  @stop_time + @pace * distance(from, to)
+}
+
+// When the rider reaches the first pickup. It's late enough that nobody has to wait at the second.
+pub inline fn Timing.start(self, first: Order, second: Order) -> MonotonicTime {
+  claim exact(result) == @exact_start(first, second)
+
+  start = max(@not_before, first.ready else @not_before)
+  ready = second.ready else return start
+  max(start, ready - @rider.leg(first.pickup, second.pickup))
+}
+
+// The claims count time in microseconds, with no limit.
+
+pub spec fn exact(time: MonotonicTime) -> Int { (time - clock_zero).micros() }
+
+// Whether this is the exact time, or else the nearer end of the clock's range.
+pub spec fn reports(time: MonotonicTime, micros: Int) -> Bool {
+  (first, last) = (exact(MonotonicTime.distant_past()), exact(MonotonicTime.distant_future()))
+  exact(time) == max(first, min(micros, last))
+}
+
+pub spec fn Rider.exact_leg(self, from: Point, to: Point) -> Int {
+  claim result >= 0
+
+  @stop_time.micros() + blocks(from, to) * @pace.micros()
+}
+
+pub spec fn is_ready_by(order: Order, micros: Int) -> Bool {
+  if order.ready is some(ready) { exact(ready) <= micros } else { true }
+}
+
+// Whether a route may start at this time.
+pub spec fn Timing.allows(self, first: Order, second: Order, start: Int) -> Bool {
+  exact(@not_before) <= start
+    and is_ready_by(first, start)
+    and is_ready_by(second, start + @rider.exact_leg(first.pickup, second.pickup))
+}
+
+pub spec fn Timing.exact_start(self, first: Order, second: Order) -> Int {
+  claim @allows(first, second, result) and not @allows(first, second, result - 1)
+
+  max(
+    exact(@not_before),
+    max(
+      exact(first.ready else @not_before),
+      exact(second.ready else @not_before) - @rider.exact_leg(first.pickup, second.pickup),
+    ),
+  )
+}

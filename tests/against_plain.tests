@@ -25,8 +25,9 @@ fn Trial.leave(edit self, order: Order?) {
 fn Trial.leave_together(edit self, pair: Pairing) {
   stops = pair.stops()
   expect plain.length(stops) < plain.direct(pair.first) + plain.direct(pair.second)
-  for order in [pair.first, pair.second] {
+  for at, order in [pair.first, pair.second] {
     expect plain.keeps_limit(stops, order)
+    if order.ready is some(ready) { expect ready <= pair.times()[at] }
     @leave(order)
   }
 
@@ -44,7 +45,8 @@ fn Trial.add(edit self, order: Order) {
   @inside[order.id] = order
   match outcome {
     :paired(pair) => {
-      expect expected == :paired(Route { stops: copy pair.stops()[..], saving: pair.saving })
+      (stops, times) = (copy pair.stops()[..], copy pair.times()[..])
+      expect expected == :paired(Route { stops, times, saving: pair.saving })
       @leave_together(pair)
     }
     :held => expect expected == :held

@@ -1,9 +1,10 @@
 // A slow, plain table to check the real one against. It's written from SPEC.md and NOTES.md, and
-// uses only the package's data types. It scans every order, and walks every stop sequence.
+// uses only the package's data types. It scans every order, and walks every stop sequence. It
+// counts time in microseconds from the clock's first, in numbers too wide to overflow.
 
 import pairing { Order, Point, Settings, Stop }
 
-pub data Route { stops: List<Stop>, saving: Int }
+pub data Route { stops: List<Stop>, times: List<MonotonicTime>, saving: Int }
 pub type Answer = paired(Route) | held | alone | refused
 
 pub data Waiting { order: Order, since: MonotonicTime }
@@ -37,7 +38,32 @@ pub fn keeps_limit(stops: [Stop], order: Order) -> Bool {
   on < off and length(stops[on..off + 1]) - direct(order) <= order.max_detour
 }
 
-fn best_route(orders: [Order; 2]) -> Route? {
+fn micros(time: MonotonicTime) -> i128 { (time - MonotonicTime.distant_past()).micros() }
+
+fn reported(time: i128) -> MonotonicTime {
+  MonotonicTime.distant_past() + Int(time.clamp(0, micros(MonotonicTime.distant_future()))) * 1us
+}
+
+fn PlainTable.ride(self, stops: Int, distance: Int) -> i128 {
+  i128(stops) * @settings.stop_time.micros() + i128(distance) * @settings.pace.micros()
+}
+
+fn PlainTable.timetable(self, stops: [Stop], pair: [Waiting; 2]) -> List<i128> {
+  offsets = List.filled_by(4, at => @ride(at, length(stops[..at + 1])))
+  var start = micros(max(pair[0].since, pair[1].since))
+  for at, stop in stops {
+    for Waiting { order, .. } in pair {
+      if stop.action is :pick_up and stop.id == order.id and order.ready is some(ready) {
+        start = max(start, micros(ready) - offsets[at])
+      }
+    }
+  }
+
+  offsets.map(offset => start + offset)
+}
+
+fn PlainTable.best_route(self, pair: [Waiting; 2]) -> Route? {
+  orders = [pair[0].order, pair[1].order]
   var best: Route? = none
   for sequence in sequences {
     stops = List.filled_by(4, step => {
@@ -50,8 +76,9 @@ fn best_route(orders: [Order; 2]) -> Route? {
     })
 
     saving = orders.sum(order => direct(order)) - length(stops)
+    times = @timetable(stops, pair)
     if saving > (best?.saving else 0) and orders.all(order => keeps_limit(stops, order)) {
-      best = Route { stops, saving }
+      best = Route { stops, times: times.map(time => reported(time)), saving }
     }
   }
 
@@ -66,7 +93,9 @@ pub fn PlainTable.add(edit self, order: Order, now: MonotonicTime) -> Answer {
     if now - other.since >= @settings.hold { continue }
     if gap(order.pickup, other.order.pickup) > @settings.radius { continue }
     if gap(order.dropoff, other.order.dropoff) > @settings.radius { continue }
-    if best_route([other.order, order]) is some(route) { offers.push((at, route)) }
+    if @best_route([other, Waiting { order, since: now }]) is some(route) {
+      offers.push((at, route))
+    }
   }
 
   offers.sort_by(((at, route)) => (-route.saving, @waiting[at].since, at))

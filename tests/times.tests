@@ -1,0 +1,74 @@
+// Worked cases about ready times and promises. Times are in seconds.
+
+import pairing { Order, Point, Settings, Span, Table }
+
+const first_time = MonotonicTime.distant_past()
+const last_time = MonotonicTime.distant_future()
+
+fn second(n: Int) -> MonotonicTime { first_time + 1000h + n * 1s }
+
+fn new_table(pace: Span = 1s, stop_time: Span = 10s) -> Table {
+  Table.new(Settings { capacity: 10, radius: 500, hold: 100s, pace, stop_time })
+}
+
+// An order that's named by a letter, and goes along the street at `y`.
+fn trip(name: u8, from: i32, to: i32, y: i32 = 0) -> Order {
+  Order { id: name, pickup: Point { x: from, y }, dropoff: Point { x: to, y }, max_detour: 1000 }
+}
+
+const a = trip('A', 0, 1000)
+const b = trip('B', 100, 1100)
+const c = trip('C', 100, 900)
+
+fn ready(order: Order, at: Int) -> Order { Order { ..order, ready: second(at) } }
+
+// Adds an order, and describes the answer. In a pairing, "+A 20" means to pick up A at 20.
+fn add(edit waiting: Table, order: Order, at: Int) -> Text {
+  match waiting.add(order, second(at)) {
+    :paired(pair) => {
+      stops = List.filled_by(4, n => {
+        stop = pair.stops()[n]
+        sign = if stop.action is :pick_up { "+" } else { "-" }
+        "{sign}{Char(u8(stop.id))} {(pair.times()[n] - second(0)).seconds()}"
+      })
+
+      "saves {pair.saving}: {stops.join(", ")}"
+    }
+    :held => "held"
+    :alone => "alone"
+  }
+}
+
+fn holding(order: Order, at: Int = 0) -> Table {
+  var waiting = new_table()
+  expect add(edit waiting, order, at) == "held"
+  waiting
+}
+
+test "each stop is reached after a stop time and a ride" {
+  var waiting = holding(a)
+  expect add(edit waiting, c, 20) == "saves 800: +A 20, +C 130, -C 940, -A 1050"
+}
+
+test "with no pace or stop time, every stop is reached at the start" {
+  var waiting = Table.new(Settings { capacity: 10, radius: 500, hold: 100s })
+  expect add(edit waiting, a, 0) == "held"
+  expect add(edit waiting, b, 20) == "saves 900: +A 20, +B 20, -A 20, -B 20"
+}
+
+test "a route starts late enough to reach the second pickup when it's ready" {
+  var waiting = holding(a)
+  expect add(edit waiting, ready(b, 500), 20) == "saves 900: +A 390, +B 500, -A 1410, -B 1520"
+}
+
+test "a route doesn't start before either order was added" {
+  var waiting = holding(b, at: 200)
+  expect add(edit waiting, a, 20) == "saves 900: +A 200, +B 310, -A 1220, -B 1330"
+}
+
+test "a stop that's beyond the clock's range is given its last time" {
+  var waiting = new_table(pace: Duration.from_ms(Int.max_value()))
+  expect add(edit waiting, a, 0) == "held"
+  :paired(pair) = waiting.add(ready(b, 500), second(20)) else panic("they should pair")
+  expect pair.times() == [second(20), last_time, last_time, last_time]
+}
