@@ -88,7 +88,11 @@ pub spec fn Table.due_time(self, entry: Waiting) -> MonotonicTime { entry.since 
 
 // What a new order would save with a waiting one, or 0 if they can't pair.
 pub spec fn Table.saving(self, entry: Waiting, order: Order, now: MonotonicTime) -> Int {
-  if now < @due_time(entry) { best_saving(entry.order, order, @settings.radius) } else { 0 }
+  if now < @due_time(entry) {
+    best_saving(entry.order, order, @settings.radius, @settings.timing(entry.since, now))
+  } else {
+    0
+  }
 }
 
 // Whether the order at this place saves the most, and more than any that has waited longer.
@@ -155,11 +159,12 @@ pub simd fn Table.add(edit self, order: Order, now: MonotonicTime) -> Outcome fa
   claim if succeeds {
     match result {
       :paired(pair) => any at, partner in before.waiting() {
+        timing = @settings.timing(partner.since, now)
         before.is_best_partner(at, order, now)
           and is_pair_of(pair, partner.order, order)
           and pair.saving == before.saving(partner, order, now)
-          and wins_ties(pair.first, pair.second, pair.unloading, partner.order)
-          and follows(pair, @settings.timing(partner.since, now))
+          and wins_ties(pair.first, pair.second, pair.unloading, partner.order, timing)
+          and follows(pair, timing)
           and @waiting() == before.waiting().without(at)
       }
       :held => before.has_no_partner(order, now) and any at in 0..@waiting().size {
@@ -302,7 +307,8 @@ inline fn Table.best_partner(self, order: Order, now: MonotonicTime) -> (Slot, O
     @queue.prefetch(slot)
     if @queue.is_due(slot, now) { return }
 
-    offer = best_offer(@queue.order(slot), order, @settings.radius)
+    timing = @settings.timing(@queue.arrived(slot), now)
+    offer = best_offer(@queue.order(slot), order, @settings.radius, timing)
     is_tie = offer.saving() == best.saving() and partner != no_slot
     if is_tie and @queue.has_waited_longer(slot, partner) { (partner, best) = (slot, offer) }
 

@@ -3,7 +3,10 @@
 must not panic
 
 import format { Coded }
-import ./times { Rider, Timing, clock_zero, exact, is_ready_by, reports }
+import ./times {
+  Rider, Timing, clock_zero, exact, is_on_time, is_ready_by, keeps_promise, nearest_time, reports,
+  to_micros,
+}
 
 // A place on the map, in any one unit, such as meters.
 pub data Point { x: i32, y: i32 }
@@ -56,6 +59,7 @@ pub type Pairing {
   claim keeps_limits(@first, @second, @unloading)
   claim @saving == saved(@first, @second, @unloading) and @saving > 0
   claim is_ready_by(@first, @arrival(0)) and is_ready_by(@second, @arrival(1))
+  claim keeps_promises(@first, @second, @unloading, @rider, exact(@start))
 
 Pairing is Equal
 
@@ -103,10 +107,17 @@ pub fn Pairing.times(self) -> [MonotonicTime; 4] {
     if order.ready is some(ready) { ready <= result[at] }
   }
 
+  // No order is dropped off after its promise.
+  claim every at in 2..4 {
+    order = if (at == 2) == (@unloading is :first_in_first_out) { @first } else { @second }
+    keeps_promise(order, @arrival(at)) and keeps_promise(order, exact(result[at]))
+  }
+
   stops = @stops()
-  second = @start + @rider.leg(stops[0].at, stops[1].at)
+  second = to_micros(@start) + @rider.leg(stops[0].at, stops[1].at)
   third = second + @rider.leg(stops[1].at, stops[2].at)
-  [@start, second, third, third + @rider.leg(stops[2].at, stops[3].at)]
+  fourth = third + @rider.leg(stops[2].at, stops[3].at)
+  [@start, nearest_time(second), nearest_time(third), nearest_time(fourth)]
 }
 
 // A route for two orders, as one number, so that a search can keep its best in a register. It's
@@ -116,7 +127,7 @@ pub type Offer { rank: Int }
 const a_is_first = 2
 const is_first_in_first_out = 1
 
-// A route that breaks a limit has this rank.
+// A route that breaks a limit or a promise has this rank.
 const barred = -1
 
 pub fn Offer.saving(self) -> Int { @rank >> 2 }
@@ -124,27 +135,28 @@ pub fn Offer.saving(self) -> Int { @rank >> 2 }
 // What two orders save if they go apart.
 pub fn Offer.apart() -> Offer { Offer { rank: 0 } }
 
-// Finds the shortest route that keeps both detour limits, and whose two pickups and two drop-offs
-// are each within the radius. If no such route saves any distance, the offer's saving is 0 or less.
-// Of equal routes it prefers to pick up `a` first, and then to drop off in pickup order.
+// Finds the shortest route that keeps both detour limits and both promises, and whose two pickups
+// and two drop-offs are each within the radius. If no such route saves any distance, the offer's
+// saving is 0 or less. Of equal routes it prefers to pick up `a` first, and then to drop off in
+// pickup order.
 //
 // Only four of the six stop sequences are tried. The other two finish one order before they start
 // the other, which can't save anything.
-pub inline fn best_offer(a: Order, b: Order, radius: u32) -> Offer {
-  claim if result.saving() > 0 { are_near(a, b, radius) and result.is_route_for(a, b) }
+pub inline fn best_offer(a: Order, b: Order, radius: u32, timing: Timing) -> Offer {
+  claim if result.saving() > 0 { are_near(a, b, radius) and result.is_route_for(a, b, timing) }
   claim every unloading: Unloading {
-    if are_near(a, b, radius) and keeps_limits(a, b, unloading) {
+    if are_near(a, b, radius) and is_allowed(a, b, unloading, timing) {
       saved(a, b, unloading) <= result.saving()
     }
   }
 
   claim every unloading: Unloading {
-    if are_near(a, b, radius) and keeps_limits(b, a, unloading) {
+    if are_near(a, b, radius) and is_allowed(b, a, unloading, timing) {
       saved(b, a, unloading) <= result.saving()
     }
   }
 
-  claim max(result.saving(), 0) == best_saving(a, b, radius)
+  claim max(result.saving(), 0) == best_saving(a, b, radius, timing)
   claim if a.goes_nowhere() or b.goes_nowhere() { result.saving() <= 0 }
 
   a_trip = distance(a.pickup, a.dropoff)
@@ -161,39 +173,63 @@ pub inline fn best_offer(a: Order, b: Order, radius: u32) -> Offer {
   a_room = a_trip + a.max_detour
   b_room = b_trip + b.max_detour
 
-  // Whether a limit holds is hard to predict, so each `if` only picks a number, with no branch.
   // A route is named by its stops.
+  (abab_on_time, abba_on_time) = routes_on_time(a, b, timing)
+  (baba_on_time, baab_on_time) = routes_on_time(b, a, timing)
+
+  // Whether a limit holds is hard to predict, so each `if` only picks a number, with no branch.
   abba = 4 * (most - b_trip) + a_is_first
-  abba_fits = b_trip <= a_room - ends
-  prove is_rank_of(abba, abba_fits, a, b, :last_in_first_out)
+  abba_fits = (b_trip <= a_room - ends) & abba_on_time
+  prove is_rank_of(abba, abba_fits, a, b, :last_in_first_out, timing)
   var rank = if abba_fits { abba } else { barred }
 
   baab = 4 * (most - a_trip)
-  baab_fits = a_trip <= b_room - ends
-  prove is_rank_of(baab, baab_fits, b, a, :last_in_first_out)
+  baab_fits = (a_trip <= b_room - ends) & baab_on_time
+  prove is_rank_of(baab, baab_fits, b, a, :last_in_first_out, timing)
   rank = max(rank, if baab_fits { baab } else { barred })
 
   b_to_a = distance(b.pickup, a.dropoff)
   abab = 4 * (most - b_to_a) + a_is_first + is_first_in_first_out
-  abab_fits = b_to_a <= min(a_room - pickups, b_room - dropoffs)
-  prove is_rank_of(abab, abab_fits, a, b, :first_in_first_out)
+  abab_fits = (b_to_a <= min(a_room - pickups, b_room - dropoffs)) & abab_on_time
+  prove is_rank_of(abab, abab_fits, a, b, :first_in_first_out, timing)
   rank = max(rank, if abab_fits { abab } else { barred })
 
   a_to_b = distance(a.pickup, b.dropoff)
   baba = 4 * (most - a_to_b) + is_first_in_first_out
-  baba_fits = a_to_b <= min(b_room - pickups, a_room - dropoffs)
-  prove is_rank_of(baba, baba_fits, b, a, :first_in_first_out)
+  baba_fits = (a_to_b <= min(b_room - pickups, a_room - dropoffs)) & baba_on_time
+  prove is_rank_of(baba, baba_fits, b, a, :first_in_first_out, timing)
   rank = max(rank, if baba_fits { baba } else { barred })
 
   Offer { rank: if max(pickups, dropoffs) <= radius { rank } else { barred } }
 }
 
+// Whether the two routes that pick up in this order keep both promises. The one that also drops off
+// in this order comes first.
+inline fn routes_on_time(first: Order, second: Order, timing: Timing) -> (Bool, Bool) {
+  spec start = timing.exact_start(first, second)
+
+  claim result.0 == keeps_promises(first, second, :first_in_first_out, timing.rider, start)
+  claim result.1 == keeps_promises(first, second, :last_in_first_out, timing.rider, start)
+
+  if first.promised is none and second.promised is none { return (true, true) }
+
+  rider = timing.rider
+  loaded = to_micros(timing.start(first, second)) + rider.leg(first.pickup, second.pickup)
+  first_off = loaded + rider.leg(second.pickup, first.dropoff)
+  second_off = loaded + rider.leg(second.pickup, second.dropoff)
+  last_leg = rider.leg(first.dropoff, second.dropoff)
+  (
+    is_on_time(first, first_off) & is_on_time(second, first_off + last_leg),
+    is_on_time(second, second_off) & is_on_time(first, second_off + last_leg),
+  )
+}
+
 // Puts two orders on the route that `best_offer` found for them.
 pub inline fn pair_up(a: Order, b: Order, offer: Offer, timing: Timing) -> Pairing {
-  proved require offer.saving() > 0, offer.is_route_for(a, b)
+  proved require offer.saving() > 0, offer.is_route_for(a, b, timing)
   claim result.saving == offer.saving()
   claim (result.first == a and result.second == b) or (result.first == b and result.second == a)
-  claim wins_ties(result.first, result.second, result.unloading, a)
+  claim wins_ties(result.first, result.second, result.unloading, a, timing)
   claim follows(result, timing)
 
   // Indexing picks the order without a branch.
@@ -216,9 +252,9 @@ pub spec fn blocks(from: Point, to: Point) -> Int {
   max(from.x, to.x) - min(from.x, to.x) + max(from.y, to.y) - min(from.y, to.y)
 }
 
-// The most that two orders can save on a route that keeps both limits, or 0 if none saves anything
-// or they aren't within the radius.
-pub spec fn best_saving(a: Order, b: Order, radius: u32) -> Int {
+// The most that two orders can save on a route that's allowed, or 0 if none saves anything or they
+// aren't within the radius.
+pub spec fn best_saving(a: Order, b: Order, radius: u32, timing: Timing) -> Int {
   opaque
 
   claim result >= 0
@@ -228,36 +264,42 @@ pub spec fn best_saving(a: Order, b: Order, radius: u32) -> Int {
   claim saved_one_by_one(a, b) <= 0 and saved_one_by_one(b, a) <= 0
 
   if not are_near(a, b, radius) { return 0 }
-  max(max(best_saving_in_turn(a, b), best_saving_in_turn(b, a)), 0)
+  max(max(best_saving_in_turn(a, b, timing), best_saving_in_turn(b, a, timing)), 0)
 }
 
-spec fn best_saving_in_turn(first: Order, second: Order) -> Int {
+spec fn best_saving_in_turn(first: Order, second: Order, timing: Timing) -> Int {
   max(
-    allowed_saving(first, second, :first_in_first_out),
-    allowed_saving(first, second, :last_in_first_out),
+    allowed_saving(first, second, :first_in_first_out, timing),
+    allowed_saving(first, second, :last_in_first_out, timing),
   )
 }
 
-spec fn allowed_saving(first: Order, second: Order, unloading: Unloading) -> Int {
-  if keeps_limits(first, second, unloading) { saved(first, second, unloading) } else { 0 }
+spec fn allowed_saving(first: Order, second: Order, unloading: Unloading, timing: Timing) -> Int {
+  if is_allowed(first, second, unloading, timing) { saved(first, second, unloading) } else { 0 }
 }
 
 // Whether each route that's preferred to this one saves less. Picking up the `favored` order first
 // is preferred, and after that, dropping off in pickup order.
-pub spec fn wins_ties(first: Order, second: Order, unloading: Unloading, favored: Order) -> Bool {
+pub spec fn wins_ties(
+  first: Order,
+  second: Order,
+  unloading: Unloading,
+  favored: Order,
+  timing: Timing,
+) -> Bool {
   saving = saved(first, second, unloading)
-  (first == favored or best_saving_in_turn(second, first) < saving)
+  (first == favored or best_saving_in_turn(second, first, timing) < saving)
     and (unloading is :first_in_first_out
-      or allowed_saving(first, second, :first_in_first_out) < saving)
+      or allowed_saving(first, second, :first_in_first_out, timing) < saving)
 }
 
-// Whether the offer's route keeps both limits, saves just what the offer says, and wins any tie.
-pub spec fn Offer.is_route_for(self, a: Order, b: Order) -> Bool {
+// Whether the offer's route is allowed, saves just what the offer says, and wins any tie.
+pub spec fn Offer.is_route_for(self, a: Order, b: Order, timing: Timing) -> Bool {
   (first, second) = if @rank % 4 >= 2 { (a, b) } else { (b, a) }
   unloading: Unloading = if @rank % 2 == 1 { :first_in_first_out } else { :last_in_first_out }
-  keeps_limits(first, second, unloading)
+  is_allowed(first, second, unloading, timing)
     and saved(first, second, unloading) == @saving()
-    and wins_ties(first, second, unloading, a)
+    and wins_ties(first, second, unloading, a, timing)
 }
 
 spec fn is_rank_of(
@@ -266,8 +308,9 @@ spec fn is_rank_of(
   first: Order,
   second: Order,
   unloading: Unloading,
+  timing: Timing,
 ) -> Bool {
-  fits == keeps_limits(first, second, unloading)
+  fits == is_allowed(first, second, unloading, timing)
     and 0 <= rank - 4 * saved(first, second, unloading) < 4
 }
 
@@ -322,4 +365,22 @@ spec fn keeps_limits(first: Order, second: Order, unloading: Unloading) -> Bool 
   (first_off, second_off) = if unloading is :first_in_first_out { (2, 3) } else { (3, 2) }
   odometer(points, first_off) <= direct(first) + first.max_detour
     and odometer(points, second_off) - odometer(points, 1) <= direct(second) + second.max_detour
+}
+
+spec fn keeps_promises(
+  first: Order,
+  second: Order,
+  unloading: Unloading,
+  rider: Rider,
+  start: Int,
+) -> Bool {
+  points = path(first, second, unloading)
+  (first_off, second_off) = if unloading is :first_in_first_out { (2, 3) } else { (3, 2) }
+  keeps_promise(first, arrival(points, rider, start, first_off))
+    and keeps_promise(second, arrival(points, rider, start, second_off))
+}
+
+spec fn is_allowed(first: Order, second: Order, unloading: Unloading, timing: Timing) -> Bool {
+  keeps_limits(first, second, unloading)
+    and keeps_promises(first, second, unloading, timing.rider, timing.exact_start(first, second))
 }

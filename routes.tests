@@ -8,7 +8,7 @@ const instant = Timing { rider: Rider { pace: 0s, stop_time: 0s }, not_before: c
 
 // Shows the best route as, for example, "+1 +2 -1 -2 saves 8".
 fn route(a: Order, b: Order, radius: u32 = u32.max_value()) -> Text {
-  offer = best_offer(a, b, radius)
+  offer = best_offer(a, b, radius, instant)
   if offer.saving() <= 0 { return "apart" }
   pairing = pair_up(a, b, offer, instant)
   stops = pairing.stops().map(stop => "{if stop.action is :pick_up { "+" } else { "-" }}{stop.id}")

@@ -1,7 +1,7 @@
-// How long a ride takes, and when it can start.
+// How long a ride takes, when it can start, and whether it's on time.
 //
-// Arithmetic on times stops at the ends of their range, and a Duration can span the whole clock. So
-// a time that's worked out here is either exact, or the end of the range that it lies beyond.
+// A ride can take far longer than a Duration holds. So times are worked out as microseconds from
+// `clock_zero`, in an i128, and are only fitted to the clock's range when they're reported.
 
 must not panic
 
@@ -18,11 +18,24 @@ pub data Rider { pace: Span, stop_time: Span }
 // Who rides a route, and the later of the times that its two orders were added with.
 pub data Timing { rider: Rider, not_before: MonotonicTime }
 
-// The time from reaching one stop to reaching the next.
-pub fn Rider.leg(self, from: Point, to: Point) -> Duration {
-  claim result.micros() == min(@exact_leg(from, to), 1 << 60)
+pub inline fn to_micros(time: MonotonicTime) -> i128 {
+  claim result == exact(time)
 
-  @stop_time + @pace * distance(from, to)
+  (time - clock_zero).micros()
+}
+
+pub inline fn nearest_time(micros: i128) -> MonotonicTime {
+  claim reports(result, micros)
+
+  (first, last) = (MonotonicTime.distant_past(), MonotonicTime.distant_future())
+  clock_zero + Int(micros.clamp(to_micros(first), to_micros(last))) * 1us
+}
+
+// The time from reaching one stop to reaching the next.
+pub inline fn Rider.leg(self, from: Point, to: Point) -> i128 {
+  claim result == @exact_leg(from, to) and 0 <= result < 1 << 94
+
+  @stop_time.micros() + i128(distance(from, to)) * @pace.micros()
 }
 
 // When the rider reaches the first pickup. It's late enough that nobody has to wait at the second.
@@ -31,7 +44,13 @@ pub inline fn Timing.start(self, first: Order, second: Order) -> MonotonicTime {
 
   start = max(@not_before, first.ready else @not_before)
   ready = second.ready else return start
-  max(start, ready - @rider.leg(first.pickup, second.pickup))
+  max(start, nearest_time(to_micros(ready) - @rider.leg(first.pickup, second.pickup)))
+}
+
+pub inline fn is_on_time(order: Order, dropped_off: i128) -> Bool {
+  claim result == keeps_promise(order, dropped_off)
+
+  dropped_off <= to_micros(order.promised else return true)
 }
 
 // The claims count time in microseconds, with no limit.
@@ -52,6 +71,10 @@ pub spec fn Rider.exact_leg(self, from: Point, to: Point) -> Int {
 
 pub spec fn is_ready_by(order: Order, micros: Int) -> Bool {
   if order.ready is some(ready) { exact(ready) <= micros } else { true }
+}
+
+pub spec fn keeps_promise(order: Order, dropped_off: Int) -> Bool {
+  if order.promised is some(promised) { dropped_off <= exact(promised) } else { true }
 }
 
 // Whether a route may start at this time.

@@ -47,7 +47,8 @@ spec fn Table.is_offer_of(
   offer.saving() == @saving_with(slot, order, now)
     and (slot == no_slot) == (offer.saving() == 0)
     and if slot != no_slot {
-      @queue.has(slot) and offer.is_route_for(@queue.order_in(slot), order)
+      @waiting().get(@queue.place(slot)) is some(entry)
+        and offer.is_route_for(entry.order, order, @settings.timing(entry.since, now))
     }
 }
 

@@ -28,6 +28,12 @@ fn Trial.leave_together(edit self, pair: Pairing) {
   for at, order in [pair.first, pair.second] {
     expect plain.keeps_limit(stops, order)
     if order.ready is some(ready) { expect ready <= pair.times()[at] }
+    for n, stop in stops {
+      if stop.id == order.id and order.promised is some(promised) {
+        expect pair.times()[n] <= promised
+      }
+    }
+
     @leave(order)
   }
 

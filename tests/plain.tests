@@ -62,6 +62,12 @@ fn PlainTable.timetable(self, stops: [Stop], pair: [Waiting; 2]) -> List<i128> {
   offsets.map(offset => start + offset)
 }
 
+fn is_on_time(stops: [Stop], times: [i128], order: Order) -> Bool {
+  promised = order.promised else return true
+  off = stops.find(Stop { action: :drop_off, id: order.id, at: order.dropoff }) else return false
+  times[off] <= micros(promised)
+}
+
 fn PlainTable.best_route(self, pair: [Waiting; 2]) -> Route? {
   orders = [pair[0].order, pair[1].order]
   var best: Route? = none
@@ -77,7 +83,8 @@ fn PlainTable.best_route(self, pair: [Waiting; 2]) -> Route? {
 
     saving = orders.sum(order => direct(order)) - length(stops)
     times = @timetable(stops, pair)
-    if saving > (best?.saving else 0) and orders.all(order => keeps_limit(stops, order)) {
+    is_allowed = orders.all(order => keeps_limit(stops, order) and is_on_time(stops, times, order))
+    if saving > (best?.saving else 0) and is_allowed {
       best = Route { stops, times: times.map(time => reported(time)), saving }
     }
   }

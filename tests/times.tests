@@ -19,8 +19,11 @@ fn trip(name: u8, from: i32, to: i32, y: i32 = 0) -> Order {
 const a = trip('A', 0, 1000)
 const b = trip('B', 100, 1100)
 const c = trip('C', 100, 900)
+const d = trip('D', 550, 1550)
 
 fn ready(order: Order, at: Int) -> Order { Order { ..order, ready: second(at) } }
+
+fn promised(order: Order, at: Int) -> Order { Order { ..order, promised: second(at) } }
 
 // Adds an order, and describes the answer. In a pairing, "+A 20" means to pick up A at 20.
 fn add(edit waiting: Table, order: Order, at: Int) -> Text {
@@ -71,4 +74,42 @@ test "a stop that's beyond the clock's range is given its last time" {
   expect add(edit waiting, a, 0) == "held"
   :paired(pair) = waiting.add(ready(b, 500), second(20)) else panic("they should pair")
   expect pair.times() == [second(20), last_time, last_time, last_time]
+}
+
+test "a drop-off may be exactly on time, but no later" {
+  var on_time = holding(promised(a, 1040)), late = holding(promised(a, 1039))
+  expect add(edit on_time, b, 20) == "saves 900: +A 20, +B 130, -A 1040, -B 1150"
+  expect add(edit late, b, 20) == "held"
+}
+
+test "a longer route is taken when the shortest breaks a promise" {
+  var waiting = holding(promised(a, 1040))
+  expect add(edit waiting, c, 20) == "saves 700: +A 20, +C 130, -A 1040, -C 1150"
+}
+
+test "a partner that saves less is taken when the best would be late" {
+  var waiting = holding(promised(a, 1039))
+  expect add(edit waiting, d, 0) == "held"
+  expect add(edit waiting, b, 20) == "saves 550: +B 20, +D 480, -B 1040, -D 1500"
+  expect waiting.get('A') == promised(a, 1039) and waiting.size() == 1
+}
+
+test "an order isn't made late by its partner's cooking" {
+  var waiting = holding(promised(a, 1409))
+  expect add(edit waiting, ready(b, 500), 20) == "held"
+}
+
+test "a new order isn't made late by a partner that was added with a later time" {
+  var on_time = holding(b, at: 200), late = holding(b, at: 200)
+  expect add(edit on_time, promised(a, 1220), 20) == "saves 900: +A 200, +B 310, -A 1220, -B 1330"
+  expect add(edit late, promised(a, 1219), 20) == "held"
+}
+
+// At 1,024 units, the ride takes the clock's whole range, which is also the longest Duration.
+test "a promise is judged exactly, however long the ride" {
+  (length, is_on_time) = each((i32(1024), true), (i32(1025), false), (i32.max_value(), false))
+  var waiting = new_table(pace: (last_time - first_time) / 1024, stop_time: 0s)
+  expect waiting.add(trip('A', 0, length), first_time) == :held
+  outcome = waiting.add(Order { ..trip('B', 0, length), promised: last_time }, first_time)
+  expect (outcome is :paired(_)) == is_on_time
 }
