@@ -13,7 +13,7 @@ import ./ids { IdIndex }
 import ./queue { Queue, joins }
 import ./routes { Offer, are_near, best_offer, best_saving, follows, pair_up, wins_ties }
 import ./slots { Slot, no_slot }
-import ./times { Rider, Timing }
+import ./times { Rider, Timing, exact, reports }
 
 pub type Point = routes.Point
 pub type Order = routes.Order
@@ -53,7 +53,8 @@ pub type Outcome =
   | paired(Pairing)
   // The order is waiting in the table.
   | held
-  // The order has left alone, since it has no partner and the table is full.
+  // The order has left alone, since it has no partner, and either it has no time to wait or the
+  // table is full.
   | alone
 
 // An order with this id is in the table. Adding it again could pair it with itself.
@@ -146,10 +147,25 @@ pub fn Table.get(self, id: u64) -> Order? {
   @queue.order(try @find(id))
 }
 
+// The latest that an order can be picked up alone and still be on time, or none if it has no
+// promise. It needn't be in the table. A time before the clock's range is given as its first.
+pub fn Table.last_start(self, order: Order) -> MonotonicTime? {
+  claim never allocates
+  claim never panics
+  claim terminates
+  claim (result is none) == (order.promised is none)
+  claim if result is some(time) and order.promised is some(promised) {
+    reports(time, exact(promised) - @settings.rider().exact_leg(order.pickup, order.dropoff))
+  }
+
+  @settings.rider().last_start(order)
+}
+
 // Pairs the order with the waiting one that saves the most distance, or else holds it. A tie goes
 // to the longest wait. An order whose hold is over is no longer a partner.
 pub simd fn Table.add(edit self, order: Order, now: MonotonicTime) -> Outcome fails AlreadyWaiting {
   spec before = old self
+  spec can_wait = before.settings.rider().has_time_to_wait(order, now)
 
   claim never allocates
   claim never panics except [queue.too_many_ties]
@@ -167,11 +183,11 @@ pub simd fn Table.add(edit self, order: Order, now: MonotonicTime) -> Outcome fa
           and follows(pair, timing)
           and @waiting() == before.waiting().without(at)
       }
-      :held => before.has_no_partner(order, now) and any at in 0..@waiting().size {
+      :held => before.has_no_partner(order, now) and can_wait and any at in 0..@waiting().size {
         joins(@waiting(), before.waiting(), at, Waiting { order, since: now })
       }
       :alone => before.has_no_partner(order, now)
-        and @size() == @settings.capacity
+        and (@size() == @settings.capacity or not can_wait)
         and identical(self, old self)
     }
   }
@@ -195,6 +211,7 @@ pub simd fn Table.add(edit self, order: Order, now: MonotonicTime) -> Outcome fa
     return :paired(pair_up(@remove(partner), order, offer, timing))
   }
 
+  if not @settings.rider().can_wait(order, now) { return :alone }
   slot = @queue.push(order, now) else return :alone
   @ids.insert(slot, order.id)
   if slot > @cells.room() { grow_cells(edit @cells, edit @queue, slot) }

@@ -53,6 +53,23 @@ pub inline fn is_on_time(order: Order, dropped_off: i128) -> Bool {
   dropped_off <= to_micros(order.promised else return true)
 }
 
+// The latest that an order can be picked up alone, and still be on time.
+pub inline fn Rider.last_start(self, order: Order) -> MonotonicTime? {
+  claim (result is none) == (order.promised is none)
+  claim if result is some(time) and order.promised is some(promised) {
+    reports(time, exact(promised) - @exact_leg(order.pickup, order.dropoff))
+  }
+
+  nearest_time(to_micros(try order.promised) - @leg(order.pickup, order.dropoff))
+}
+
+pub inline fn Rider.can_wait(self, order: Order, now: MonotonicTime) -> Bool {
+  claim result == @has_time_to_wait(order, now)
+
+  last_start = @last_start(order) else return true
+  last_start > now and last_start >= (order.ready else now)
+}
+
 // The claims count time in microseconds, with no limit.
 
 pub spec fn exact(time: MonotonicTime) -> Int { (time - clock_zero).micros() }
@@ -75,6 +92,17 @@ pub spec fn is_ready_by(order: Order, micros: Int) -> Bool {
 
 pub spec fn keeps_promise(order: Order, dropped_off: Int) -> Bool {
   if order.promised is some(promised) { dropped_off <= exact(promised) } else { true }
+}
+
+// Whether an order would be on time if it went alone, at this time or as soon after as it's ready.
+pub spec fn Rider.is_on_time_alone(self, order: Order, micros: Int) -> Bool {
+  start = if order.ready is some(ready) { max(micros, exact(ready)) } else { micros }
+  keeps_promise(order, start + @exact_leg(order.pickup, order.dropoff))
+}
+
+// Whether it would still be on time a moment from now.
+pub spec fn Rider.has_time_to_wait(self, order: Order, now: MonotonicTime) -> Bool {
+  @is_on_time_alone(order, exact(now) + 1)
 }
 
 // Whether a route may start at this time.

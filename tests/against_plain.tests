@@ -41,6 +41,7 @@ fn Trial.leave_together(edit self, pair: Pairing) {
 }
 
 fn Trial.add(edit self, order: Order) {
+  expect @real.last_start(order) == @model.last_start(order)
   expected = @model.add(order, @now)
   outcome = @real.add(order, @now) catch e {
     expect expected == :refused and e.id == order.id
@@ -176,6 +177,60 @@ test "a rush from a few kitchens" {
   trial.finish()
 }
 
+// Times are whole seconds, so many tie or fall just on a promise. Some orders have neither time.
+test "a long, crowded day with times" {
+  (pace, stop_time, capacity) = each((1s, 2s, 100), (1s, 0s, 12), (0s, 3s, 100), (0s, 0s, 40))
+  timed_percent = each(5, 50, 100)
+  var trial = Trial.new(Settings { capacity, radius: 8, hold: 40s, pace, stop_time })
+  var rng = random.new(capacity + timed_percent)
+  for _ in 0..1500 {
+    id = u64(rng.below(400))
+    trial.make(match rng.below(100) {
+      0..=54 => :add(Order {
+        id,
+        pickup: near(edit rng, -6, 8),
+        dropoff: near(edit rng, 6, 8),
+        max_detour: u32(rng.below(12)),
+        ready: maybe(edit rng, timed_percent, trial.now - 10s, 70),
+        promised: maybe(edit rng, timed_percent, trial.now + 10s, 100),
+      })
+      55..=64 => :cancel(id)
+      65..=84 => :release_due
+      85 => :release_oldest
+      else => :wait(rng.between(-2, 6) * 1s)
+    })
+  }
+
+  expect trial.pairs >= 50
+  trial.finish()
+}
+
+// The times are at or near the ends and the middle of the clock's range, and so are rides that
+// start from them.
+test "times and rides that fill the clock's range" {
+  (first, range) = (MonotonicTime.distant_past(), (1 << 60) * 1us)
+  spans = [0s, 1us, range / 8, range / 2, range]
+  times = [0s, 1us, range / 2, range - 1us, range].map(span => first + span)
+  (pace, stop_time) = (spans[each(0..5)], spans[each(0..5)])
+  var trial = Trial.new(Settings { capacity: 8, radius: 3, hold: range / 2, pace, stop_time })
+  var rng = random.new(pace.micros() + stop_time.micros() / 3)
+  for id in 0..200 {
+    trial.now = times[rng.below(times.size)]
+    trial.make(:add(Order {
+      id: u64(id),
+      pickup: near(edit rng, 0, 1),
+      dropoff: near(edit rng, 1, 1),
+      max_detour: 4,
+      ready: times.get(rng.below(8)),
+      promised: times.get(rng.below(8)),
+    }))
+
+    if id % 2 == 0 { trial.make(:release_due) }
+  }
+
+  trial.finish()
+}
+
 // Each wave piles up orders that overflow their bucket, and cancels some to free those blocks. Then
 // it spreads out enough orders to double the cell index. At the end, each one's twin comes for it.
 test "piles come and go while the table grows" (seed: u8) {
@@ -206,6 +261,10 @@ test "piles come and go while the table grows" (seed: u8) {
 fn short_trip(id: u64, x: Int, y: Int) -> Order {
   pickup = Point { x: i32(x), y: i32(y) }
   Order { id, pickup, dropoff: Point { ..pickup, x: pickup.x + 1 }, max_detour: 0 }
+}
+
+fn maybe(edit rng: random.Rng, percent: Int, from: MonotonicTime, seconds: Int) -> MonotonicTime? {
+  if rng.below(100) < percent { from + rng.below(seconds) * 1s } else { none }
 }
 
 fn near(edit rng: random.Rng, center: Int, spread: Int) -> Point {

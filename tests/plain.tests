@@ -92,12 +92,20 @@ fn PlainTable.best_route(self, pair: [Waiting; 2]) -> Route? {
   best
 }
 
+fn PlainTable.exact_last_start(self, order: Order) -> i128? {
+  micros(try order.promised) - @ride(1, direct(order))
+}
+
+pub fn PlainTable.last_start(self, order: Order) -> MonotonicTime? {
+  reported(try @exact_last_start(order))
+}
+
 pub fn PlainTable.add(edit self, order: Order, now: MonotonicTime) -> Answer {
   if @waiting.any(other => other.order.id == order.id) { return :refused }
 
   var offers = List<(Int, Route)>()
   for at, other in @waiting {
-    if now - other.since >= @settings.hold { continue }
+    if now >= other.since + @settings.hold { continue }
     if gap(order.pickup, other.order.pickup) > @settings.radius { continue }
     if gap(order.dropoff, other.order.dropoff) > @settings.radius { continue }
     if @best_route([other, Waiting { order, since: now }]) is some(route) {
@@ -109,6 +117,11 @@ pub fn PlainTable.add(edit self, order: Order, now: MonotonicTime) -> Answer {
   if offers.first() is some((at, route)) {
     _ = @waiting.remove(at)
     return :paired(route)
+  }
+
+  if @exact_last_start(order) is some(last_start) {
+    if last_start <= micros(now) { return :alone }
+    if order.ready is some(ready) and last_start < micros(ready) { return :alone }
   }
 
   if @waiting.size == @settings.capacity { return :alone }
@@ -125,7 +138,7 @@ pub fn PlainTable.next_due(self) -> MonotonicTime? {
 }
 
 pub fn PlainTable.release_due(edit self, now: MonotonicTime) -> Order? {
-  if @waiting.any(other => now - other.since >= @settings.hold) { @release_oldest() } else { none }
+  if @waiting.any(other => now >= other.since + @settings.hold) { @release_oldest() } else { none }
 }
 
 pub fn PlainTable.release_oldest(edit self) -> Order? {

@@ -113,3 +113,42 @@ test "a promise is judged exactly, however long the ride" {
   outcome = waiting.add(Order { ..trip('B', 0, length), promised: last_time }, first_time)
   expect (outcome is :paired(_)) == is_on_time
 }
+
+test "any order with a promise has a last start, whether it's waiting or not" {
+  waiting = holding(promised(a, 1040))
+  expect waiting.last_start(promised(a, 1040)) == second(30)
+  expect waiting.last_start(promised(ready(c, 900), 100)) == second(-710)
+  expect waiting.last_start(ready(a, 5)) is none
+}
+
+test "an order with no time to wait leaves alone, and one with any is held" {
+  var waiting = new_table()
+  expect waiting.last_start(promised(a, 1010)) == second(0)
+  expect add(edit waiting, each(promised(a, 1010), promised(ready(a, 50), 1059)), 0) == "alone"
+  expect waiting.size() == 0 and waiting.next_due() is none
+  expect add(edit waiting, each(promised(a, 1011), promised(ready(a, 50), 1060)), 0) == "held"
+}
+
+test "an order with no time to wait looks for a partner first" {
+  var waiting = new_table(stop_time: 0s)
+  expect add(edit waiting, b, 0) == "held"
+  expect add(edit waiting, promised(a, 1020), 20) == "saves 900: +A 20, +B 120, -A 1020, -B 1120"
+}
+
+test "an id that's waiting is refused, even with no time to wait" {
+  var waiting = holding(a)
+  expect waiting.add(promised(a, 0), second(0)) fails pairing.AlreadyWaiting { .. }
+}
+
+test "a last start that's before the clock's range is given as its first time" {
+  var waiting = new_table(pace: 365 * 24h)
+  (low, high) = (i32.min_value(), i32.max_value())
+  order = Order {
+    ..a,
+    pickup: Point { x: low, y: low },
+    dropoff: Point { x: high, y: high },
+    promised: last_time,
+  }
+
+  expect add(edit waiting, order, 0) == "alone" and waiting.last_start(order) == first_time
+}
