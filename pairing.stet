@@ -1,7 +1,7 @@
 // A table of waiting deliveries that finds two orders one rider can carry together.
 //
 // `add` pairs a new order with the best one that's waiting, or else holds it. `release_due` hands
-// back the orders whose hold is over. The table reserves all of its memory when it's made, and
+// back the orders that are due. The table reserves all of its memory when it's made, and
 // never reads a clock, so calls that need the time are given it.
 
 pub module
@@ -9,6 +9,7 @@ pub module
 part proofs/table
 
 import ./cells { CellIndex, Trip }
+import ./dues { DueIndex }
 import ./ids { IdIndex }
 import ./queue { Queue, joins }
 import ./routes { Offer, are_near, best_offer, best_saving, follows, pair_up, wins_ties }
@@ -33,7 +34,8 @@ pub data Settings {
   // Two orders are only considered if their pickups are at most this far apart, and so are their
   // drop-offs.
   radius: u32,
-  // How long an order waits for a partner.
+  // How long an order waits for a partner. It waits longer if it isn't ready, and less if that
+  // would make it late.
   hold: Hold,
   // The time to ride one unit of distance.
   pace: Span = 0s,
@@ -70,22 +72,42 @@ pub unique type Table {
   queue: Queue,
   cells: CellIndex,
   ids: IdIndex,
+  // Has every order that's due before the one just ahead of it in the queue. So whichever order is
+  // due first is either the oldest or in here, and an app that gives no times leaves it empty.
+  dues: DueIndex,
 }
   // No id is in the table twice, and its orders are in order of time.
   claim @waiting().all_distinct(entry => entry.order.id)
   claim every later in 0..@waiting().size {
     every earlier in 0..later { @waiting()[earlier].since <= @waiting()[later].since }
   }
+  // Each order would be on time alone, if it left when it's due.
+  claim every entry in @waiting() {
+    @settings.rider().is_on_time_alone(entry.order, exact(@due_time(entry)))
+  }
   claim @fits_settings()
   claim has_every_id(@ids, @queue)
   claim has_trips_below(@cells, @queue, @settings.capacity + 1)
+  claim has_early_orders(@dues, @queue, no_slot, no_slot)
   claim every pub method { @settings == old @settings }
 
 // The orders in the table, from the longest wait to the shortest. The claims of each call say just
 // what it does to this list, so an order is here from when it's held until one call hands it back.
 pub spec fn Table.waiting(self) -> [Waiting] { @queue.waiting() }
 
-pub spec fn Table.due_time(self, entry: Waiting) -> MonotonicTime { entry.since + @settings.hold }
+pub spec fn Table.due_time(self, entry: Waiting) -> MonotonicTime {
+  @settings.rider().due_time(entry.order, entry.since + @settings.hold)
+}
+
+// Whether the order at this place is due first, and before any that has waited longer.
+pub spec fn Table.is_due_first(self, at: Int) -> Bool {
+  require 0 <= at < @waiting().size
+
+  due = @due_time(@waiting()[at])
+  every other, entry in @waiting() {
+    if other < at { due < @due_time(entry) } else { due <= @due_time(entry) }
+  }
+}
 
 // What a new order would save with a waiting one, or 0 if they can't pair.
 pub spec fn Table.saving(self, entry: Waiting, order: Order, now: MonotonicTime) -> Int {
@@ -119,9 +141,10 @@ pub fn Table.new(settings: Settings) -> Table {
 
   Table {
     settings,
-    queue: Queue.new(settings.capacity, settings.hold),
+    queue: Queue.new(settings.capacity, settings.hold, settings.rider()),
     cells: CellIndex.new(settings.capacity, settings.radius),
     ids: IdIndex.new(settings.capacity),
+    dues: DueIndex.new(settings.capacity),
   }
 }
 
@@ -161,8 +184,8 @@ pub fn Table.last_start(self, order: Order) -> MonotonicTime? {
   @settings.rider().last_start(order)
 }
 
-// Pairs the order with the waiting one that saves the most distance, or else holds it. A tie goes
-// to the longest wait. An order whose hold is over is no longer a partner.
+// Pairs the order with the waiting one that saves the most distance, or else holds it if it has
+// time to wait. A tie goes to the longest wait. An order that's due is no longer a partner.
 pub simd fn Table.add(edit self, order: Order, now: MonotonicTime) -> Outcome fails AlreadyWaiting {
   spec before = old self
   spec can_wait = before.settings.rider().has_time_to_wait(order, now)
@@ -214,6 +237,8 @@ pub simd fn Table.add(edit self, order: Order, now: MonotonicTime) -> Outcome fa
   if not @settings.rider().can_wait(order, now) { return :alone }
   slot = @queue.push(order, now) else return :alone
   @ids.insert(slot, order.id)
+  file_if_early(edit @dues, @queue, slot)
+  file_if_early(edit @dues, @queue, @queue.newer(slot))
   if slot > @cells.room() { grow_cells(edit @cells, edit @queue, slot) }
   index_trip(edit @cells, edit @queue, slot, order)
   :held
@@ -237,33 +262,56 @@ pub simd fn Table.cancel(edit self, id: u64) -> Order? {
   @remove(try @find(id))
 }
 
-// Takes out the order that has waited longest, if its hold is over. Call it until it returns none.
+// Takes out the order that's due first, if its time has come. A tie goes to the longest wait. Call
+// it until it returns none.
 pub inline fn Table.release_due(edit self, now: MonotonicTime) -> Order? {
+  spec before = old self
+
   claim never allocates
   claim never panics
   claim terminates
-  claim (result is not none) == ((old self).next_due() is some(due) and due <= now)
-  claim if result is none { identical(self, old self) } else { @has_released(old self, result) }
+  claim (result is not none) == (before.next_due() is some(due) and due <= now)
 
   // No order goes early, and none that's due is stuck behind another.
-  claim if result is none {
-    every entry in @waiting() { now < @due_time(entry) }
+  claim if result is some(order) {
+    any at, entry in before.waiting() {
+      entry.order == order
+        and before.is_due_first(at)
+        and before.due_time(entry) <= now
+        and @waiting() == before.waiting().without(at)
+    }
   } else {
-    @due_time((old self).waiting()[0]) <= now
+    identical(self, old self) and every entry in @waiting() { now < @due_time(entry) }
   }
 
-  if now < @queue.first_due { none } else { @release_oldest() }
+  // Waiting doesn't make an order late, if it's released when it's due.
+  claim if result is some(order) and before.next_due() == now {
+    @settings.rider().is_on_time_alone(order, exact(now))
+  }
+
+  (slot, due) = try @first_due()
+  if now < due { none } else { @release(slot) }
 }
 
 // Takes out the order that has waited longest, even if it isn't due, as when shutting down.
-pub simd fn Table.release_oldest(edit self) -> Order? {
+pub inline fn Table.release_oldest(edit self) -> Order? {
   claim never allocates
   claim never panics
   claim terminates
   claim (result is none) == (old self).waiting().is_empty()
   claim if result is none { identical(self, old self) } else { @has_released(old self, result) }
 
-  order = @remove(try @queue.oldest())
+  @release(try @queue.oldest())
+}
+
+simd fn Table.release(edit self, slot: Slot) -> Order {
+  proved require @queue.has(slot)
+  claim never panics
+  claim terminates
+  claim result == (old @queue).order_in(slot) and @settings == old @settings
+  claim @waiting() == (old self).waiting().without((old @queue).place(slot))
+
+  order = @remove(slot)
 
   // In a large table, the next orders to go have long since left the processor's cache.
   if @queue.oldest() is some(next) {
@@ -285,9 +333,31 @@ pub spec fn Table.has_released(self, before: Table, order: Order?) -> Bool {
 pub fn Table.next_due(self) -> MonotonicTime? {
   claim never panics
   claim terminates
-  claim result == if @waiting().first() is some(oldest) { @due_time(oldest) } else { none }
+  claim if result is some(due) {
+    (any entry in @waiting() { @due_time(entry) == due })
+      and every entry in @waiting() { due <= @due_time(entry) }
+  } else {
+    @waiting().is_empty()
+  }
 
-  if @queue.oldest() is none { none } else { @queue.first_due }
+  (try @first_due()).1
+}
+
+// The order that's due first, and when.
+inline fn Table.first_due(self) -> (Slot, MonotonicTime)? {
+  claim never panics
+  claim terminates
+  claim if result is some((slot, due)) {
+    @queue.has(slot)
+      and @is_due_first(@queue.place(slot))
+      and due == @due_time(@waiting()[@queue.place(slot)])
+  } else {
+    @waiting().is_empty()
+  }
+
+  oldest = try @queue.oldest()
+  if @dues.first() is some((slot, due)) and due < @queue.oldest_due { return (slot, due) }
+  (oldest, @queue.oldest_due)
 }
 
 inline fn Table.find(self, id: u64) -> Slot? {
@@ -360,6 +430,11 @@ inline fn index_trip(edit cells: CellIndex, edit queue: Queue, slot: Slot, order
   }
 }
 
+// Call this whenever an order has a new one ahead of it in the queue.
+inline fn file_if_early(edit dues: DueIndex, queue: Queue, slot: Slot) {
+  if queue.overtakes(slot) and not dues.has(slot) { dues.insert(slot, queue.turn(slot)) }
+}
+
 // Doubles the cell index, and files the orders that were there before the newest one.
 simd fn grow_cells(edit cells: CellIndex, edit queue: Queue, newest: Slot) {
   proved require cells.is_valid(), cells.capacity() == queue.capacity()
@@ -391,8 +466,15 @@ inline fn Table.remove(edit self, slot: Slot) -> Order {
   claim result == (old @queue).order_in(slot) and @settings == old @settings
   claim @waiting() == (old self).waiting().without((old @queue).place(slot))
 
-  (order, block) = (@queue.order(slot), @queue.block(slot))
+  (order, block, newer) = (@queue.order(slot), @queue.block(slot), @queue.newer(slot))
   @queue.remove(slot)
+
+  // If no order was early, the queue is in order of due time, and still is without this one.
+  if @dues.first() is not none {
+    @dues.remove(slot)
+    file_if_early(edit @dues, @queue, newer)
+  }
+
   @ids.remove(slot, order.id)
   if not order.goes_nowhere() and @cells.remove(slot, block) is some(moved) {
     @queue.set_block(moved, block)

@@ -2,9 +2,10 @@
 
 part proofs/queue
 
+import ./dues { Turn }
 import ./routes { Order, Point }
 import ./slots { Block, Capacity, Slot, no_slot }
-import ./times { clock_zero }
+import ./times { Rider, clock_zero }
 
 // The order's fields are spelled out, so that `block` can take the place of its padding.
 type Entry {
@@ -53,6 +54,7 @@ pub spec data Waiting { order: Order, since: MonotonicTime }
 
 pub type Queue {
   pub readonly hold: Duration,
+  pub readonly rider: Rider,
   // The list is a ring through entry 0, whose `newer` is the oldest order and `older` the newest.
   entries: List<Entry>,
   // Among orders that arrived at the same time, this rises in the order they were pushed. It's only
@@ -60,13 +62,13 @@ pub type Queue {
   ranks: List<Int>,
   times: List<Times>,
   // Whether any order has ever had a time. Until one does, `times` isn't touched.
-  pub readonly has_times: Bool,
+  has_times: Bool,
   first_free: Slot,
   pub readonly size: Size,
   // The most orders that have ever waited at once, which is also the highest slot used so far.
   pub readonly peak: Slot,
-  // When the oldest order's hold is over, or the distant future if there's none.
-  pub readonly first_due: MonotonicTime,
+  // When the oldest order is due, or the distant future if there's none.
+  pub readonly oldest_due: MonotonicTime,
   // What the links stand for.
   layout: ProofOnly<Layout>,
 }
@@ -76,8 +78,8 @@ pub type Queue {
   claim @is_ranked()
   claim @has_free_list()
   claim @has_times or every stored in @times { stored == no_times }
-  claim @first_due
-    == if @size == 0 { MonotonicTime.distant_future() } else { @waiting()[0].since + @hold }
+  claim @oldest_due
+    == if @size == 0 { MonotonicTime.distant_future() } else { @due_time(@waiting()[0]) }
 
 // The orders, from the longest wait to the shortest.
 pub spec fn Queue.waiting(self) -> [Waiting] { @layout.waiting }
@@ -97,6 +99,24 @@ pub spec fn Queue.order_in(self, slot: Int) -> Order {
 
 pub spec fn Queue.block_of(self, slot: Int) -> Block { (@entries.get(slot) else unused).block }
 
+pub spec fn Queue.due_time(self, entry: Waiting) -> MonotonicTime {
+  @rider.due_time(entry.order, entry.since + @hold)
+}
+
+pub spec fn Queue.turn_of(self, slot: Int) -> Turn {
+  arrived = (@entries.get(slot) else unused).arrived
+  due = @due_time(Waiting { order: @order_in(slot), since: arrived })
+  Turn { due, arrived, rank: @ranks.get(slot) else 0 }
+}
+
+// The slot that's just ahead of this one in the line, or `no_slot`.
+pub spec fn Queue.older_of(self, slot: Int) -> Slot { (@entries.get(slot) else unused).older }
+
+// Whether this slot's order is due before the one that's just ahead of it.
+pub spec fn Queue.is_early(self, slot: Int) -> Bool {
+  @has(slot) and @older_of(slot) != no_slot and @turn_of(slot).due < @turn_of(@older_of(slot)).due
+}
+
 pub spec fn Queue.capacity(self) -> Int { @entries.size - 1 }
 
 // Whether nothing but the orders' blocks can differ.
@@ -106,29 +126,40 @@ pub spec fn Queue.has_same_orders(self, before: Queue) -> Bool {
     and @peak == before.peak
     and @capacity() == before.capacity()
     and @hold == before.hold
+    and @rider == before.rider
     and every slot: Slot {
-      if @has(slot) { @order_in(slot) == before.order_in(slot) }
+      if @has(slot) {
+        @order_in(slot) == before.order_in(slot)
+          and @turn_of(slot) == before.turn_of(slot)
+          and @older_of(slot) == before.older_of(slot)
+      }
     }
 }
 
-// Whether all slots but one hold the orders that they did before, with the same blocks.
+// Whether all slots but one hold the orders that they did before, with the same blocks and turns.
 pub spec fn Queue.keeps_others(self, before: Queue, changed: Int) -> Bool {
-  @capacity() == before.capacity() and @hold == before.hold and every slot: Slot {
-    if slot != changed {
-      @has(slot) == before.has(slot)
-        and if @has(slot) {
-          @order_in(slot) == before.order_in(slot) and @block_of(slot) == before.block_of(slot)
-        }
+  @capacity() == before.capacity()
+    and @hold == before.hold
+    and @rider == before.rider
+    and every slot: Slot {
+      if slot != changed {
+        @has(slot) == before.has(slot)
+          and if @has(slot) {
+            @order_in(slot) == before.order_in(slot)
+              and @block_of(slot) == before.block_of(slot)
+              and @turn_of(slot) == before.turn_of(slot)
+          }
+      }
     }
-  }
 }
 
-pub fn Queue.new(capacity: Capacity, hold: Duration) -> Queue {
+pub fn Queue.new(capacity: Capacity, hold: Duration, rider: Rider) -> Queue {
   claim result.size == 0 and result.peak == 0
-  claim result.capacity() == capacity and result.hold == hold
+  claim result.capacity() == capacity and result.hold == hold and result.rider == rider
 
   Queue {
     hold,
+    rider,
     entries: List.filled(capacity + 1, unused),
     ranks: List.filled(capacity + 1, 0),
     times: List.filled(capacity + 1, no_times),
@@ -136,7 +167,7 @@ pub fn Queue.new(capacity: Capacity, hold: Duration) -> Queue {
     first_free: no_slot,
     size: 0,
     peak: 0,
-    first_due: MonotonicTime.distant_future(),
+    oldest_due: MonotonicTime.distant_future(),
     layout: proof_only(Layout.empty(capacity)),
   }
 }
@@ -151,6 +182,35 @@ pub inline fn Queue.arrived(self, slot: Slot) -> MonotonicTime {
   claim if @has(slot) { result == @waiting()[@place(slot)].since }
 
   @entries[slot].arrived
+}
+
+inline fn Queue.due(self, slot: Slot) -> MonotonicTime {
+  claim result == @turn_of(slot).due
+
+  hold_end = @entries[slot].arrived + @hold
+  if @has_times { @rider.due(@order(slot), hold_end) } else { hold_end }
+}
+
+pub inline fn Queue.turn(self, slot: Slot) -> Turn {
+  claim result == @turn_of(slot)
+
+  Turn { due: @due(slot), arrived: @entries[slot].arrived, rank: @ranks[slot] }
+}
+
+// Whether an order is due before the one that's just ahead of it. Without times, none is.
+pub inline fn Queue.overtakes(self, slot: Slot) -> Bool {
+  proved require slot == no_slot or @has(slot)
+  claim result == @is_early(slot)
+
+  if not @has_times or slot == no_slot { return false }
+  older = @entries[slot].older
+  older != no_slot and @due(slot) < @due(older)
+}
+
+pub inline fn Queue.newer(self, slot: Slot) -> Slot {
+  claim if @has(slot) { result == (@line().get(@place(slot) + 1) else no_slot) }
+
+  @entries[slot].newer
 }
 
 pub inline fn Queue.block(self, slot: Slot) -> Block { @entries[slot].block }
@@ -182,11 +242,12 @@ pub inline fn Queue.prefetch(self, slot: Slot) {
 
 pub inline fn Queue.prefetch_after(self, slot: Slot) { @prefetch(@entries[slot].newer) }
 
-// Most callers release what's due before they add, and then the first test is all that's needed.
+// Without times, the oldest order is due first. Most callers release what's due before they add, so
+// then there's no need to read the entry.
 pub inline fn Queue.is_due(self, slot: Slot, now: MonotonicTime) -> Bool {
-  claim if @has(slot) { result == (now >= @waiting()[@place(slot)].since + @hold) }
+  claim if @has(slot) { result == (now >= @due_time(@waiting()[@place(slot)])) }
 
-  now >= @first_due and now >= @entries[slot].arrived + @hold
+  (@has_times or now >= @oldest_due) and now >= @due(slot)
 }
 
 pub inline fn Queue.has_waited_longer(self, slot: Slot, other: Slot) -> Bool {
@@ -236,7 +297,7 @@ pub inline fn Queue.push(edit self, order: Order, arrived: MonotonicTime) -> Slo
   }
 
   if older == no_slot {
-    @first_due = arrived + @hold
+    @oldest_due = @rider.due(order, arrived + @hold)
   } else if @entries[older].arrived == arrived {
     @ranks[slot] = @ranks[older].checked_add(1) else too_many_ties()
   }
@@ -308,17 +369,16 @@ pub inline fn Queue.remove(edit self, slot: Slot) {
   claim not @has(slot) and @keeps_others(old self, slot) and @peak == old @peak
 
   Entry { older, newer, .. } = @entries[slot]
+  var oldest_due = @oldest_due
+  if older == no_slot {
+    oldest_due = if newer == no_slot { MonotonicTime.distant_future() } else { @due(newer) }
+  }
+
   @entries[older].newer = newer
   @entries[newer].older = older
   @entries[slot].older = no_slot
   @entries[slot].newer = replace(edit @first_free, slot)
   @size -= 1
   @layout = proof_only(@layout.without(slot))
-  if older == no_slot {
-    @first_due = if newer == no_slot {
-      MonotonicTime.distant_future()
-    } else {
-      @entries[newer].arrived + @hold
-    }
-  }
+  @oldest_due = oldest_due
 }

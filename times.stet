@@ -1,4 +1,4 @@
-// How long a ride takes, when it can start, and whether it's on time.
+// How long a ride takes, when it can start, whether it's on time, and how long an order can wait.
 //
 // A ride can take far longer than a Duration holds. So times are worked out as microseconds from
 // `clock_zero`, in an i128, and are only fitted to the clock's range when they're reported.
@@ -70,6 +70,14 @@ pub inline fn Rider.can_wait(self, order: Order, now: MonotonicTime) -> Bool {
   last_start > now and last_start >= (order.ready else now)
 }
 
+// When a waiting order has to go alone.
+pub inline fn Rider.due(self, order: Order, hold_end: MonotonicTime) -> MonotonicTime {
+  claim result == @due_time(order, hold_end)
+
+  wait_end = max(hold_end, order.ready else hold_end)
+  min(wait_end, @last_start(order) else wait_end)
+}
+
 // The claims count time in microseconds, with no limit.
 
 pub spec fn exact(time: MonotonicTime) -> Int { (time - clock_zero).micros() }
@@ -103,6 +111,18 @@ pub spec fn Rider.is_on_time_alone(self, order: Order, micros: Int) -> Bool {
 // Whether it would still be on time a moment from now.
 pub spec fn Rider.has_time_to_wait(self, order: Order, now: MonotonicTime) -> Bool {
   @is_on_time_alone(order, exact(now) + 1)
+}
+
+pub spec fn Rider.due_time(self, order: Order, hold_end: MonotonicTime) -> MonotonicTime {
+  opaque
+
+  claim if order.ready is none and order.promised is none { result == hold_end }
+
+  wait_end = if order.ready is some(ready) { max(hold_end, ready) } else { hold_end }
+  promised = order.promised else return wait_end
+
+  // Subtracting the longest Duration from any time gives the clock's first.
+  min(wait_end, promised - min(@exact_leg(order.pickup, order.dropoff), 1 << 60) * 1us)
 }
 
 // Whether a route may start at this time.

@@ -1,10 +1,13 @@
-// The rules that tie the table's two indexes to its queue.
+// The rules that tie the table's three indexes to its queue.
 
 part of pairing
 
 spec fn Table.fits_settings(self) -> Bool {
   @queue.capacity() == @settings.capacity
     and @queue.hold == @settings.hold
+    and @queue.rider == @settings.rider()
+    and @dues.is_valid()
+    and @dues.capacity() == @settings.capacity
     and @ids.is_valid()
     and @ids.capacity() == @settings.capacity
     and @cells.is_valid()
@@ -16,6 +19,17 @@ spec fn Table.fits_settings(self) -> Bool {
 spec fn has_every_id(ids: IdIndex, queue: Queue) -> Bool {
   every slot: Slot {
     ids.id(slot) == if queue.has(slot) { queue.order_in(slot).id } else { none }
+  }
+}
+
+// The due index has only waiting orders, and has all the early ones, apart from these two.
+spec fn has_early_orders(dues: DueIndex, queue: Queue, a: Slot, b: Slot) -> Bool {
+  every slot: Slot {
+    if dues.turn(slot) is some(turn) {
+      queue.has(slot) and turn == queue.turn_of(slot)
+    } else {
+      slot == a or slot == b or not queue.is_early(slot)
+    }
   }
 }
 

@@ -73,7 +73,14 @@ fn Trial.make(edit self, call: Call) {
       expect @real.get(id) == @inside.get(id)
       @both_release(@real.cancel(id), @model.cancel(id))
     }
-    :release_due => @both_release(@real.release_due(@now), @model.release_due(@now))
+    :release_due => {
+      (due, released) = (@real.next_due(), @real.release_due(@now))
+      if released is some(order) {
+        expect due is some(at) and @model.is_on_time_alone(order, at)
+      }
+
+      @both_release(released, @model.release_due(@now))
+    }
     :release_oldest => @both_release(@real.release_oldest(), @model.release_oldest())
     :wait(time) => @now += time
   }
@@ -87,7 +94,7 @@ fn Trial.both_release(edit self, actual: Order?, expected: Order?) {
   @leave(actual)
 }
 
-// Once every hold is over, no order may be left behind.
+// Once every order is due, none may be left behind.
 fn Trial.finish(edit self) {
   @now = MonotonicTime.distant_future()
   for _ in 0..=@inside.size { @make(:release_due) }

@@ -100,12 +100,25 @@ pub fn PlainTable.last_start(self, order: Order) -> MonotonicTime? {
   reported(try @exact_last_start(order))
 }
 
+fn PlainTable.due(self, entry: Waiting) -> MonotonicTime {
+  var due = entry.since + @settings.hold
+  if entry.order.ready is some(ready) and ready > due { due = ready }
+  if @last_start(entry.order) is some(last_start) and last_start < due { due = last_start }
+  due
+}
+
+// Whether an order would be on time alone, if it left at this time or as soon after as it's ready.
+pub fn PlainTable.is_on_time_alone(self, order: Order, now: MonotonicTime) -> Bool {
+  promised = order.promised else return true
+  micros(max(now, order.ready else now)) + @ride(1, direct(order)) <= micros(promised)
+}
+
 pub fn PlainTable.add(edit self, order: Order, now: MonotonicTime) -> Answer {
   if @waiting.any(other => other.order.id == order.id) { return :refused }
 
   var offers = List<(Int, Route)>()
   for at, other in @waiting {
-    if now >= other.since + @settings.hold { continue }
+    if now >= @due(other) { continue }
     if gap(order.pickup, other.order.pickup) > @settings.radius { continue }
     if gap(order.dropoff, other.order.dropoff) > @settings.radius { continue }
     if @best_route([other, Waiting { order, since: now }]) is some(route) {
@@ -133,12 +146,11 @@ pub fn PlainTable.cancel(edit self, id: u64) -> Order? {
   @waiting.remove(try @waiting.find_where(other => other.order.id == id)).order
 }
 
-pub fn PlainTable.next_due(self) -> MonotonicTime? {
-  @waiting.map(other => other.since + @settings.hold).min()
-}
+pub fn PlainTable.next_due(self) -> MonotonicTime? { @waiting.map(other => @due(other)).min() }
 
 pub fn PlainTable.release_due(edit self, now: MonotonicTime) -> Order? {
-  if @waiting.any(other => now >= other.since + @settings.hold) { @release_oldest() } else { none }
+  at = try @waiting.find_min_by(other => (@due(other), other.since))
+  if now >= @due(@waiting[at]) { @waiting.remove(at).order } else { none }
 }
 
 pub fn PlainTable.release_oldest(edit self) -> Order? {

@@ -42,6 +42,18 @@ fn add(edit waiting: Table, order: Order, at: Int) -> Text {
   }
 }
 
+// Releases each order when it's due, and lists them with those times.
+fn release_all(edit waiting: Table) -> Text {
+  var released = List<Text>()
+  while waiting.next_due() is some(due) {
+    expect waiting.release_due(due - 1us) is none
+    order = waiting.release_due(due) else panic("an order is due")
+    released.push("{Char(u8(order.id))} {(due - second(0)).seconds()}")
+  }
+
+  released.join(", ")
+}
+
 fn holding(order: Order, at: Int = 0) -> Table {
   var waiting = new_table()
   expect add(edit waiting, order, at) == "held"
@@ -80,6 +92,7 @@ test "a drop-off may be exactly on time, but no later" {
   var on_time = holding(promised(a, 1040)), late = holding(promised(a, 1039))
   expect add(edit on_time, b, 20) == "saves 900: +A 20, +B 130, -A 1040, -B 1150"
   expect add(edit late, b, 20) == "held"
+  expect late.size() == 2 and late.next_due() == second(29)
 }
 
 test "a longer route is taken when the shortest breaks a promise" {
@@ -97,12 +110,14 @@ test "a partner that saves less is taken when the best would be late" {
 test "an order isn't made late by its partner's cooking" {
   var waiting = holding(promised(a, 1409))
   expect add(edit waiting, ready(b, 500), 20) == "held"
+  expect release_all(edit waiting) == "A 100, B 500"
 }
 
 test "a new order isn't made late by a partner that was added with a later time" {
   var on_time = holding(b, at: 200), late = holding(b, at: 200)
   expect add(edit on_time, promised(a, 1220), 20) == "saves 900: +A 200, +B 310, -A 1220, -B 1330"
   expect add(edit late, promised(a, 1219), 20) == "held"
+  expect release_all(edit late) == "A 120, B 300"
 }
 
 // At 1,024 units, the ride takes the clock's whole range, which is also the longest Duration.
@@ -126,7 +141,9 @@ test "an order with no time to wait leaves alone, and one with any is held" {
   expect waiting.last_start(promised(a, 1010)) == second(0)
   expect add(edit waiting, each(promised(a, 1010), promised(ready(a, 50), 1059)), 0) == "alone"
   expect waiting.size() == 0 and waiting.next_due() is none
-  expect add(edit waiting, each(promised(a, 1011), promised(ready(a, 50), 1060)), 0) == "held"
+
+  (order, due) = each((promised(a, 1011), 1), (promised(ready(a, 50), 1060), 50))
+  expect add(edit waiting, order, 0) == "held" and waiting.next_due() == second(due)
 }
 
 test "an order with no time to wait looks for a partner first" {
@@ -151,4 +168,55 @@ test "a last start that's before the clock's range is given as its first time" {
   }
 
   expect add(edit waiting, order, 0) == "alone" and waiting.last_start(order) == first_time
+}
+
+test "an order that's cooking can pair until it's ready, and not from then on" {
+  var in_time = holding(ready(a, 300)), too_late = holding(ready(a, 300))
+  expect in_time.release_due(second(299)) is none
+  expect add(edit in_time, b, 299) == "saves 900: +A 300, +B 410, -A 1320, -B 1430"
+  expect add(edit too_late, b, 300) == "held" and too_late.size() == 2
+}
+
+// With no stop time, a pairing at its last start would still be on time.
+test "an order can't pair from its last start on" {
+  var waiting = new_table(stop_time: 0s)
+  expect add(edit waiting, promised(a, 1020), 0) == "held"
+  expect add(edit waiting, b, 20) == "held"
+}
+
+fn four_far_apart() -> Table {
+  var waiting = holding(trip('P', 0, 1000))
+  expect add(edit waiting, promised(trip('Q', 0, 1000, y: 5000), 1060), 10) == "held"
+  expect add(edit waiting, ready(trip('R', 0, 1000, y: 10_000), 300), 20) == "held"
+  expect add(edit waiting, promised(trip('S', 0, 1000, y: 15_000), 1110), 30) == "held"
+  waiting
+}
+
+test "the order that's due earliest is released first, with ties to the longest wait" {
+  var waiting = four_far_apart()
+  expect waiting.next_due() == second(50) and waiting.release_due(second(49)) is none
+  for name in "QPS".bytes { expect waiting.release_due(second(100))?.id == u64(name) }
+  expect waiting.release_due(second(100)) is none and waiting.next_due() == second(300)
+}
+
+test "canceling the order that's due first moves the next due time" {
+  var waiting = four_far_apart()
+  expect waiting.cancel('Q') is not none
+  expect release_all(edit waiting) == "P 100, S 100, R 300"
+}
+
+test "shutting down takes the longest wait, whatever is due" {
+  var waiting = four_far_apart()
+  for name in "PQRS".bytes { expect waiting.release_oldest()?.id == u64(name) }
+  expect waiting.release_oldest() is none
+}
+
+test "orders with no times aren't stuck behind one that's cooking" {
+  var waiting = new_table()
+  for n, name in "PQR".bytes {
+    expect add(edit waiting, trip(name, 0, 1000, y: i32(5000 * (n + 1))), 10 + n) == "held"
+  }
+
+  expect add(edit waiting, ready(a, 900), each(0, 10, 11)) == "held"
+  expect release_all(edit waiting) == "P 110, Q 111, R 112, A 900"
 }
