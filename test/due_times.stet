@@ -1,0 +1,83 @@
+// Fills a large table with orders that all have times. However their due times are arranged, it has
+// to be quick, and the orders have to come out earliest due first, with ties to the longest wait.
+
+import pairing { Order, Point, Settings, Table }
+import random { Rng }
+
+const count = 500_000
+
+// This is over ten times what the slowest load takes, so that a slow machine passes. A scan of the
+// waiting orders in each call would take many minutes.
+const time_limit = 15s
+
+type Arrangement = rising | falling | shuffled | zigzag | few_values | all_equal
+
+// The longest is under an hour.
+fn delay(arrangement: Arrangement, id: Int, edit rng: Rng) -> Duration {
+  1ms * match arrangement {
+    :rising => id
+    :falling => count - id
+    :shuffled => rng.below(count)
+    :zigzag => if id % 2 == 0 { count + id } else { count - id }
+    :few_values => rng.below(3)
+    :all_equal => 0
+  }
+}
+
+// The pickups are 100 apart, so no two orders pair. Each takes 910 s. One in three is due when it's
+// ready, and the rest at their last start, which comes before their hold is over.
+fn order_due_at(id: Int, start: MonotonicTime, due: MonotonicTime) -> Order {
+  (x, y) = (i32(id % 1000 * 100), i32(id / 1000 * 100))
+  Order {
+    id: u64(id),
+    pickup: Point { x, y },
+    dropoff: Point { x: x + 900, y },
+    max_detour: 50,
+    ready: if id % 3 == 0 { due } else { start },
+    promised: if id % 3 == 0 { due + 1h } else { due + 910s },
+  }
+}
+
+// Returns what went wrong, if anything did.
+fn fault_in(arrangement: Arrangement, edit rng: Rng) -> Text? {
+  var waiting =
+    Table.new(Settings { capacity: count, radius: 99, hold: 1h, pace: 1s, stop_time: 10s })
+  start = Clock.monotonic()
+  dues = List.filled_by(count, id => {
+    start + (if id % 3 == 0 { 2h } else { 1m }) + delay(arrangement, id, edit rng)
+  })
+
+  for id, due in dues {
+    now = start + id / 10 * 1us
+    if waiting.add(order_due_at(id, start, due), now) != :held { return "order {id} wasn't held" }
+    if Clock.monotonic() - start > time_limit { return "only {id} were added in {time_limit}" }
+  }
+
+  for id in 0..count by 7 {
+    if waiting.cancel(u64(id)) is none { return "order {id} couldn't be canceled" }
+  }
+
+  // The sort is stable, so orders that are due together stay in the order that they were added.
+  for id in List.filled_by(count, id => id).filter(id => id % 7 != 0).sorted_by(id => dues[id]) {
+    due = dues[id]
+    if waiting.next_due() != due or waiting.release_due(due) != order_due_at(id, start, due) {
+      return "order {id} didn't leave in its turn"
+    }
+
+    if Clock.monotonic() - start > time_limit { return "they weren't released in {time_limit}" }
+  }
+
+  if waiting.size() == 0 { none } else { "some orders are left" }
+}
+
+fn main() -> u8 {
+  var rng = random.new(1), faults = 0
+  for arrangement in Arrangement.all {
+    if fault_in(arrangement, edit rng) is some(fault) {
+      Console.print("{arrangement}: {fault}")
+      faults += 1
+    }
+  }
+
+  u8(faults > 0)
+}
