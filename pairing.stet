@@ -237,8 +237,11 @@ pub simd fn Table.add(edit self, order: Order, now: MonotonicTime) -> Outcome fa
   if not @settings.rider().can_wait(order, now) { return :alone }
   slot = @queue.push(order, now) else return :alone
   @ids.insert(slot, order.id)
-  file_if_early(edit @dues, @queue, slot)
-  file_if_early(edit @dues, @queue, @queue.newer(slot))
+  if @queue.has_times {
+    file_if_early(edit @dues, @queue, slot)
+    file_if_early(edit @dues, @queue, @queue.newer(slot))
+  }
+
   if slot > @cells.room() { grow_cells(edit @cells, edit @queue, slot) }
   index_trip(edit @cells, edit @queue, slot, order)
   :held
@@ -356,7 +359,10 @@ inline fn Table.first_due(self) -> (Slot, MonotonicTime)? {
   }
 
   oldest = try @queue.oldest()
-  if @dues.first() is some((slot, due)) and due < @queue.oldest_due { return (slot, due) }
+  if @queue.has_times and @dues.first() is some((slot, due)) and due < @queue.oldest_due {
+    return (slot, due)
+  }
+
   (oldest, @queue.oldest_due)
 }
 
@@ -469,8 +475,7 @@ inline fn Table.remove(edit self, slot: Slot) -> Order {
   (order, block, newer) = (@queue.order(slot), @queue.block(slot), @queue.newer(slot))
   @queue.remove(slot)
 
-  // If no order was early, the queue is in order of due time, and still is without this one.
-  if @dues.first() is not none {
+  if @queue.has_times {
     @dues.remove(slot)
     file_if_early(edit @dues, @queue, newer)
   }

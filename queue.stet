@@ -61,8 +61,9 @@ pub type Queue {
   // written for such a tie, and the first of them keeps whatever its slot had.
   ranks: List<Int>,
   times: List<Times>,
-  // Whether any order has ever had a time. Until one does, `times` isn't touched.
-  has_times: Bool,
+  // Whether any order has ever had a time. Until one does, `times` isn't touched, and the list is
+  // in order of due time too.
+  pub readonly has_times: Bool,
   first_free: Slot,
   pub readonly size: Size,
   // The most orders that have ever waited at once, which is also the highest slot used so far.
@@ -197,14 +198,13 @@ pub inline fn Queue.turn(self, slot: Slot) -> Turn {
   Turn { due: @due(slot), arrived: @entries[slot].arrived, rank: @ranks[slot] }
 }
 
-// Whether an order is due before the one that's just ahead of it. Without times, none is.
+// Whether an order is due before the one that's just ahead of it.
 pub inline fn Queue.overtakes(self, slot: Slot) -> Bool {
   proved require slot == no_slot or @has(slot)
   claim result == @is_early(slot)
 
-  if not @has_times or slot == no_slot { return false }
   older = @entries[slot].older
-  older != no_slot and @due(slot) < @due(older)
+  slot != no_slot and older != no_slot and @due(slot) < @due(older)
 }
 
 pub inline fn Queue.newer(self, slot: Slot) -> Slot {
