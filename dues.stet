@@ -62,6 +62,11 @@ pub inline fn DueIndex.first(self) -> (Slot, MonotonicTime)? {
     every slot: Slot { @turn(slot) is none }
   }
 
+  proof winner_is_filed(self, 1)
+  prove every leaf in @turns.size..@winners.size { @is_no_later(@winners[1], @winners[leaf]) } by {
+    first_is_no_later(self, leaf)
+  }
+
   slot = @winners[1]
   if slot == no_slot { none } else { (slot, @turns[slot].due) }
 }
@@ -83,6 +88,8 @@ pub fn DueIndex.insert(edit self, slot: Slot, turn: Turn) {
     @turn(other) == if other == slot { turn } else { (old self).turn(other) }
   }
 
+  // No match was settled by the turn that this slot had before.
+  prove every node in 1..@winners.size { @winners[node] != slot } by { winner_is_filed(self, node) }
   @turns[slot] = turn
   @set_leaf(slot, slot)
 }
@@ -101,8 +108,22 @@ pub fn DueIndex.remove(edit self, slot: Slot) {
 }
 
 inline fn DueIndex.set_leaf(edit self, slot: Slot, entrant: Slot) {
+  proved require @is_valid(), 1 <= slot <= @capacity(), entrant == slot or entrant == no_slot
+  claim never panics
+  claim terminates
+  claim @is_valid() and @has_set_leaf(old self, slot, entrant)
+
   var node = @turns.size + slot, winner = entrant
   while @winners[node] != winner {
+    invariant @is_valid_except(node) and @turns == old @turns
+    invariant if node >= @turns.size {
+      node == @turns.size + slot and winner == entrant and @winners == old @winners
+    } else {
+      node >= 1 and @wins_match(node, winner) and @has_set_leaf(old self, slot, entrant)
+    }
+
+    decreases node
+
     @winners[node] = winner
     if node == 1 { return }
 
@@ -112,6 +133,10 @@ inline fn DueIndex.set_leaf(edit self, slot: Slot, entrant: Slot) {
 }
 
 inline fn DueIndex.play(self, node: Int) -> Slot {
+  proved require @has_sizes(), 1 <= node < @turns.size
+  claim never panics
+  claim @wins_match(node, result)
+
   (left, right) = (@winners[2 * node], @winners[2 * node + 1])
   if left == no_slot { return right }
   if right != no_slot and @turns[right].is_before(@turns[left]) { right } else { left }

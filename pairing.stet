@@ -43,10 +43,17 @@ pub data Settings {
   stop_time: Span = 0s,
 }
 
-fn Settings.rider(self) -> Rider { Rider { pace: @pace, stop_time: @stop_time } }
+fn Settings.rider(self) -> Rider {
+  claim result.pace == @pace and result.stop_time == @stop_time
+
+  Rider { pace: @pace, stop_time: @stop_time }
+}
 
 // `since` and `now` are the times that the two orders were added with.
 fn Settings.timing(self, since: MonotonicTime, now: MonotonicTime) -> Timing {
+  claim result.rider == @rider()
+  claim result.not_before == if since < now { now } else { since }
+
   Timing { rider: @rider(), not_before: max(since, now) }
 }
 
@@ -237,10 +244,14 @@ pub simd fn Table.add(edit self, order: Order, now: MonotonicTime) -> Outcome fa
   if not @settings.rider().can_wait(order, now) { return :alone }
   slot = @queue.push(order, now) else return :alone
   @ids.insert(slot, order.id)
+  proof queue.none_is_early_without_times(@queue)
+  prove has_early_orders(@dues, @queue, slot, @queue.newer_of(slot))
   if @queue.has_times {
     file_if_early(edit @dues, @queue, slot)
     file_if_early(edit @dues, @queue, @queue.newer(slot))
   }
+
+  prove has_early_orders(@dues, @queue, no_slot, no_slot)
 
   if slot > @cells.room() { grow_cells(edit @cells, edit @queue, slot) }
   index_trip(edit @cells, edit @queue, slot, order)
@@ -358,12 +369,20 @@ inline fn Table.first_due(self) -> (Slot, MonotonicTime)? {
     @waiting().is_empty()
   }
 
-  oldest = try @queue.oldest()
-  if @queue.has_times and @dues.first() is some((slot, due)) and due < @queue.oldest_due {
-    return (slot, due)
+  var first = try @queue.oldest(), first_due = @queue.oldest_due
+  if @queue.has_times and @dues.first() is some((slot, due)) and due < first_due {
+    (first, first_due) = (slot, due)
   }
 
-  (oldest, @queue.oldest_due)
+  proof queue.reads_line(@queue, 0)
+  proof queue.reads_line(@queue, @queue.place(first))
+  prove every at, entry in @waiting() {
+    first_due <= @due_time(entry) and if at < @queue.place(first) { first_due < @due_time(entry) }
+  } by {
+    none_is_due_before(self, first, at)
+  }
+
+  (first, first_due)
 }
 
 inline fn Table.find(self, id: u64) -> Slot? {
@@ -438,6 +457,17 @@ inline fn index_trip(edit cells: CellIndex, edit queue: Queue, slot: Slot, order
 
 // Call this whenever an order has a new one ahead of it in the queue.
 inline fn file_if_early(edit dues: DueIndex, queue: Queue, slot: Slot) {
+  proved require dues.is_valid(), dues.capacity() == queue.capacity()
+  proved require slot == no_slot or queue.has(slot)
+  claim never panics
+  claim terminates
+  claim dues.is_valid() and dues.capacity() == queue.capacity()
+  claim every other: Slot {
+    was = (old dues).turn(other)
+    is_new = other == slot and was is none and queue.is_early(slot)
+    dues.turn(other) == if is_new { queue.turn_of(slot) } else { was }
+  }
+
   if queue.overtakes(slot) and not dues.has(slot) { dues.insert(slot, queue.turn(slot)) }
 }
 
@@ -475,8 +505,10 @@ inline fn Table.remove(edit self, slot: Slot) -> Order {
   (order, block, newer) = (@queue.order(slot), @queue.block(slot), @queue.newer(slot))
   @queue.remove(slot)
 
+  proof queue.none_is_early_without_times(@queue)
   if @queue.has_times {
     @dues.remove(slot)
+    prove has_early_orders(@dues, @queue, newer, no_slot)
     file_if_early(edit @dues, @queue, newer)
   }
 

@@ -113,6 +113,9 @@ pub spec fn Queue.turn_of(self, slot: Int) -> Turn {
 // The slot that's just ahead of this one in the line, or `no_slot`.
 pub spec fn Queue.older_of(self, slot: Int) -> Slot { (@entries.get(slot) else unused).older }
 
+// The one that's just behind it.
+pub spec fn Queue.newer_of(self, slot: Int) -> Slot { @line().get(@place(slot) + 1) else no_slot }
+
 // Whether this slot's order is due before the one that's just ahead of it.
 pub spec fn Queue.is_early(self, slot: Int) -> Bool {
   @has(slot) and @older_of(slot) != no_slot and @turn_of(slot).due < @turn_of(@older_of(slot)).due
@@ -128,6 +131,7 @@ pub spec fn Queue.has_same_orders(self, before: Queue) -> Bool {
     and @capacity() == before.capacity()
     and @hold == before.hold
     and @rider == before.rider
+    and @has_times == before.has_times
     and every slot: Slot {
       if @has(slot) {
         @order_in(slot) == before.order_in(slot)
@@ -154,8 +158,18 @@ pub spec fn Queue.keeps_others(self, before: Queue, changed: Int) -> Bool {
     }
 }
 
+// Whether every order but these two has the same one just ahead of it as before.
+pub spec fn Queue.keeps_links(self, before: Queue, a: Slot, b: Slot) -> Bool {
+  every slot: Slot {
+    if @has(slot) and slot != a and slot != b {
+      older = @older_of(slot)
+      older == before.older_of(slot) and (older == no_slot or (older != a and @has(older)))
+    }
+  }
+}
+
 pub fn Queue.new(capacity: Capacity, hold: Duration, rider: Rider) -> Queue {
-  claim result.size == 0 and result.peak == 0
+  claim result.size == 0 and result.peak == 0 and not result.has_times
   claim result.capacity() == capacity and result.hold == hold and result.rider == rider
 
   Queue {
@@ -193,6 +207,8 @@ inline fn Queue.due(self, slot: Slot) -> MonotonicTime {
 }
 
 pub inline fn Queue.turn(self, slot: Slot) -> Turn {
+  proved require @has(slot)
+  claim never panics
   claim result == @turn_of(slot)
 
   Turn { due: @due(slot), arrived: @entries[slot].arrived, rank: @ranks[slot] }
@@ -201,6 +217,7 @@ pub inline fn Queue.turn(self, slot: Slot) -> Turn {
 // Whether an order is due before the one that's just ahead of it.
 pub inline fn Queue.overtakes(self, slot: Slot) -> Bool {
   proved require slot == no_slot or @has(slot)
+  claim never panics
   claim result == @is_early(slot)
 
   older = @entries[slot].older
@@ -208,7 +225,9 @@ pub inline fn Queue.overtakes(self, slot: Slot) -> Bool {
 }
 
 pub inline fn Queue.newer(self, slot: Slot) -> Slot {
-  claim if @has(slot) { result == (@line().get(@place(slot) + 1) else no_slot) }
+  proved require @has(slot)
+  claim never panics
+  claim result == @newer_of(slot) and (result == no_slot or @has(result))
 
   @entries[slot].newer
 }
@@ -269,6 +288,8 @@ pub inline fn Queue.push(edit self, order: Order, arrived: MonotonicTime) -> Slo
       and @has(slot)
       and @order_in(slot) == order
       and @keeps_others(old self, slot)
+      and @keeps_links(old self, slot, @newer_of(slot))
+      and (@has_times or not old @has_times)
       and joins(@waiting(), (old self).waiting(), @place(slot), Waiting { order, since: arrived })
   }
 
@@ -367,6 +388,7 @@ pub inline fn Queue.remove(edit self, slot: Slot) {
   claim never panics
   claim @waiting() == (old self).waiting().without((old self).place(slot))
   claim not @has(slot) and @keeps_others(old self, slot) and @peak == old @peak
+  claim @keeps_links(old self, slot, (old self).newer_of(slot)) and @has_times == old @has_times
 
   Entry { older, newer, .. } = @entries[slot]
   var oldest_due = @oldest_due

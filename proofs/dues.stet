@@ -29,3 +29,36 @@ spec fn DueIndex.is_valid_except(self, stale: Int) -> Bool {
   @has_sizes()
     and every node in 1..@turns.size { node == stale or @wins_match(node, @winners[node]) }
 }
+
+// Whether this slot's leaf has the entrant, and the other leaves and all turns are as they were.
+spec fn DueIndex.has_set_leaf(self, before: DueIndex, slot: Slot, entrant: Slot) -> Bool {
+  @turns == before.turns
+    and @winners.size == before.winners.size
+    and every leaf in @turns.size..@winners.size {
+      @winners[leaf] == if leaf == @turns.size + slot { entrant } else { before.winners[leaf] }
+    }
+}
+
+// Each winner came up from its own leaf.
+proof fn winner_is_filed(index: DueIndex, node: Int) {
+  require index.is_valid_except(0), 1 <= node < index.winners.size
+  claim index.winners[node] == no_slot or index.turn(index.winners[node]) is not none
+  decreases index.winners.size - node
+
+  if node < index.turns.size {
+    prove index.wins_match(node, index.winners[node])
+    winner_is_filed(index, 2 * node)
+    winner_is_filed(index, 2 * node + 1)
+  }
+}
+
+proof fn first_is_no_later(index: DueIndex, node: Int) {
+  require index.is_valid_except(0), 1 <= node < index.winners.size
+  claim index.is_no_later(index.winners[1], index.winners[node])
+  decreases node
+
+  if node > 1 {
+    prove index.wins_match(node / 2, index.winners[node / 2])
+    first_is_no_later(index, node / 2)
+  }
+}

@@ -112,3 +112,25 @@ spec fn Queue.has_free_list(self) -> Bool {
     })
     and every slot in 1..@peak + 1 { @has(slot) or free.has(Slot(slot)) }
 }
+
+// Of two orders, the one that's ahead in the line has the earlier turn, if they're due together.
+pub proof fn turns_follow_line(queue: Queue, slot: Slot, other: Slot) {
+  require queue.has(slot), queue.has(other), queue.place(slot) < queue.place(other)
+  claim if queue.turn_of(slot).due <= queue.turn_of(other).due {
+    queue.turn_of(slot).is_before(queue.turn_of(other))
+  }
+}
+
+// Says what `turn_of` and `older_of` are for a place in the line.
+pub proof fn reads_line(queue: Queue, at: Int) {
+  require 0 <= at < queue.size
+  claim queue.place(queue.line()[at]) == at
+  claim queue.turn_of(queue.line()[at]).due == queue.due_time(queue.waiting()[at])
+  claim if at > 0 {
+    queue.older_of(queue.line()[at]) == queue.line()[at - 1] and queue.line()[at - 1] != no_slot
+  }
+}
+
+pub proof fn none_is_early_without_times(queue: Queue) {
+  claim queue.has_times or every slot: Slot { not queue.is_early(slot) }
+}

@@ -26,7 +26,7 @@ spec fn has_every_id(ids: IdIndex, queue: Queue) -> Bool {
 spec fn has_early_orders(dues: DueIndex, queue: Queue, a: Slot, b: Slot) -> Bool {
   every slot: Slot {
     if dues.turn(slot) is some(turn) {
-      queue.has(slot) and turn == queue.turn_of(slot)
+      queue.has_times and queue.has(slot) and turn == queue.turn_of(slot)
     } else {
       slot == a or slot == b or not queue.is_early(slot)
     }
@@ -109,5 +109,39 @@ proof fn best_seen_is_best(
 
   prove every at, entry in waiting.waiting() {
     waiting.saving(entry, order, now) == waiting.saving_with(waiting.queue.line()[at], order, now)
+  }
+}
+
+// An order that isn't in the due index is due no sooner than the one ahead of it. So following the
+// line forward leads to the oldest order, or to one in the index, that's due no later.
+proof fn none_is_due_before(waiting: Table, first: Slot, at: Int) {
+  spec turn = waiting.queue.turn_of(first)
+
+  require waiting.queue.has(first), 0 <= at < waiting.queue.size
+  require waiting.queue.place(first) == 0 or turn.due < waiting.queue.oldest_due
+  require turn.due <= waiting.queue.oldest_due
+  require every slot: Slot {
+    if waiting.dues.turn(slot) is some(other) {
+      if waiting.queue.place(first) == 0 {
+        turn.due <= other.due
+      } else {
+        not other.is_before(turn)
+      }
+    }
+  }
+
+  claim turn.due <= waiting.due_time(waiting.waiting()[at])
+  claim if at < waiting.queue.place(first) { turn.due < waiting.due_time(waiting.waiting()[at]) }
+
+  decreases at
+
+  queue.reads_line(waiting.queue, at)
+  if at < waiting.queue.place(first) {
+    queue.turns_follow_line(waiting.queue, waiting.queue.line()[at], first)
+  }
+
+  if at > 0 {
+    queue.reads_line(waiting.queue, at - 1)
+    none_is_due_before(waiting, first, at - 1)
   }
 }
