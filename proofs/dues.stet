@@ -46,7 +46,6 @@ proof fn winner_is_filed(index: DueIndex, node: Int) {
   decreases index.winners.size - node
 
   if node < index.turns.size {
-    prove index.wins_match(node, index.winners[node])
     winner_is_filed(index, 2 * node)
     winner_is_filed(index, 2 * node + 1)
   }
@@ -57,8 +56,5 @@ proof fn first_is_no_later(index: DueIndex, node: Int) {
   claim index.is_no_later(index.winners[1], index.winners[node])
   decreases node
 
-  if node > 1 {
-    prove index.wins_match(node / 2, index.winners[node / 2])
-    first_is_no_later(index, node / 2)
-  }
+  if node > 1 { first_is_no_later(index, node / 2) }
 }
