@@ -3,7 +3,6 @@
 must not panic
 
 import format { Coded }
-import hint
 import ./times {
   Rider, Timing, clock_zero, exact, is_on_time, is_ready_by, keeps_promise, nearest_time, reports,
   to_micros,
@@ -214,8 +213,6 @@ inline fn routes_on_time(first: Order, second: Order, timing: Timing) -> (Bool, 
 
   if first.promised is none and second.promised is none { return (true, true) }
 
-  // Without this, some of the work below is done ahead of the search, even if there are no times.
-  hint.cold_path()
   rider = timing.rider
   loaded = to_micros(timing.start(first, second)) + rider.leg(first.pickup, second.pickup)
   first_off = loaded + rider.leg(second.pickup, first.dropoff)
