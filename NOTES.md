@@ -1,7 +1,13 @@
 # Notes
 
 ## Open questions about the spec
-None.
+Each line says what the package does today.
+- **How far does "apps that give no times build unchanged" go?** They do, with one exception that
+  any new field brings: a pattern that lists every field of an Order or of Settings now needs `..`.
+  Also, Settings print and are saved with their two new fields, and two pairings are equal only if
+  their timetables are too.
+- **Should a saved order keep its times?** It doesn't, since they're readings of a clock that means
+  nothing after a reboot. So orders are saved just as they always were.
 
 ## Rules that must always hold
 1. Every order that the table accepts leaves exactly once: paired, alone or canceled.
@@ -44,3 +50,4 @@ None.
   for shutting down takes the longest wait.
 - Promises are judged exactly, however long the ride. A time that's reported, and lies beyond the
   clock's range, is given as the nearer end of that range.
+- An order prints only the times that it has, as the clock's readings.

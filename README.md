@@ -1,7 +1,8 @@
 # pairing
 A table of waiting deliveries that finds two orders one rider can carry together, without scanning
 the city. A new order is paired with the waiting one that saves the most distance. If there's none,
-it's held for a while, and then released alone.
+it's held for a while, and then released alone. An order may say when its food is ready and when
+it's promised for, and then neither waiting nor sharing makes it late.
 
 Add the package with `stet add PATH/TO/THIS/FOLDER delivery/pairing`, and then:
 
@@ -37,35 +38,102 @@ can build and run with `stet build demo/main.stet -o tmp/demo && tmp/demo`.
 
 | Call | What it does |
 |-|-|
-| `Table.new(settings)` | Reserves all the memory that the table will use: 90 to 110 bytes for each order of its capacity. In a large table, most of that isn't touched until so many orders are waiting at once. If the system won't reserve that much, the program stops. |
-| `add(order, now)` | Returns `:paired(pair)`, `:held`, or `:alone` if there's no partner and no room. It fails with `AlreadyWaiting` if that id is in the table. An id is forgotten once its order has left, so repeating an `add` that paired hands that order out twice. |
+| `Table.new(settings)` | Reserves all the memory that the table will use: 140 to 160 bytes for each order of its capacity. In a large table, most of that isn't touched until so many orders are waiting at once, and 50 bytes of it never are unless orders have times. If the system won't reserve that much, the program stops. |
+| `add(order, now)` | Returns `:paired(pair)`, `:held`, or `:alone` if there's no partner, and either no room or no time to wait. It fails with `AlreadyWaiting` if that id is in the table. An id is forgotten once its order has left, so repeating an `add` that paired hands that order out twice. |
 | `cancel(id)` | Takes an order out and returns it, or returns none if it isn't there. |
-| `release_due(now)` | Takes out the longest-waiting order, if its hold is over. Call it until it returns none, and do that before you add, since an overdue order takes up room until it's released. |
+| `release_due(now)` | Takes out the order that's due earliest, if its time has come. A tie goes to the longest wait. Call it until it returns none, and do that before you add, since an overdue order takes up room until it's released. |
 | `next_due()` | Says when to call `release_due` next. |
 | `release_oldest()` | Takes out the longest-waiting order even if it isn't due, as when shutting down. |
 | `get(id)`, `size()` | Look up a waiting order, and count them. |
-| `pair.stops()` | Lists the rider's four stops, in order. |
+| `last_start(order)` | Says how late any order, waiting or not, can be picked up alone and still be on time. It returns none if the order has no promise. |
+| `pair.stops()`, `pair.times()` | List the rider's four stops in order, and when each is reached. |
+
+## Ready times and promises
+An order may have a `ready` time, a `promised` time, both or neither. They're on the same clock as
+`now`. In the settings, `pace` is the time to ride one unit of distance, and `stop_time` is spent at
+each stop before riding on. Both are zero if they're left out.
+
+```stet
+import delivery/pairing { Order, Point, Settings, Table }
+
+fn trip(id: u64, from: i32, to: i32) -> Order {
+  Order { id, pickup: Point { x: from, y: 0 }, dropoff: Point { x: to, y: 0 }, max_detour: 400 }
+}
+
+fn main() {
+  var waiting =
+    Table.new(Settings { capacity: 10_000, radius: 500, hold: 2m, pace: 200ms, stop_time: 1m })
+  now = Clock.monotonic()
+  for order in [
+    Order { ..trip(1, 0, 3000), ready: now + 5m, promised: now + 25m },
+    Order { ..trip(2, 300, 3300), ready: now + 10m, promised: now + 30m },
+    Order { ..trip(3, 9000, 6000), promised: now + 12m },
+    Order { ..trip(4, 5000, 8000), promised: now + 11m },
+  ] {
+    match waiting.add(order, now) {
+      :paired(pair) => for at, stop in pair.stops() {
+        Console.print("{stop.action} {stop.id} at minute {(pair.times()[at] - now) / 1m}")
+      }
+      :held => {}
+      :alone => Console.print("{order.id} goes alone now")
+    }
+  }
+
+  // A real app sets a timer for `next_due()`.
+  while waiting.next_due() is some(due) and waiting.release_due(due) is some(order) {
+    Console.print("{order.id} goes alone at minute {(due - now) / 1m}")
+  }
+}
+```
+
+That prints:
+
+```text
+pick_up 1 at minute 8
+pick_up 2 at minute 10
+drop_off 1 at minute 20
+drop_off 2 at minute 22
+4 goes alone now
+3 goes alone at minute 1
+```
+
+- **A route's timetable** starts at the first pickup, at the earliest time that isn't before either
+  order was added, and that reaches neither pickup before it's ready. Each later stop is reached
+  after one stop time, plus that leg's distance times the pace.
+- **An order's last start** is its promise, less one stop time and its direct ride.
+- **A waiting order is due** at the end of its hold or at its ready time, whichever is later, but at
+  its last start if that comes sooner. Releasing it any later than that can make it late.
+- **A new order has no time to wait** if its last start is at or before `now`, or is before its
+  ready time. It still looks for a partner first.
+- Promises are judged exactly, however long the ride. A time that's reported, and lies beyond the
+  clock's range, is given as the nearer end of that range.
+- **An order that's saved as JSON, bytes or any other format leaves out its times,** since a
+  reading of the monotonic clock means nothing after a reboot. Save wall-clock times beside it.
 
 ## Who can pair
 Coordinates are whole numbers in any one unit, such as meters, and a distance is `|dx| + |dy|`. A
 waiting order is a possible partner for a new one if:
-- its hold isn't over,
+- it isn't due yet,
 - their pickups are at most `radius` apart, and so are their drop-offs, and
-- some route for both is shorter than their two direct trips together, and carries neither more than
-  its `max_detour` further than its direct trip.
+- some route for both is shorter than their two direct trips together, carries neither more than
+  its `max_detour` further than its direct trip, and reaches each drop-off by that order's promise.
+  Exactly on time counts.
 
 The largest saving wins, and a tie goes to the longest wait.
 
 ## Speed
 A search probes 16 pairs of map cells, each about twice `radius` wide. It compares each one's hash
-bucket with vector instructions, and reads only the orders that are close to the radius or inside it.
-The other calls take constant time on average. Some things are slower:
-- `add` slows down if many orders that can't pair start and end close together, as when the radius is
-  much longer than the trips, or overdue orders aren't released. With 47,000 in one spot, it takes
-  most of a millisecond.
-- If some waiting orders have a later time than `now`, it searches for the new one's turn, in about
-  the square root of the most orders ever waiting. Loading 88,000 orders with shuffled times takes a
-  quarter of a second, but 870,000 take most of a minute, so sort a load of that size first.
+bucket with vector instructions, and reads only the orders that are close to the radius or inside
+it. Without times, the other calls take constant time on average. With them, filing or removing a
+due time takes up to the logarithm of the capacity, however the due times are arranged, and finding
+the next one takes constant time. Some things are slower:
+- `add` slows down if many orders that can't pair start and end close together, as when the radius
+  is much longer than the trips, their promises keep them apart, or overdue orders aren't released.
+  With 47,000 in one spot, it takes most of a millisecond.
+- If some waiting orders were added with a later time than `now`, it searches for the new one's
+  place by length of wait, in about the square root of the most orders ever waiting. Loading 88,000
+  orders whose times of adding are shuffled takes a quarter of a second, but 870,000 take most of a
+  minute, so sort a load of that size first.
 - Each time the most orders ever waiting has doubled, one `add` rebuilds the index of cells. That
   takes a millisecond or two at 60,000 orders.
 - Ids that count up are quickest. Random ones take about a tenth longer, or up to three quarters
@@ -73,19 +141,24 @@ The other calls take constant time on average. Some things are slower:
 - Don't let strangers choose ids. They're hashed by a prime that follows from the capacity, and a
   call steps past every waiting id with the same remainder. Adding 88,000 such ids takes 6 s.
 
-These times are from one core of a shared AMD EPYC, where the large tables vary by up to twice. They
-cover adding an order and its later leaving. The dinner rush is bench/rush.stet, and the rest are
-from bench/main.stet.
+These are the best of several runs on one core of a shared AMD EPYC, where times vary by up to
+twice. They cover adding an order and its later leaving. The dinner rush is bench/rush.stet, and the
+rest are from bench/main.stet. In the rush with times, every order takes up to 15 minutes to cook,
+and its promise has up to 15 to spare. Huge pages can add several MB to a large table.
 
 | Load | Waiting orders | Radius | Paired | Time for an order | Memory in use |
 |-|-:|-:|-:|-:|-:|
-| Dinner rush, 1 city | 4,600 | 500 m | 63% | 53 ns | 0.5 MB |
-| | 1,100 | 1,500 m | 93% | 64 ns | 0.2 MB |
-| Dinner rush, 20 cities | 88,000 | 500 m | 63% | 95 ns | 9 MB |
-| | 20,000 | 1,500 m | 93% | 90 ns | 4 MB |
-| Evenly spread | 900 | 500 m | 14% | 40 ns | |
-| | 870,000 | 500 m | 12% | 260 ns | |
-| Piles of 20 m trips | 1,700 | 500 m | 15% | 3,000 ns | |
+| Dinner rush, 1 city | 4,600 | 500 m | 63% | 56 ns | 0.7 MB |
+| | 1,100 | 1,500 m | 93% | 63 ns | 0.4 MB |
+| Dinner rush, 20 cities | 88,000 | 500 m | 63% | 115 ns | 9 MB |
+| | 20,000 | 1,500 m | 93% | 78 ns | 4 MB |
+| Dinner rush with times, 1 city | 9,600 | 500 m | 63% | 190 ns | 1.5 MB |
+| | 3,400 | 1,500 m | 86% | 340 ns | 0.7 MB |
+| Dinner rush with times, 20 cities | 187,000 | 500 m | 62% | 750 ns | 26 MB |
+| | 63,000 | 1,500 m | 86% | 700 ns | 11 MB |
+| Evenly spread | 900 | 500 m | 14% | 46 ns | |
+| | 870,000 | 500 m | 12% | 200 ns | |
+| Piles of 20 m trips | 1,700 | 500 m | 15% | 2,400 ns | |
 
 ## What's proved
 These hold of the real table, with its hash tables and lists, for any settings and any calls, even
@@ -98,12 +171,18 @@ with times out of order.
   partner was waiting, is within the radius, isn't overdue, and has left the table afterward.
 - **No pairing exceeds either order's detour limit,** measured along the stops that it lists. Its
   saving is exact, and more than zero. Of all six stop sequences, its route is the shortest that
-  keeps both limits. Of equally short ones, it picks up the waiting order first if it can, and then
-  drops off in pickup order if it can.
-- **An order is held for its whole hold.** `release_due` returns the longest-waiting order exactly
-  when its time plus the hold has come, and returns none only if no order is due. `next_due` gives
-  that time. `release_oldest` returns the same order, due or not, unless the table is empty.
-- An order with no partner is sent alone only if the table is full, and is otherwise held.
+  keeps both limits and both promises. Of equally short ones, it picks up the waiting order first if
+  it can, and then drops off in pickup order if it can.
+- **Neither waiting nor sharing makes an order late.** A pairing's timetable reaches each drop-off
+  by that order's promise. An order that's held is on time alone, if it's released when it's due.
+- **No timetable picks an order up before it's ready.** `pair.times()` and `last_start` are just as
+  defined above, or else the nearer end of the clock's range.
+- **No order is released early, and none that's due is stuck behind one that isn't.** `release_due`
+  returns the order that's due earliest, with ties to the longest wait, exactly when its time has
+  come. `next_due` gives that time. `release_oldest` returns the longest-waiting order, due or not,
+  unless the table is empty.
+- An order with no partner is sent alone if the table is full or it has no time to wait, and is
+  otherwise held.
 - An id is refused exactly while its order is in the table, which is also when `get` and `cancel`
   find it.
 - A refused `add`, an order that's sent alone, and a cancel or release that returns none all leave
@@ -114,16 +193,18 @@ with times out of order.
 - Adding, canceling and releasing never allocate memory.
 
 The claims are in pairing.stet, and are about the list `Table.waiting()`. They measure routes by the
-spec functions at the end of routes.stet. proved.stet has the law about a series of calls, and
-proofs/ ties the links and buckets to that list. An app that imports the package proves some of this
-again, which adds most of a minute to its first `stet prove`.
+spec functions at the end of routes.stet, and times by those at the end of times.stet. proved.stet
+has the law about a series of calls, and proofs/ ties the links, buckets and due index to that list.
+An app that imports the package proves some of this again, which adds over a minute to its first
+`stet prove`.
 
 ## What's only tested
 `Table.new` isn't proved to return. It searches for a prime, and that search alone is tested at the
-largest capacity, whose table would need about 400 GB.
+largest capacity, whose table would need about 600 GB.
 
 No claim limits a call's time, so the speeds and sizes above are only measured.
 
 tests/ compares every call with a plain table that scans all orders and walks all six stop
-sequences. test/million.stet takes a million orders through a full table, and test/reload.stet puts
-a time limit on loading orders whose times aren't sorted.
+sequences, and checks how orders are printed and saved. test/million.stet takes a million orders
+through a full table. test/reload.stet puts a time limit on loading orders whose times of adding
+aren't sorted, and test/due_times.stet puts one on half a million due times, in six arrangements.

@@ -1,8 +1,8 @@
 // A table of waiting deliveries that finds two orders one rider can carry together.
 //
 // `add` pairs a new order with the best one that's waiting, or else holds it. `release_due` hands
-// back the orders that are due. The table reserves all of its memory when it's made, and
-// never reads a clock, so calls that need the time are given it.
+// back the orders that are due. The table reserves all of its memory when it's made, and never
+// reads a clock, so calls that need the time are given it.
 
 pub module
 
