@@ -2,12 +2,10 @@
 
 ## Open questions about the spec
 Each line says what the package does today.
-- **How far does "apps that give no times build unchanged" go?** They do, with one exception that
-  any new field brings: a pattern that lists every field of an Order or of Settings now needs `..`.
-  Also, Settings print and are saved with their two new fields, and two pairings are equal only if
-  their timetables are too.
-- **Should a saved order keep its times?** It doesn't, since they're readings of a clock that means
-  nothing after a reboot. So orders are saved just as they always were.
+- **May putting off make an order late?** It can't. The ticket moves a due time by the whole length,
+  but past the order's last start that would break rule 7, which the ticket doesn't name. So the due
+  time stops at the last start, and the answer gives that time, which may already have passed. If no
+  rider is free by then, the order is late anyway, and still can't pair.
 
 ## Rules that must always hold
 1. Every order that the table accepts leaves exactly once: paired, alone or canceled.
@@ -17,12 +15,14 @@ Each line says what the package does today.
 4. Orders are paired only if that's shorter than carrying them apart.
 5. Once my order is held, it stays until it's due, unless it pairs or the caller takes it out early,
    and can go alone from then on. It's due at the end of its hold or at its ready time, whichever is
-   later, but at its last start if that comes sooner.
+   later, plus all that it's been put off by, but at its last start if that comes sooner.
 6. A call that's refused changes nothing.
 7. Neither waiting nor sharing makes my order late. If it could be on time when it was added, it's
    on time by its pairing's timetable, or alone, if the app releases it when it's due.
 8. No timetable picks my order up before it's ready.
 9. No order that's due is stuck behind one that isn't.
+10. An order that's put off keeps its place among the longest waits.
+11. Putting off never makes an order due sooner, and changes no other order's due time.
 
 ## Other rules
 - An `add` that's repeated is refused only while the order is waiting. Once it has left, its id is
@@ -51,3 +51,15 @@ Each line says what the package does today.
 - Promises are judged exactly, however long the ride. A time that's reported, and lies beyond the
   clock's range, is given as the nearer end of that range.
 - An order prints only the times that it has, as the clock's readings.
+- A saved order leaves out its times, since they're readings of a clock that means nothing after a
+  reboot.
+- An app that gives no times builds as it did before orders had them, except that a pattern that
+  lists every field of an Order or of Settings needs `..`. Settings print and are saved with their
+  pace and stop time, and two pairings are equal only if their timetables are too.
+- Putting off counts from when the order was due, by a length that's zero or more. Lengths add up,
+  and a due time that would pass the clock's last time ends there. If no order with that id is
+  waiting, the answer says so.
+- An order that's due and hasn't been released can be put off, and can then pair again until its new
+  due time. Putting off doesn't look for a partner, so two orders that could share may both wait.
+- An order that's put off keeps its time of adding, and comes back unchanged. The extra time is
+  forgotten once it has left.
