@@ -80,7 +80,7 @@ pub unique type Table {
   cells: CellIndex,
   ids: IdIndex,
   // Has every order that's due before the one just ahead of it in the queue. So whichever order is
-  // due first is either the oldest or in here, and an app that gives no times leaves it empty.
+  // due first is either the oldest or in here. It's empty if no order has times or is put off.
   dues: DueIndex,
 }
   // No id is in the table twice, and its orders are in order of time.
@@ -103,7 +103,7 @@ pub unique type Table {
 pub spec fn Table.waiting(self) -> [Waiting] { @queue.waiting() }
 
 pub spec fn Table.due_time(self, entry: Waiting) -> MonotonicTime {
-  @settings.rider().due_time(entry.order, entry.since + @settings.hold)
+  @settings.rider().due_time(entry.order, entry.since + @settings.hold, entry.extra)
 }
 
 // Whether the order at this place is due first, and before any that has waited longer.
@@ -274,6 +274,18 @@ pub simd fn Table.cancel(edit self, id: u64) -> Order? {
   }
 
   @remove(try @find(id))
+}
+
+// Makes the order with this id due later by this length, counted from when it was due, and returns
+// when it's now due. That's never past its last start, since waiting longer would make it late. It
+// returns none if no such order is in the table.
+pub fn Table.put_off(edit self, id: u64, length: Span) -> MonotonicTime? {
+  slot = try @find(id)
+  @dues.remove(slot)
+  @queue.put_off(slot, length)
+  file_if_early(edit @dues, @queue, slot)
+  file_if_early(edit @dues, @queue, @queue.newer(slot))
+  @queue.due(slot)
 }
 
 // Takes out the order that's due first, if its time has come. A tie goes to the longest wait. Call
@@ -455,7 +467,7 @@ inline fn index_trip(edit cells: CellIndex, edit queue: Queue, slot: Slot, order
   }
 }
 
-// Call this whenever an order has a new one ahead of it in the queue.
+// Call this whenever an order has a new one ahead of it in the queue, or either is put off.
 inline fn file_if_early(edit dues: DueIndex, queue: Queue, slot: Slot) {
   proved require dues.is_valid(), dues.capacity() == queue.capacity()
   proved require slot == no_slot or queue.has(slot)

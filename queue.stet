@@ -5,7 +5,7 @@ part proofs/queue
 import ./dues { Turn }
 import ./routes { Order, Point }
 import ./slots { Block, Capacity, Slot, no_slot }
-import ./times { Rider, clock_zero }
+import ./times { Rider, Span, clock_zero }
 
 // The order's fields are spelled out, so that `block` can take the place of its padding.
 type Entry {
@@ -34,11 +34,11 @@ const unused = Entry {
   newer: no_slot,
 }
 
-// The rest of an order. It's kept apart from the entry, so that an app that gives no times doesn't
-// pay for them in memory or cache.
-type Times { ready: MonotonicTime?, promised: MonotonicTime? }
+// The rest of an order, and how long it's been put off by. They're kept apart from the entry, so
+// that an app that uses neither doesn't pay for them in memory or cache.
+type Times { ready: MonotonicTime?, promised: MonotonicTime?, extra: Span }
 
-const no_times = Times { ready: none, promised: none }
+const no_times = Times { ready: none, promised: none, extra: 0s }
 
 // This many entries take 1.5 MB.
 const large_size = 1 << 15
@@ -49,8 +49,8 @@ const guesses_per_step = 4
 // The golden ratio's fraction, in 32 bits. Any run of its multiples is spread evenly.
 const golden_fraction: u32 = 0x9e37_79b9
 
-// An order in the table, and the time that it was added with.
-pub spec data Waiting { order: Order, since: MonotonicTime }
+// An order in the table, the time that it was added with, and all that it's been put off by.
+pub spec data Waiting { order: Order, since: MonotonicTime, extra: Span = 0s }
 
 pub type Queue {
   pub readonly hold: Duration,
@@ -61,8 +61,8 @@ pub type Queue {
   // written for such a tie, and the first of them keeps whatever its slot had.
   ranks: List<Int>,
   times: List<Times>,
-  // Whether any order has ever had a time. Until one does, `times` isn't touched, and the list is
-  // in order of due time too.
+  // Whether any order has ever had a time or been put off. Until then, `times` isn't touched, and
+  // the list is in order of due time too.
   pub readonly has_times: Bool,
   first_free: Slot,
   pub readonly size: Size,
@@ -101,12 +101,13 @@ pub spec fn Queue.order_in(self, slot: Int) -> Order {
 pub spec fn Queue.block_of(self, slot: Int) -> Block { (@entries.get(slot) else unused).block }
 
 pub spec fn Queue.due_time(self, entry: Waiting) -> MonotonicTime {
-  @rider.due_time(entry.order, entry.since + @hold)
+  @rider.due_time(entry.order, entry.since + @hold, entry.extra)
 }
 
 pub spec fn Queue.turn_of(self, slot: Int) -> Turn {
   arrived = (@entries.get(slot) else unused).arrived
-  due = @due_time(Waiting { order: @order_in(slot), since: arrived })
+  extra = (@times.get(slot) else no_times).extra
+  due = @due_time(Waiting { order: @order_in(slot), since: arrived, extra })
   Turn { due, arrived, rank: @ranks.get(slot) else 0 }
 }
 
@@ -189,7 +190,7 @@ pub fn Queue.new(capacity: Capacity, hold: Duration, rider: Rider) -> Queue {
 
 pub inline fn Queue.order(self, slot: Slot) -> Order {
   Entry { id, pickup, dropoff, max_detour, .. } = @entries[slot]
-  Times { ready, promised } = if @has_times { @times[slot] } else { no_times }
+  Times { ready, promised, .. } = if @has_times { @times[slot] } else { no_times }
   Order { id, pickup, dropoff, max_detour, ready, promised }
 }
 
@@ -199,11 +200,11 @@ pub inline fn Queue.arrived(self, slot: Slot) -> MonotonicTime {
   @entries[slot].arrived
 }
 
-inline fn Queue.due(self, slot: Slot) -> MonotonicTime {
+pub inline fn Queue.due(self, slot: Slot) -> MonotonicTime {
   claim result == @turn_of(slot).due
 
   hold_end = @entries[slot].arrived + @hold
-  if @has_times { @rider.due(@order(slot), hold_end) } else { hold_end }
+  if @has_times { @rider.due(@order(slot), hold_end, @times[slot].extra) } else { hold_end }
 }
 
 pub inline fn Queue.turn(self, slot: Slot) -> Turn {
@@ -318,14 +319,14 @@ pub inline fn Queue.push(edit self, order: Order, arrived: MonotonicTime) -> Slo
   }
 
   if older == no_slot {
-    @oldest_due = @rider.due(order, arrived + @hold)
+    @oldest_due = @rider.due(order, arrived + @hold, extra: 0s)
   } else if @entries[older].arrived == arrived {
     @ranks[slot] = @ranks[older].checked_add(1) else too_many_ties()
   }
 
   Order { id, pickup, dropoff, max_detour, ready, promised } = order
   if ready is not none or promised is not none { @has_times = true }
-  if @has_times { @times[slot] = Times { ready, promised } }
+  if @has_times { @times[slot] = Times { ready, promised, extra: 0s } }
   @entries[slot] = Entry { id, pickup, dropoff, max_detour, block: 0, arrived, older, newer }
   @entries[older].newer = slot
   @entries[newer].older = slot
@@ -380,6 +381,17 @@ pub spec fn joins(after: [Waiting], before: [Waiting], at: Int, new: Waiting) ->
   0 <= at <= before.size
     and after == before[..at] + [new] + before[at..]
     and every i, other in before { (i < at) == (other.since <= new.since) }
+}
+
+// Adds to an order's extra time. The sum stops at the longest Duration, which is enough to reach
+// the clock's last time from any other.
+pub inline fn Queue.put_off(edit self, slot: Slot, length: Span) {
+  proved require @has(slot)
+
+  @has_times = true
+  @times[slot].extra += length
+  @layout = proof_only(@layout.with_extra(slot, @times[slot].extra))
+  if @entries[slot].older == no_slot { @oldest_due = @due(slot) }
 }
 
 // Frees a slot that's in use.

@@ -70,11 +70,11 @@ pub inline fn Rider.can_wait(self, order: Order, now: MonotonicTime) -> Bool {
   last_start > now and last_start >= (order.ready else now)
 }
 
-// When a waiting order has to go alone.
-pub inline fn Rider.due(self, order: Order, hold_end: MonotonicTime) -> MonotonicTime {
-  claim result == @due_time(order, hold_end)
+// When a waiting order has to go alone, if it's been put off by `extra`.
+pub inline fn Rider.due(self, order: Order, hold_end: MonotonicTime, extra: Span) -> MonotonicTime {
+  claim result == @due_time(order, hold_end, extra)
 
-  wait_end = max(hold_end, order.ready else hold_end)
+  wait_end = max(hold_end, order.ready else hold_end) + extra
   min(wait_end, @last_start(order) else wait_end)
 }
 
@@ -113,12 +113,17 @@ pub spec fn Rider.has_time_to_wait(self, order: Order, now: MonotonicTime) -> Bo
   @is_on_time_alone(order, exact(now) + 1)
 }
 
-pub spec fn Rider.due_time(self, order: Order, hold_end: MonotonicTime) -> MonotonicTime {
+pub spec fn Rider.due_time(
+  self,
+  order: Order,
+  hold_end: MonotonicTime,
+  extra: Span,
+) -> MonotonicTime {
   opaque
 
-  claim if order.ready is none and order.promised is none { result == hold_end }
+  claim if order.ready is none and order.promised is none { result == hold_end + extra }
 
-  wait_end = if order.ready is some(ready) { max(hold_end, ready) } else { hold_end }
+  wait_end = (if order.ready is some(ready) { max(hold_end, ready) } else { hold_end }) + extra
   promised = order.promised else return wait_end
 
   // Subtracting the longest Duration from any time gives the clock's first.

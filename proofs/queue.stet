@@ -43,10 +43,18 @@ spec fn Layout.without(self, slot: Slot) -> Layout {
   }
 }
 
+spec fn Layout.with_extra(self, slot: Slot, extra: Span) -> Layout {
+  require slot < @places.size, 0 <= @places[slot] < @waiting.size
+
+  at = @places[slot]
+  Layout { ..self, waiting: @waiting.with_item_at(at, Waiting { ..@waiting[at], extra }) }
+}
+
 spec fn Entry.waiting(self, times: Times) -> Waiting {
   Entry { id, pickup, dropoff, max_detour, arrived, .. } = self
-  Times { ready, promised } = times
-  Waiting { order: Order { id, pickup, dropoff, max_detour, ready, promised }, since: arrived }
+  Times { ready, promised, extra } = times
+  order = Order { id, pickup, dropoff, max_detour, ready, promised }
+  Waiting { order, since: arrived, extra }
 }
 
 spec fn Queue.has_sizes(self) -> Bool {
