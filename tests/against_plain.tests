@@ -1,7 +1,7 @@
 // Makes the same calls on the real table and the plain one. Apart from comparing them, it keeps a
 // ledger of the orders that are inside, and measures each route that comes out.
 
-import pairing { Order, Pairing, Point, Settings, Table }
+import pairing { Order, Pairing, Point, Settings, Span, Table }
 import random
 import ./plain { Answer, PlainTable, Route }
 
@@ -64,7 +64,13 @@ fn Trial.add(edit self, order: Order) {
   }
 }
 
-type Call = add(Order) | cancel(u64) | release_due | release_oldest | wait(Duration)
+type Call =
+  | add(Order)
+  | cancel(u64)
+  | put_off(u64, Span)
+  | release_due
+  | release_oldest
+  | wait(Duration)
 
 fn Trial.make(edit self, call: Call) {
   match call {
@@ -72,6 +78,10 @@ fn Trial.make(edit self, call: Call) {
     :cancel(id) => {
       expect @real.get(id) == @inside.get(id)
       @both_release(@real.cancel(id), @model.cancel(id))
+    }
+    :put_off(id, length) => {
+      expect @real.put_off(id, length) == @model.put_off(id, length)
+      expect @real.get(id) == @inside.get(id)
     }
     :release_due => {
       (due, released) = (@real.next_due(), @real.release_due(@now))
@@ -94,6 +104,11 @@ fn Trial.both_release(edit self, actual: Order?, expected: Order?) {
   @leave(actual)
 }
 
+// Puts off one of the orders that are inside, since an id that's drawn blindly seldom is.
+fn Trial.put_off_any(edit self, edit rng: random.Rng, length: Span) {
+  if rng.choice(@inside.keys()) is some(id) { @make(:put_off(id, length)) }
+}
+
 // Once every order is due, none may be left behind.
 fn Trial.finish(edit self) {
   @now = MonotonicTime.distant_future()
@@ -103,7 +118,14 @@ fn Trial.finish(edit self) {
 
 // In a world this small, steps often share an id, a time or a place.
 type Few = Int where 0 <= it <= 5
-type Step = add(Few, [Few; 4], Few) | cancel(Few) | release_due | release_oldest | wait(Few)
+
+type Step =
+  | add(Few, [Few; 4], Few)
+  | cancel(Few)
+  | put_off(Few, Few)
+  | release_due
+  | release_oldest
+  | wait(Few)
 
 test "any steps in a small world" (capacity: Few, radius: Few, hold: Few, steps: List<Step>) {
   var trial = Trial.new(Settings { capacity: capacity + 1, radius: u32(radius), hold: hold * 1s })
@@ -116,6 +138,7 @@ test "any steps in a small world" (capacity: Few, radius: Few, hold: Few, steps:
         max_detour: u32(limit),
       })
       :cancel(id) => :cancel(u64(id))
+      :put_off(id, seconds) => :put_off(u64(id), seconds * 1s)
       :release_due => :release_due
       :release_oldest => :release_oldest
       :wait(seconds) => :wait((seconds - 2) * 1s)  // Time may also go back.
@@ -185,9 +208,10 @@ test "a rush from a few kitchens" {
 }
 
 // Times are whole seconds, so many tie or fall just on a promise. Some orders have neither time.
+// On half of the days, orders are put off too.
 test "a long, crowded day with times" {
   (pace, stop_time, capacity) = each((1s, 2s, 100), (1s, 0s, 12), (0s, 3s, 100), (0s, 0s, 40))
-  timed_percent = each(5, 50, 100)
+  (timed_percent, put_off_percent) = each((5, 0), (50, 0), (100, 0), (0, 30), (5, 1), (50, 30))
   var trial = Trial.new(Settings { capacity, radius: 8, hold: 40s, pace, stop_time })
   var rng = random.new(capacity + timed_percent)
   for _ in 0..1500 {
@@ -206,6 +230,10 @@ test "a long, crowded day with times" {
       85 => :release_oldest
       else => :wait(rng.between(-2, 6) * 1s)
     })
+
+    if put_off_percent > 0 and rng.below(100) < put_off_percent {
+      trial.put_off_any(edit rng, rng.below(60) * 1s)
+    }
   }
 
   expect trial.pairs >= 50
@@ -213,12 +241,13 @@ test "a long, crowded day with times" {
 }
 
 // The times are at or near the ends and the middle of the clock's range, and so are rides that
-// start from them.
+// start from them. Orders are put off by lengths like those.
 test "times and rides that fill the clock's range" {
   (first, range) = (MonotonicTime.distant_past(), (1 << 60) * 1us)
   spans = [0s, 1us, range / 8, range / 2, range]
   times = [0s, 1us, range / 2, range - 1us, range].map(span => first + span)
   (pace, stop_time) = (spans[each(0..5)], spans[each(0..5)])
+  puts_off = each(false, true)
   var trial = Trial.new(Settings { capacity: 8, radius: 3, hold: range / 2, pace, stop_time })
   var rng = random.new(pace.micros() + stop_time.micros() / 3)
   for id in 0..200 {
@@ -232,6 +261,7 @@ test "times and rides that fill the clock's range" {
       promised: times.get(rng.below(8)),
     }))
 
+    if puts_off { trial.put_off_any(edit rng, spans[rng.below(spans.size)]) }
     if id % 2 == 0 { trial.make(:release_due) }
   }
 

@@ -7,7 +7,8 @@ import pairing { Order, Point, Settings, Stop }
 pub data Route { stops: List<Stop>, times: List<MonotonicTime>, saving: Int }
 pub type Answer = paired(Route) | held | alone | refused
 
-pub data Waiting { order: Order, since: MonotonicTime }
+// `moved_to` is when it's due, if it has been put off.
+pub data Waiting { order: Order, since: MonotonicTime, moved_to: MonotonicTime? = none }
 
 // The orders are in the order they were added.
 pub data PlainTable { settings: Settings, waiting: List<Waiting> = [] }
@@ -101,6 +102,7 @@ pub fn PlainTable.last_start(self, order: Order) -> MonotonicTime? {
 }
 
 fn PlainTable.due(self, entry: Waiting) -> MonotonicTime {
+  if entry.moved_to is some(time) { return time }
   var due = entry.since + @settings.hold
   if entry.order.ready is some(ready) and ready > due { due = ready }
   if @last_start(entry.order) is some(last_start) and last_start < due { due = last_start }
@@ -144,6 +146,14 @@ pub fn PlainTable.add(edit self, order: Order, now: MonotonicTime) -> Answer {
 
 pub fn PlainTable.cancel(edit self, id: u64) -> Order? {
   @waiting.remove(try @waiting.find_where(other => other.order.id == id)).order
+}
+
+pub fn PlainTable.put_off(edit self, id: u64, length: Duration) -> MonotonicTime? {
+  at = try @waiting.find_where(other => other.order.id == id)
+  var due = micros(@due(@waiting[at])) + length.micros()
+  if @exact_last_start(@waiting[at].order) is some(last_start) { due = min(due, last_start) }
+  @waiting[at].moved_to = reported(due)
+  reported(due)
 }
 
 pub fn PlainTable.next_due(self) -> MonotonicTime? { @waiting.map(other => @due(other)).min() }
