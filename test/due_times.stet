@@ -1,5 +1,6 @@
-// Fills a large table with orders that all have times. However their due times are arranged, it has
-// to be quick, and the orders have to come out earliest due first, with ties to the longest wait.
+// Fills a large table with orders that all have times, or that are all put off. However their due
+// times are arranged, it has to be quick, and the orders have to come out earliest due first, with
+// ties to the longest wait.
 
 import pairing { Order, Point, Settings, Table }
 import random { Rng }
@@ -38,19 +39,40 @@ fn order_due_at(id: Int, start: MonotonicTime, due: MonotonicTime) -> Order {
   }
 }
 
+// An order that's to be put off has no times, so it's first due when its hold is over.
+fn order_for(id: Int, start: MonotonicTime, due: MonotonicTime, puts_off: Bool) -> Order {
+  order = order_due_at(id, start, due)
+  if puts_off { Order { ..order, ready: none, promised: none } } else { order }
+}
+
 // Returns what went wrong, if anything did.
-fn fault_in(arrangement: Arrangement, edit rng: Rng) -> Text? {
+fn fault_in(arrangement: Arrangement, puts_off: Bool, edit rng: Rng) -> Text? {
   var waiting =
     Table.new(Settings { capacity: count, radius: 99, hold: 1h, pace: 1s, stop_time: 10s })
   start = Clock.monotonic()
   dues = List.filled_by(count, id => {
-    start + (if id % 3 == 0 { 2h } else { 1m }) + delay(arrangement, id, edit rng)
+    start + (if puts_off or id % 3 == 0 { 2h } else { 1m }) + delay(arrangement, id, edit rng)
   })
 
   for id, due in dues {
     now = start + id / 10 * 1us
-    if waiting.add(order_due_at(id, start, due), now) != :held { return "order {id} wasn't held" }
+    if waiting.add(order_for(id, start, due, puts_off), now) != :held {
+      return "order {id} wasn't held"
+    }
+
     if Clock.monotonic() - start > time_limit { return "only {id} were added in {time_limit}" }
+  }
+
+  // The first round turns the order of due times around, and the second makes up the rest.
+  if puts_off {
+    halfway = List.filled_by(count, id => {
+      waiting.put_off(u64(id), (count - id) * 1us) else panic("it was held")
+    })
+
+    for id, due in dues {
+      if waiting.put_off(u64(id), due - halfway[id]) != due { return "order {id} wasn't put off" }
+      if Clock.monotonic() - start > time_limit { return "they weren't put off in {time_limit}" }
+    }
   }
 
   for id in 0..count by 7 {
@@ -60,7 +82,8 @@ fn fault_in(arrangement: Arrangement, edit rng: Rng) -> Text? {
   // The sort is stable, so orders that are due together stay in the order that they were added.
   for id in List.filled_by(count, id => id).filter(id => id % 7 != 0).sorted_by(id => dues[id]) {
     due = dues[id]
-    if waiting.next_due() != due or waiting.release_due(due) != order_due_at(id, start, due) {
+    if waiting.next_due() != due
+        or waiting.release_due(due) != order_for(id, start, due, puts_off) {
       return "order {id} didn't leave in its turn"
     }
 
@@ -73,9 +96,11 @@ fn fault_in(arrangement: Arrangement, edit rng: Rng) -> Text? {
 fn main() -> u8 {
   var rng = random.new(1), faults = 0
   for arrangement in Arrangement.all {
-    if fault_in(arrangement, edit rng) is some(fault) {
-      Console.print("{arrangement}: {fault}")
-      faults += 1
+    for puts_off in [false, true] {
+      if fault_in(arrangement, puts_off, edit rng) is some(fault) {
+        Console.print("{arrangement}{if puts_off { ", put off" } else { "" }}: {fault}")
+        faults += 1
+      }
     }
   }
 
