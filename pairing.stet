@@ -280,11 +280,46 @@ pub simd fn Table.cancel(edit self, id: u64) -> Order? {
 // when it's now due. That's never past its last start, since waiting longer would make it late. It
 // returns none if no such order is in the table.
 pub fn Table.put_off(edit self, id: u64, length: Span) -> MonotonicTime? {
+  spec before = old self
+
+  claim never allocates
+  claim never panics
+  claim terminates
+  claim (result is none) == (before.get(id) is none)
+  claim if result is some(due) {
+    any at, entry in before.waiting() {
+      later = Waiting { ..entry, extra: entry.extra + length }
+      wanted = before.due_time(entry) + length
+      entry.order.id == id
+        and @waiting() == before.waiting().with_item_at(at, later)
+        and due == @due_time(later)
+        and due == min(wanted, @last_start(entry.order) else wanted)
+    }
+  } else {
+    identical(self, old self)
+  }
+
+  // Every order keeps its place, none is due sooner, and no other is due later.
+  claim @waiting().size == before.waiting().size and every at, was in before.waiting() {
+    entry = @waiting()[at]
+    entry.order == was.order
+      and entry.since == was.since
+      and @due_time(entry) >= before.due_time(was)
+      and (was.order.id == id or @due_time(entry) == before.due_time(was))
+  }
+
+  // Putting off doesn't make an order late, if it's released at the time that's given.
+  claim if result is some(due) {
+    @get(id) is some(order) and @settings.rider().is_on_time_alone(order, exact(due))
+  }
+
   slot = try @find(id)
   @dues.remove(slot)
   @queue.put_off(slot, length)
+  prove has_early_orders(@dues, @queue, slot, @queue.newer_of(slot))
   file_if_early(edit @dues, @queue, slot)
   file_if_early(edit @dues, @queue, @queue.newer(slot))
+  prove has_early_orders(@dues, @queue, no_slot, no_slot)
   @queue.due(slot)
 }
 

@@ -1,11 +1,12 @@
 // Laws about any series of calls. This file is only here for its proofs, and uses just what the
 // package's users can.
 
-import ./pairing { Order, Settings, Table }
+import ./pairing { Order, Settings, Span, Table }
 
 pub type Call =
   | add(Order, MonotonicTime)
   | cancel(u64)
+  | put_off(u64, Span)
   | release_due(MonotonicTime)
   | release_oldest
 
@@ -73,6 +74,7 @@ fn make(edit orders: Table, edit ledger: ProofOnly<Ledger>, call: Call) {
       }
     }
     :cancel(id) => release(edit ledger, orders.cancel(id))
+    :put_off(id, length) => { _ = orders.put_off(id, length) }
     :release_due(now) => release(edit ledger, orders.release_due(now))
     :release_oldest => release(edit ledger, orders.release_oldest())
   }

@@ -388,10 +388,26 @@ pub spec fn joins(after: [Waiting], before: [Waiting], at: Int, new: Waiting) ->
 pub inline fn Queue.put_off(edit self, slot: Slot, length: Span) {
   proved require @has(slot)
 
+  spec at = (old self).place(slot)
+  spec was = (old self).waiting()[at]
+
+  claim never panics
+  claim @waiting()
+    == (old self).waiting().with_item_at(at, Waiting { ..was, extra: was.extra + length })
+  claim @line() == (old self).line() and @place(slot) == at and @peak == old @peak and @has_times
+  claim @order_in(slot) == (old self).order_in(slot)
+    and @block_of(slot) == (old self).block_of(slot)
+  claim @keeps_others(old self, slot) and @keeps_links(old self, slot, @newer_of(slot))
+
+  Entry { arrived, older, .. } = @entries[slot]
+  extra = @times[slot].extra + length
+  if older == no_slot {
+    @oldest_due = @rider.due(@order(slot), arrived + @hold, extra)
+  }
+
   @has_times = true
-  @times[slot].extra += length
-  @layout = proof_only(@layout.with_extra(slot, @times[slot].extra))
-  if @entries[slot].older == no_slot { @oldest_due = @due(slot) }
+  @times[slot].extra = extra
+  @layout = proof_only(@layout.with_extra(slot, extra))
 }
 
 // Frees a slot that's in use.
