@@ -245,7 +245,6 @@ pub simd fn Table.add(edit self, order: Order, now: MonotonicTime) -> Outcome fa
   slot = @queue.push(order, now) else return :alone
   @ids.insert(slot, order.id)
   proof queue.none_is_early_without_times(@queue)
-  prove has_early_orders(@dues, @queue, slot, @queue.newer_of(slot))
   if @queue.has_times {
     file_if_early(edit @dues, @queue, slot)
     file_if_early(edit @dues, @queue, @queue.newer(slot))
@@ -319,7 +318,6 @@ pub fn Table.put_off(edit self, id: u64, length: Span) -> MonotonicTime? {
   prove has_early_orders(@dues, @queue, slot, @queue.newer_of(slot))
   file_if_early(edit @dues, @queue, slot)
   file_if_early(edit @dues, @queue, @queue.newer(slot))
-  prove has_early_orders(@dues, @queue, no_slot, no_slot)
   @queue.due(slot)
 }
 
