@@ -34,11 +34,11 @@ const unused = Entry {
   newer: no_slot,
 }
 
-// The rest of an order, and how long it's been put off by. They're kept apart from the entry, so
-// that an app that uses neither doesn't pay for them in memory or cache.
-type Times { ready: MonotonicTime?, promised: MonotonicTime?, extra: Span }
+// The rest of an order. It's kept apart from the entry, so that an app that gives no times doesn't
+// pay for them in memory or cache.
+type Times { ready: MonotonicTime?, promised: MonotonicTime? }
 
-const no_times = Times { ready: none, promised: none, extra: 0s }
+const no_times = Times { ready: none, promised: none }
 
 // This many entries take 1.5 MB.
 const large_size = 1 << 15
@@ -64,6 +64,9 @@ pub type Queue {
   // Whether any order has ever had a time or been put off. Until then, `times` isn't touched, and
   // the list is in order of due time too.
   pub readonly has_times: Bool,
+  // How long each order has been put off by. It isn't touched until one has been.
+  extras: List<Span>,
+  has_extras: Bool,
   first_free: Slot,
   pub readonly size: Size,
   // The most orders that have ever waited at once, which is also the highest slot used so far.
@@ -79,6 +82,11 @@ pub type Queue {
   claim @is_ranked()
   claim @has_free_list()
   claim @has_times or every stored in @times { stored == no_times }
+  claim if @has_extras {
+    @has_times
+  } else {
+    every extra in @extras { extra == 0s }
+  }
   claim @oldest_due
     == if @size == 0 { MonotonicTime.distant_future() } else { @due_time(@waiting()[0]) }
 
@@ -95,7 +103,7 @@ pub spec fn Queue.has(self, slot: Int) -> Bool { @place(slot) >= 0 }
 
 // These are `order` and `block`, but have a value for any slot.
 pub spec fn Queue.order_in(self, slot: Int) -> Order {
-  (@entries.get(slot) else unused).waiting(@times.get(slot) else no_times).order
+  (@entries.get(slot) else unused).order(@times.get(slot) else no_times)
 }
 
 pub spec fn Queue.block_of(self, slot: Int) -> Block { (@entries.get(slot) else unused).block }
@@ -106,7 +114,7 @@ pub spec fn Queue.due_time(self, entry: Waiting) -> MonotonicTime {
 
 pub spec fn Queue.turn_of(self, slot: Int) -> Turn {
   arrived = (@entries.get(slot) else unused).arrived
-  extra = (@times.get(slot) else no_times).extra
+  extra = @extras.get(slot) else 0s
   due = @due_time(Waiting { order: @order_in(slot), since: arrived, extra })
   Turn { due, arrived, rank: @ranks.get(slot) else 0 }
 }
@@ -180,6 +188,8 @@ pub fn Queue.new(capacity: Capacity, hold: Duration, rider: Rider) -> Queue {
     ranks: List.filled(capacity + 1, 0),
     times: List.filled(capacity + 1, no_times),
     has_times: false,
+    extras: List.filled(capacity + 1, Span(0s)),
+    has_extras: false,
     first_free: no_slot,
     size: 0,
     peak: 0,
@@ -190,7 +200,7 @@ pub fn Queue.new(capacity: Capacity, hold: Duration, rider: Rider) -> Queue {
 
 pub inline fn Queue.order(self, slot: Slot) -> Order {
   Entry { id, pickup, dropoff, max_detour, .. } = @entries[slot]
-  Times { ready, promised, .. } = if @has_times { @times[slot] } else { no_times }
+  Times { ready, promised } = if @has_times { @times[slot] } else { no_times }
   Order { id, pickup, dropoff, max_detour, ready, promised }
 }
 
@@ -204,7 +214,8 @@ pub inline fn Queue.due(self, slot: Slot) -> MonotonicTime {
   claim result == @turn_of(slot).due
 
   hold_end = @entries[slot].arrived + @hold
-  if @has_times { @rider.due(@order(slot), hold_end, @times[slot].extra) } else { hold_end }
+  if not @has_times { return hold_end }
+  @rider.due(@order(slot), hold_end, if @has_extras { @extras[slot] } else { 0s })
 }
 
 pub inline fn Queue.turn(self, slot: Slot) -> Turn {
@@ -326,7 +337,8 @@ pub inline fn Queue.push(edit self, order: Order, arrived: MonotonicTime) -> Slo
 
   Order { id, pickup, dropoff, max_detour, ready, promised } = order
   if ready is not none or promised is not none { @has_times = true }
-  if @has_times { @times[slot] = Times { ready, promised, extra: 0s } }
+  if @has_times { @times[slot] = Times { ready, promised } }
+  if @has_extras { @extras[slot] = 0s }
   @entries[slot] = Entry { id, pickup, dropoff, max_detour, block: 0, arrived, older, newer }
   @entries[older].newer = slot
   @entries[newer].older = slot
@@ -400,13 +412,14 @@ pub inline fn Queue.put_off(edit self, slot: Slot, length: Span) {
   claim @keeps_others(old self, slot) and @keeps_links(old self, slot, @newer_of(slot))
 
   Entry { arrived, older, .. } = @entries[slot]
-  extra = @times[slot].extra + length
+  extra = @extras[slot] + length
   if older == no_slot {
     @oldest_due = @rider.due(@order(slot), arrived + @hold, extra)
   }
 
   @has_times = true
-  @times[slot].extra = extra
+  @has_extras = true
+  @extras[slot] = extra
   @layout = proof_only(@layout.with_extra(slot, extra))
 }
 

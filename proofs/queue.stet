@@ -50,11 +50,14 @@ spec fn Layout.with_extra(self, slot: Slot, extra: Span) -> Layout {
   Layout { ..self, waiting: @waiting.with_item_at(at, Waiting { ..@waiting[at], extra }) }
 }
 
-spec fn Entry.waiting(self, times: Times) -> Waiting {
-  Entry { id, pickup, dropoff, max_detour, arrived, .. } = self
-  Times { ready, promised, extra } = times
-  order = Order { id, pickup, dropoff, max_detour, ready, promised }
-  Waiting { order, since: arrived, extra }
+spec fn Entry.order(self, times: Times) -> Order {
+  Entry { id, pickup, dropoff, max_detour, .. } = self
+  Times { ready, promised } = times
+  Order { id, pickup, dropoff, max_detour, ready, promised }
+}
+
+spec fn Entry.waiting(self, times: Times, extra: Span) -> Waiting {
+  Waiting { order: @order(times), since: @arrived, extra }
 }
 
 spec fn Queue.has_sizes(self) -> Bool {
@@ -62,6 +65,7 @@ spec fn Queue.has_sizes(self) -> Bool {
     and @peak == @size + @layout.free.size
     and @ranks.size == @entries.size
     and @times.size == @entries.size
+    and @extras.size == @entries.size
     and @layout.places.size == @entries.size
     and @line().size == @size
     and @waiting().size == @size
@@ -75,7 +79,7 @@ spec fn Queue.is_listed(self) -> Bool {
       if at >= 0 {
         at < @size
           and @line()[at] == slot
-          and @waiting()[at] == @entries[slot].waiting(@times[slot])
+          and @waiting()[at] == @entries[slot].waiting(@times[slot], @extras[slot])
       }
     }
 }
