@@ -2,7 +2,8 @@
 A table of waiting deliveries that finds two orders one rider can carry together, without scanning
 the city. A new order is paired with the waiting one that saves the most distance. If there's none,
 it's held for a while, and then released alone. An order may say when its food is ready and when
-it's promised for, and then neither waiting nor sharing makes it late.
+it's promised for, and then neither waiting nor sharing makes it late. When no rider is free, the
+app can put an order off, so that it stays open to a partner.
 
 Add the package with `stet add PATH/TO/THIS/FOLDER delivery/pairing`, and then:
 
@@ -38,9 +39,10 @@ can build and run with `stet build demo/main.stet -o tmp/demo && tmp/demo`.
 
 | Call | What it does |
 |-|-|
-| `Table.new(settings)` | Reserves all the memory that the table will use: 140 to 160 bytes for each order of its capacity. In a large table, most of that isn't touched until so many orders are waiting at once, and 50 bytes of it never are unless orders have times. If the system won't reserve that much, the program stops. |
+| `Table.new(settings)` | Reserves all the memory that the table will use: 150 to 170 bytes for each order of its capacity. In a large table, most of that isn't touched until so many orders are waiting at once, and about 60 bytes of it never are unless orders have times or are put off. If the system won't reserve that much, the program stops. |
 | `add(order, now)` | Returns `:paired(pair)`, `:held`, or `:alone` if there's no partner, and either no room or no time to wait. It fails with `AlreadyWaiting` if that id is in the table. An id is forgotten once its order has left, so repeating an `add` that paired hands that order out twice. |
 | `cancel(id)` | Takes an order out and returns it, or returns none if it isn't there. |
+| `put_off(id, length)` | Makes a waiting order due later by that length, but not past its last start, and returns when it's now due. It returns none if the order isn't there. |
 | `release_due(now)` | Takes out the order that's due earliest, if its time has come. A tie goes to the longest wait. Call it until it returns none, and do that before you add, since an overdue order takes up room until it's released. |
 | `next_due()` | Says when to call `release_due` next. |
 | `release_oldest()` | Takes out the longest-waiting order even if it isn't due, as when shutting down. |
@@ -101,14 +103,55 @@ drop_off 2 at minute 22
   order was added, and that reaches neither pickup before it's ready. Each later stop is reached
   after one stop time, plus that leg's distance times the pace.
 - **An order's last start** is its promise, less one stop time and its direct ride.
-- **A waiting order is due** at the end of its hold or at its ready time, whichever is later, but at
-  its last start if that comes sooner. Releasing it any later than that can make it late.
+- **A waiting order is due** at the end of its hold or at its ready time, whichever is later, plus
+  all that it's been put off by, but at its last start if that comes sooner. Releasing it any later
+  than that can make it late.
 - **A new order has no time to wait** if its last start is at or before `now`, or is before its
   ready time. It still looks for a partner first.
 - Promises are judged exactly, however long the ride. A time that's reported, and lies beyond the
   clock's range, is given as the nearer end of that range.
 - **An order that's saved as JSON, bytes or any other format leaves out its times,** since a
   reading of the monotonic clock means nothing after a reboot. Save wall-clock times beside it.
+
+## Putting an order off
+When no rider is free, an order that's due can't leave anyway. Put it off before `release_due` hands
+it back, and it stays open to a partner without losing its place.
+
+```stet
+import delivery/pairing { Order, Point, Settings, Table }
+
+fn main() {
+  var waiting = Table.new(Settings { capacity: 10_000, radius: 500, hold: 2m, pace: 200ms })
+  now = Clock.monotonic()
+  (pickup, dropoff) = (Point { x: 0, y: 0 }, Point { x: 3000, y: 0 })
+  _ = waiting.add(Order { id: 1, pickup, dropoff, max_detour: 400, promised: now + 20m }, now)
+
+  for id in [u64(1), 1, 1, 2] {
+    match waiting.put_off(id, 3m) {
+      some(due) => Console.print("{id} is due at minute {(due - now) / 1m}")
+      none => Console.print("{id} isn't waiting")
+    }
+  }
+}
+```
+
+That prints:
+
+```text
+1 is due at minute 5
+1 is due at minute 8
+1 is due at minute 10
+2 isn't waiting
+```
+
+- **The length counts from when the order was due,** and not from now. Lengths add up, as far as the
+  clock's last time. A length is a `Span`, which is zero or more, so a negative one panics.
+- **An order is never put off past its last start,** which would make it late. Above, that's minute
+  10. So go by the answer, which may be sooner than you asked for, or may already have passed.
+- It works on an order that's due and hasn't been released, which can then pair again until its new
+  due time. Putting off doesn't itself look for a partner.
+- The order keeps its time of adding, for ties, for timetables and for shutting down. It comes back
+  unchanged, and the extra time is forgotten once it has left.
 
 ## Who can pair
 Coordinates are whole numbers in any one unit, such as meters, and a distance is `|dx| + |dy|`. A
@@ -124,9 +167,10 @@ The largest saving wins, and a tie goes to the longest wait.
 ## Speed
 A search probes 16 pairs of map cells, each about twice `radius` wide. It compares each one's hash
 bucket with vector instructions, and reads only the orders that are close to the radius or inside
-it. Without times, the other calls take constant time on average. With them, filing or removing a
-due time takes up to the logarithm of the capacity, however the due times are arranged, and finding
-the next one takes constant time. Some things are slower:
+it. Until an order has times or is put off, the other calls take constant time on average. From then
+on, filing, moving or removing a due time takes up to the logarithm of the capacity, however the due
+times are arranged, and finding the next one takes constant time. Putting off a random order takes
+about 65 ns with 5,000 waiting, and 600 ns with 500,000. Some things are slower:
 - `add` slows down if many orders that can't pair start and end close together, as when the radius
   is much longer than the trips, their promises keep them apart, or overdue orders aren't released.
   With 47,000 in one spot, it takes most of a millisecond.
@@ -181,16 +225,21 @@ with times out of order.
   returns the order that's due earliest, with ties to the longest wait, exactly when its time has
   come. `next_due` gives that time. `release_oldest` returns the longest-waiting order, due or not,
   unless the table is empty.
+- **Putting off moves one due time, and nothing else.** That order is due later by just the length
+  given, or else at its last start or the clock's last time, and the answer is that time. It's never
+  due sooner, and is still on time alone if it's released then. Every order keeps its place among
+  the longest waits and its time of adding, and every other keeps its due time. An order that's
+  added starts with no extra time.
 - An order with no partner is sent alone if the table is full or it has no time to wait, and is
   otherwise held.
-- An id is refused exactly while its order is in the table, which is also when `get` and `cancel`
-  find it.
-- A refused `add`, an order that's sent alone, and a cancel or release that returns none all leave
-  the table as it was.
+- An id is refused exactly while its order is in the table, which is also when `get`, `cancel` and
+  `put_off` find it.
+- A refused `add`, an order that's sent alone, and a `cancel`, `put_off` or release that returns
+  none all leave the table as it was.
 - Once a table is made, every call ends and none panics. So no index is out of range, and the
   reserved overflow blocks never run out. The one exception is a 64-bit count of ties in time, whose
   overflow is checked at run time.
-- Adding, canceling and releasing never allocate memory.
+- Adding, canceling, putting off and releasing never allocate memory.
 
 The claims are in pairing.stet, and are about the list `Table.waiting()`. They measure routes by the
 spec functions at the end of routes.stet, and times by those at the end of times.stet. proved.stet
@@ -207,4 +256,5 @@ No claim limits a call's time, so the speeds and sizes above are only measured.
 tests/ compares every call with a plain table that scans all orders and walks all six stop
 sequences, and checks how orders are printed and saved. test/million.stet takes a million orders
 through a full table. test/reload.stet puts a time limit on loading orders whose times of adding
-aren't sorted, and test/due_times.stet puts one on half a million due times, in six arrangements.
+aren't sorted, and test/due_times.stet puts one on half a million due times, in six arrangements,
+whether they come from the orders' own times or from putting them off.
