@@ -208,11 +208,11 @@ and its promise has up to 15 to spare. Huge pages can add several MB to a large 
 These hold of the real table, with its hash tables and lists, for any settings and any calls, even
 with times out of order.
 - **Every order leaves exactly once.** After any calls and then a shutdown, the orders that came out
-  are just those that were accepted, unchanged. Each call adds or takes out only the order that it
-  reports, and leaves the other waiting orders, their times and their turns as they were.
+  are just those that were accepted, unchanged. An order that's added again after it has left counts
+  as a new one. No call adds, takes out or changes any order but those that it's given or returns.
 - **The best partner wins.** `add` pairs an order whenever it has a possible partner, as defined
   above. It takes the one that saves the most, and of those the one that has waited longest. That
-  partner was waiting, is within the radius, isn't overdue, and has left the table afterward.
+  partner was waiting, is within the radius, wasn't due yet, and has left the table afterward.
 - **No pairing exceeds either order's detour limit,** measured along the stops that it lists. Its
   saving is exact, and more than zero. Of all six stop sequences, its route is the shortest that
   keeps both limits and both promises. Of equally short ones, it picks up the waiting order first if
@@ -225,21 +225,26 @@ with times out of order.
   returns the order that's due earliest, with ties to the longest wait, exactly when its time has
   come. `next_due` gives that time. `release_oldest` returns the longest-waiting order, due or not,
   unless the table is empty.
-- **Putting off moves one due time, and nothing else.** That order is due later by just the length
-  given, or else at its last start or the clock's last time, and the answer is that time. It's never
-  due sooner, and is still on time alone if it's released then. Every order keeps its place among
-  the longest waits and its time of adding, and every other keeps its due time. An order that's
-  added starts with no extra time.
+- **Putting off moves one due time, and nothing else.** It moves later by the length given, but
+  stops at the order's last start or the clock's last time, so it may not move at all. The answer is
+  the new due time, and the order is still on time alone if it's released then. Every order keeps
+  its place among the longest waits and its time of adding. An order that's added starts with no
+  extra time.
 - An order with no partner is sent alone if the table is full or it has no time to wait, and is
   otherwise held.
 - An id is refused exactly while its order is in the table, which is also when `get`, `cancel` and
   `put_off` find it.
 - A refused `add`, an order that's sent alone, and a `cancel`, `put_off` or release that returns
   none all leave the table as it was.
-- Once a table is made, every call ends and none panics. So no index is out of range, and the
-  reserved overflow blocks never run out. The one exception is a 64-bit count of ties in time, whose
-  overflow is checked at run time.
-- Adding, canceling, putting off and releasing never allocate memory.
+- Once a table is made, every call ends, and only two things can make one panic. One is giving
+  `put_off` a negative length, so check a length that you get by subtracting times. The other is
+  adding 2^63 orders to one table.
+- Adding, canceling, putting off and releasing never allocate memory. The compiler checks this in
+  the package's own build, and never for JavaScript. To have it checked in your app, put
+  `claim never allocates` on a function that makes those calls.
+
+"On time" goes by the pace and stop time in the settings. It takes for granted that a rider is at
+the first pickup when the timetable starts, or when a lone order is due.
 
 The claims are in pairing.stet, and are about the list `Table.waiting()`. They measure routes by the
 spec functions at the end of routes.stet, and times by those at the end of times.stet. proved.stet
