@@ -1,0 +1,45 @@
+# Helpers for the scripts that build apps on this package. Some mistakes only show in an app, which
+# is refused, or can't open what an earlier build of it saved.
+
+set -euo pipefail
+
+current=$PWD
+work=$(mktemp -d)
+trap 'rm -rf "$work"' EXIT
+
+# The package's order as it was before it had times, and in the module where it was.
+before=$work/before
+mkdir "$before"
+cp package.stet "$before"
+cat > "$before/routes.stet" <<'END'
+pub data Point { x: i32, y: i32 }
+pub data Order { id: u64, pickup: Point, dropoff: Point, max_detour: u32 }
+END
+cat > "$before/pairing.stet" <<'END'
+pub module
+
+import ./routes
+
+pub type Point = routes.Point
+pub type Order = routes.Order
+END
+
+# Makes an empty app with this name, and moves to its folder.
+new_app() {
+  mkdir -p "$work/$1/src"
+  cd "$work/$1"
+  cp "$current/package.stet" .
+}
+
+# Runs a command, and shows what it printed only if it fails.
+quietly() { "$@" > "$work/log" 2>&1 || { cat "$work/log"; exit 1; }; }
+
+# Gives the app the package in this folder.
+use() { quietly stet add "$1" delivery/pairing; }
+
+# Runs a command, which has to print just the text that's given first.
+prints() {
+  local actual
+  actual=$("${@:2}" 2> "$work/log") || { cat "$work/log"; exit 1; }
+  [ "$actual" = "$1" ] || { printf 'expected: %s\nbut got:  %s\n' "$1" "$actual"; exit 1; }
+}
