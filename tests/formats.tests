@@ -37,3 +37,24 @@ test "orders are saved as they always were, without their times" {
   expect json.try_decode<Backlog>(old_json) == Backlog { orders: [untimed] }
   expect bytes.try_decode<Backlog>(old_bytes) == Backlog { orders: [untimed] }
 }
+
+data Pile is Bytes, Json { m: Set<Order> }
+data Tally is Bytes, Json { m: Map<Order, Int> }
+
+const a = Order { ..untimed, dropoff: Point { x: 1000, y: 0 }, max_detour: 1000 }
+const a_json = `{"id":1,"pickup":{"x":0,"y":0},"dropoff":{"x":1000,"y":0},"max_detour":1000}`
+
+const old_pile_bytes: List<u8> = [
+  129, 116, 199, 97, 132, 121, 32, 21, 42, 216, 93, 221, 153, 130, 139, 173, 248, 178, 25, 232, 3,
+  0, 25, 232, 3, 1, 130, 139, 173, 248, 178, 0, 0,
+]
+
+test "a set of orders, and a map whose keys are orders, are saved as they always were" {
+  (pile, tally) = (Pile { m: Set.of([a]) }, Tally { m: Map.of_pairs([(a, 7)]) })
+  expect json.encode(pile) == "\{\"m\":[{a_json}]}"
+  expect json.encode(tally) == "\{\"m\":[[{a_json},7]]}"
+  expect bytes.encode(pile) == old_pile_bytes
+  expect json.try_decode<Pile>(json.encode(pile)) == pile
+  expect json.try_decode<Tally>(json.encode(tally)) == tally
+  expect bytes.try_decode<Pile>(old_pile_bytes) == pile
+}
