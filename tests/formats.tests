@@ -4,6 +4,7 @@
 import bytes { Bytes }
 import json { Json }
 import pairing { Order, Point }
+import ./before
 
 data Backlog is Bytes, Json { orders: List<Order> }
 
@@ -57,4 +58,48 @@ test "a set of orders, and a map whose keys are orders, are saved as they always
   expect json.try_decode<Pile>(json.encode(pile)) == pile
   expect json.try_decode<Tally>(json.encode(tally)) == tally
   expect bytes.try_decode<Pile>(old_pile_bytes) == pile
+}
+
+data Job<T> { order: T, rider: Int }
+type Event<T> = placed(T) | closed
+
+// The places where an app might keep an order.
+data Places<T: Key> {
+  alone: T,
+  optional: T?,
+  tuple: (T, Int),
+  rows: List<Job<T>>,
+  events: List<Event<T>>,
+  set: Set<T>,
+  keys: Map<T, Int>,
+  values: Map<Int, T>,
+}
+
+data Now is Bytes, Json { places: Places<Order> }
+data Then is Bytes, Json { places: Places<before.Order> }
+
+fn places<T: Key + Copy + Owned>(one: T, many: [T]) -> Places<T> {
+  Places {
+    alone: one,
+    optional: many.first(),
+    tuple: (one, 7),
+    rows: many.map(order => Job { order, rider: 7 }),
+    events: many.map(order => Event<T>.placed(order)),
+    set: Set.of(many),
+    keys: Map.of(many, order => (order, 7)),
+    values: Map.of_pairs(List.filled_by(many.size, n => (n, many[n]))),
+  }
+}
+
+fn timeless(order: Order) -> Order { Order { ..order, ready: none, promised: none } }
+
+test "any orders, in any place, are saved and read as before" (one: Order, drawn: List<Order>) {
+  many = List.filled_by(drawn.size, n => Order { ..drawn[n], id: u64(n) })
+  now = Now { places: places(one, many) }
+  then = Then { places: places(before.order(one), many.map(order => before.order(order))) }
+  expect json.encode(now) == json.encode(then) and bytes.encode(now) == bytes.encode(then)
+
+  read_back = Now { places: places(timeless(one), many.map(order => timeless(order))) }
+  expect json.try_decode<Now>(json.encode(then)) == read_back
+  expect bytes.try_decode<Now>(bytes.encode(then)) == read_back
 }
