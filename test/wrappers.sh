@@ -14,6 +14,18 @@ use "$current"
 cat > city.stet <<'END'
 import delivery/pairing { Point, Settings, Table, Order }
 
+// Each type of the package's that a host could pass before orders had times.
+pub data Everything {
+  order: Order,
+  point: Point,
+  settings: Settings,
+  stop: pairing.Stop,
+  unloading: pairing.Unloading,
+  refusal: pairing.AlreadyWaiting,
+}
+
+export fn echo(everything: Everything) -> Everything { everything }
+
 pub type City { waiting: Table }
 
 export fn City.new() -> City {
