@@ -53,9 +53,11 @@ Each line says what the package does today.
 - An order prints only the times that it has, as the clock's readings.
 - A saved order leaves out its times, since they're readings of a clock that means nothing after a
   reboot.
-- An app that gives no times builds as it did before orders had them, except that a pattern that
-  lists every field of an Order or of Settings needs `..`. Settings print and are saved with their
-  pace and stop time, and two pairings are equal only if their timetables are too.
+- An app that gives no times builds as it did before orders had them, with these exceptions:
+  - A pattern that lists every field of an Order, of Settings or of a Pairing needs `..`.
+  - Settings print and are saved with their pace and stop time, and two pairings are equal only if
+    their timetables are too.
+  - A wrapper for another language passes an UntimedOrder in place of an Order.
 - Putting off counts from when the order was due, by a length that's zero or more. Lengths add up,
   and a due time that would pass the clock's last time ends there. If no order with that id is
   waiting, the answer says so.

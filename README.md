@@ -153,6 +153,30 @@ That prints:
 - The order keeps its time of adding, for ties, for timetables and for shutting down. It comes back
   unchanged, and the extra time is forgotten once it has left.
 
+## Wrappers for other languages
+A clock's reading can't be passed to or from C, JavaScript or Wasm, so neither can an `Order`. A
+wrapper passes an `UntimedOrder`, which has just `id`, `pickup`, `dropoff` and `max_detour`. Its
+`to_order()` gives an order with no times, and an order's `untimed()` leaves its times out. A
+wrapper from before orders had times changes like this:
+
+```diff
+-import delivery/pairing { Order, Table }
++import delivery/pairing { Table, UntimedOrder }
+
+ pub type City { waiting: Table }
+
+-export fn City.add(edit self, order: Order) -> Bool {
+-  @waiting.add(order, Clock.monotonic()) is :paired(_)
++export fn City.add(edit self, order: UntimedOrder) -> Bool {
++  @waiting.add(order.to_order(), Clock.monotonic()) is :paired(_)
+ }
+
+-export fn City.cancel(edit self, id: u64) -> Order? { @waiting.cancel(id) }
++export fn City.cancel(edit self, id: u64) -> UntimedOrder? { (try @waiting.cancel(id)).untimed() }
+```
+
+The host's own code doesn't change, since the type is still called `Order` there.
+
 ## Who can pair
 Coordinates are whole numbers in any one unit, such as meters, and a distance is `|dx| + |dy|`. A
 waiting order is a possible partner for a new one if:

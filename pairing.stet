@@ -15,9 +15,11 @@ import ./queue { Queue, joins }
 import ./routes { Offer, are_near, best_offer, best_saving, follows, pair_up, wins_ties }
 import ./slots { Slot, no_slot }
 import ./times { Rider, Timing, exact, reports }
+import ./untimed
 
 pub type Point = routes.Point
 pub type Order = routes.Order
+pub type UntimedOrder = untimed.Order
 pub type Pairing = routes.Pairing
 pub type Unloading = routes.Unloading
 pub type Stop = routes.Stop

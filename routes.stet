@@ -7,6 +7,7 @@ import ./times {
   Rider, Timing, clock_zero, exact, is_on_time, is_ready_by, keeps_promise, nearest_time, reports,
   to_micros,
 }
+import ./untimed
 
 // A place on the map, in any one unit, such as meters.
 pub data Point { x: i32, y: i32 }
@@ -21,6 +22,14 @@ pub data Order {
   ready: MonotonicTime? = none,
   // When it has to be dropped off by.
   promised: MonotonicTime? = none,
+}
+
+// The order without its times, as a wrapper for another language can pass it.
+pub fn Order.untimed(self) -> untimed.Order {
+  // Nothing else is lost.
+  claim result.to_order() == Order { ..self, ready: none, promised: none }
+
+  untimed.Order { id: @id, pickup: @pickup, dropoff: @dropoff, max_detour: @max_detour }
 }
 
 // A MonotonicTime can't be saved or printed. So without these two, an app that saves or prints its

@@ -12,11 +12,11 @@ fi
 new_app wrapper
 use "$current"
 cat > city.stet <<'END'
-import delivery/pairing { Point, Settings, Table, Order }
+import delivery/pairing { Point, Settings, Table, UntimedOrder }
 
 // Each type of the package's that a host could pass before orders had times.
 pub data Everything {
-  order: Order,
+  order: UntimedOrder,
   point: Point,
   settings: Settings,
   stop: pairing.Stop,
@@ -34,18 +34,18 @@ export fn City.new() -> City {
 }
 
 // Returns the distance that's saved, or 0 if the order didn't pair.
-export fn City.add(edit self, order: Order) -> Int {
-  outcome = @waiting.add(order, Clock.monotonic()) catch _ { return 0 }
+export fn City.add(edit self, order: UntimedOrder) -> Int {
+  outcome = @waiting.add(order.to_order(), Clock.monotonic()) catch _ { return 0 }
   if outcome is :paired(pair) { pair.saving } else { 0 }
 }
 
-export fn City.get(self, id: u64) -> Order? { @waiting.get(id) }
+export fn City.get(self, id: u64) -> UntimedOrder? { (try @waiting.get(id)).untimed() }
 
-export fn id_of(order: Order) -> u64 { order.id }
+export fn id_of(order: UntimedOrder) -> u64 { order.id }
 
-export fn order_a() -> Order {
+export fn order_a() -> UntimedOrder {
   (pickup, dropoff) = (Point { x: 0, y: 0 }, Point { x: 1000, y: 0 })
-  Order { id: 1, pickup, dropoff, max_detour: 1000 }
+  UntimedOrder { id: 1, pickup, dropoff, max_detour: 1000 }
 }
 END
 
