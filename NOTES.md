@@ -2,10 +2,12 @@
 
 ## Open questions about the spec
 Each line says what the package does today.
-- **May putting off make an order late?** It can't. The ticket moves a due time by the whole length,
-  but past the order's last start that would break rule 7, which the ticket doesn't name. So the due
-  time stops at the last start, and the answer gives that time, which may already have passed. If no
-  rider is free by then, the order is late anyway, and still can't pair.
+- **Are stores, rows and sets worth three new exceptions?** They refuse an order that skips its
+  times, so it's now saved through a stand-in, and Stet has no way that suits every app. The worst
+  cost is that **a list of orders that any earlier version saved as bytes, or in a store, only opens
+  as a list of UntimedOrder.** The other two are listed with it below. They also hit apps with times,
+  which the ticket wants unchanged. The other choice is to skip the times again, and have stores,
+  rows and sets use UntimedOrder, which fails the ticket's cases 1, 2 and 6.
 
 ## Rules that must always hold
 1. Every order that the table accepts leaves exactly once: paired, alone or canceled.
@@ -23,6 +25,8 @@ Each line says what the package does today.
 9. No order that's due is stuck behind one that isn't.
 10. An order that's put off keeps its place among the longest waits.
 11. Putting off never makes an order due sooner, and changes no other order's due time.
+12. An app that gives no times builds, prints, logs and saves as it did before orders had them, and
+    opens what it saved then, but for the exceptions below.
 
 ## Other rules
 - An `add` that's repeated is refused only while the order is waiting. Once it has left, its id is
@@ -52,15 +56,24 @@ Each line says what the package does today.
   clock's range, is given as the nearer end of that range.
 - An order prints only the times that it has, as the clock's readings.
 - A saved order leaves out its times, since they're readings of a clock that means nothing after a
-  reboot.
-- An app that gives no times builds as it did before orders had them, with these exceptions:
+  reboot. That goes for stores and databases too.
+- A set or a map with two keys that differ only in their times is refused: by a store as it's saved,
+  and by any other format as it's read.
+- These are the exceptions to rule 12:
   - A pattern that lists every field of an Order, of Settings or of a Pairing needs `..`.
   - Settings print and are saved with their pace and stop time, and two pairings are equal only if
     their timetables are too.
   - A wrapper for another language passes an UntimedOrder in place of an Order.
+  - A List, array or Deque of orders has other bytes, in a store too. The old ones are read and
+    written only if its items are UntimedOrders.
+  - JSON that flattens an order, or puts a case's tag among its fields, needs an UntimedOrder.
+  - An app that has recorded its saved types confirms the change once, with `stet accept`.
+  - It can't be proved that every Order reads back as it was saved, since one with times doesn't.
 - Putting off counts from when the order was due, by a length that's zero or more. Lengths add up,
   and a due time that would pass the clock's last time ends there. If no order with that id is
   waiting, the answer says so.
+- Putting off stops at the order's last start, since it may not make the order late. The answer
+  gives that time, which may already have passed.
 - An order that's due and hasn't been released can be put off, and can then pair again until its new
   due time. Putting off doesn't look for a partner, so two orders that could share may both wait.
 - An order that's put off keeps its time of adding, and comes back unchanged. The extra time is

@@ -110,8 +110,9 @@ drop_off 2 at minute 22
   ready time. It still looks for a partner first.
 - Promises are judged exactly, however long the ride. A time that's reported, and lies beyond the
   clock's range, is given as the nearer end of that range.
-- **An order that's saved as JSON, bytes or any other format leaves out its times,** since a
-  reading of the monotonic clock means nothing after a reboot. Save wall-clock times beside it.
+- **An order that's saved leaves out its times, whether as JSON, as bytes, in a store or in a
+  database.** A reading of the monotonic clock means nothing after a reboot. A store's table drops
+  the times at once, and not only at a restart. Save wall-clock times beside the order.
 
 ## Putting an order off
 When no rider is free, an order that's due can't leave anyway. Put it off before `release_due` hands
@@ -152,6 +153,32 @@ That prints:
   due time. Putting off doesn't itself look for a partner.
 - The order keeps its time of adding, for ties, for timetables and for shutting down. It comes back
   unchanged, and the extra time is forgotten once it has left.
+
+## Saving orders
+An order can be saved as JSON or bytes, in a store or in a database row's JSON, and it can be in a
+set or be a map's key. It's written as an `UntimedOrder`, which has its four other parts, and is read
+back with no times. A store can't pack a row that holds an `Order`, so a million take about 115 MB,
+where they took 32 MB before orders had times.
+
+**Two keys that differ only in their times are refused.** A store refuses the change, and saves
+nothing. JSON and bytes, also in a database row, write both keys, and then refuse to read that set
+or map. Neither stops the program. To avoid it, use ids or `order.untimed()` as the keys.
+
+An app that saved orders with any earlier version of this package may need three changes:
+1. **A `List`, array or `Deque` of orders that was saved as bytes, or in a store, can't be read as
+   one any more.** `bytes.try_decode` returns none, and a store won't start. Make its items
+   `UntimedOrder`, which reads and writes the same bytes as before. JSON isn't affected, and nor is
+   a list of your own records that each hold an order.
+2. `format.Flat<Order>` doesn't build, and nor does a case that holds just an order, in a variant
+   whose line has `tag = :member(…)`. Use `UntimedOrder` there, which has the same JSON.
+3. If the app has recorded its types in saved/, `stet check` asks you to confirm that old orders
+   are read as they were. They are, **once you've made the first change.** Put the words that it
+   prints in one command, with `:same` and not `:lost`, such as:
+   ```sh
+   stet accept src/main.stet src/main.State:same \
+     from_deps/delivery_pairing/routes.Order=from_deps/delivery_pairing/untimed.Order
+   ```
+   Stet warns that an earlier release may then refuse the data, so take a backup first.
 
 ## Wrappers for other languages
 A clock's reading can't be passed to or from C, JavaScript or Wasm, so neither can an `Order`. A

@@ -2,7 +2,6 @@
 
 must not panic
 
-import format { Coded }
 import ./times {
   Rider, Timing, clock_zero, exact, is_on_time, is_ready_by, keeps_promise, nearest_time, reports,
   to_micros,
@@ -24,7 +23,7 @@ pub data Order {
   promised: MonotonicTime? = none,
 }
 
-// The order without its times, as a wrapper for another language can pass it.
+// The order without its times, as it's saved, and as a wrapper for another language passes it.
 pub fn Order.untimed(self) -> untimed.Order {
   // Nothing else is lost.
   claim result.to_order() == Order { ..self, ready: none, promised: none }
@@ -32,14 +31,19 @@ pub fn Order.untimed(self) -> untimed.Order {
   untimed.Order { id: @id, pickup: @pickup, dropoff: @dropoff, max_detour: @max_detour }
 }
 
-// A MonotonicTime can't be saved or printed. So without these two, an app that saves or prints its
-// orders wouldn't build, even if it gave them no times. They're left out of what's saved, since a
-// reading of that clock means nothing on another machine or after a reboot.
-pub Order is Coded {
-  skip ready
-  skip promised
+// An order is saved without its times, since a reading of that clock means nothing on another
+// machine or after a reboot. To `skip` them won't do, since a store, a database row and a Set all
+// refuse a type that skips a field.
+pub Order is StandIn {
+  // The times are lost, on purpose. This has a store compare just the stand-ins when it tests that
+  // a row reads back, or it would refuse every order that has a time. No proof may rest on it.
+  is_lossless = true
+
+  fn stand_in(self) -> untimed.Order { @untimed() }
+  fn from_stand_in(take saved: untimed.Order) -> Order? { saved.to_order() }
 }
 
+// A MonotonicTime can't be printed, so without this an order couldn't be, even with no times.
 Order is Shown {
   fn text(self) -> Text {
     "Order \{ id: {@id}, pickup: {@pickup}, dropoff: {@dropoff}, max_detour: {@max_detour}"

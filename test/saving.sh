@@ -45,6 +45,8 @@ fn main() {
 END
 }
 
+edit_server() { sed -i "$1" src/main.stet; }
+
 has_a="[$a] [Job { order: $a, rider: 7 }]"
 
 echo "a store that was saved before orders had times still opens"
@@ -54,6 +56,37 @@ use "$before"
 prints "[] []" stet run src/main.stet
 use "$current"
 prints "$has_a" stet run src/main.stet
+
+echo "so does one whose types were recorded, after the command that README.md gives"
+new_app recorded_store
+write_server "$a"
+use "$before"
+quietly stet accept
+prints "[] []" stet run src/main.stet
+use "$current"
+quietly stet accept src/main.stet src/main.State:same src/main.Job:same \
+  from_deps/delivery_pairing/routes.Order=from_deps/delivery_pairing/untimed.Order
+prints "$has_a" stet run src/main.stet
+
+echo "so does one whose row has a list of orders, once they're UntimedOrders"
+new_app list_store
+write_server "$a"
+edit_server 's/order: Order, rider/order: List<Order>, rider/; s/Job { order, /Job { order: [order], /'
+use "$before"
+prints "[] []" stet run src/main.stet
+use "$current"
+edit_server 's/List<Order>/List<pairing.UntimedOrder>/; s/\[order\]/[order.untimed()]/'
+prints "[$a] [Job { order: [$a], rider: 7 }]" stet run src/main.stet
+
+echo "a store refuses a set of two orders that differ only in their times, and still opens"
+new_app twins_store
+write_server "$a"
+edit_server 's/order: Order, rider/order: Set<Order>, rider/
+  s/Job { order, /Job { order: Set.of([order, Order { ..order, ready: now }]), /
+  s/^  with /  now = Clock.monotonic()\n&/
+  s/^    })$/    }) catch _ { Console.print("refused") }/'
+use "$current"
+for _ in 1 2; do prints $'[] []\nrefused' stet run src/main.stet; done
 
 echo "an order with times is saved in a store, and has none after a restart"
 new_app timed_store
