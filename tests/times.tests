@@ -315,3 +315,19 @@ test "putting off an order that was due early moves only that one" {
   expect waiting.put_off('Q', length) == second(110) + length
   expect release_all(edit waiting) == released
 }
+
+test "a negative length counts as zero, and undoes no earlier putting off" {
+  var waiting = holding(a)
+  expect waiting.put_off('A', -10s) == second(100)
+  expect waiting.put_off('A', 30s) == second(130)
+  expect waiting.put_off('A', -10s) == second(130)
+  expect waiting.put_off('A', first_time - last_time) == second(130)
+  expect waiting.release_due(second(129)) is none
+  expect waiting.release_due(second(130)) == a
+  expect waiting.put_off('A', -10s) is none
+}
+
+test "a negative length doesn't move an order from its last start" {
+  var waiting = holding(promised(a, 1060))
+  for length in [60s, -60s, 60s] { expect waiting.put_off('A', length) == second(50) }
+}
