@@ -1,12 +1,12 @@
 // Laws about any series of calls. This file is only here for its proofs, and uses just what the
 // package's users can.
 
-import ./pairing { Order, Settings, Span, Table }
+import ./pairing { Order, Settings, Table }
 
 pub type Call =
   | add(Order, MonotonicTime)
   | cancel(u64)
-  | put_off(u64, Span)
+  | put_off(u64, Duration)
   | release_due(MonotonicTime)
   | release_oldest
 
@@ -84,4 +84,16 @@ fn release(edit ledger: ProofOnly<Ledger>, order: Order?) {
   if order is some(leaving) {
     ledger = proof_only(Ledger { ..ledger, left: ledger.left + [leaving] })
   }
+}
+
+// No length stops the program, or makes any order due sooner. `put_off`'s own claims would only
+// cover the lengths that its parameter's type lets in.
+pub fn put_off_by_any_length(edit orders: Table, id: u64, length: Duration) {
+  claim never panics
+  claim orders.waiting().size == (old orders).waiting().size
+    and every at, was in (old orders).waiting() {
+      orders.due_time(orders.waiting()[at]) >= (old orders).due_time(was)
+    }
+
+  _ = orders.put_off(id, length)
 }

@@ -1,7 +1,7 @@
 // Makes the same calls on the real table and the plain one. Apart from comparing them, it keeps a
 // ledger of the orders that are inside, and measures each route that comes out.
 
-import pairing { Order, Pairing, Point, Settings, Span, Table }
+import pairing { Order, Pairing, Point, Settings, Table }
 import random
 import ./plain { Answer, PlainTable, Route }
 
@@ -67,7 +67,7 @@ fn Trial.add(edit self, order: Order) {
 type Call =
   | add(Order)
   | cancel(u64)
-  | put_off(u64, Span)
+  | put_off(u64, Duration)
   | release_due
   | release_oldest
   | wait(Duration)
@@ -105,7 +105,7 @@ fn Trial.both_release(edit self, actual: Order?, expected: Order?) {
 }
 
 // Puts off one of the orders that are inside, since an id that's drawn blindly seldom is.
-fn Trial.put_off_any(edit self, edit rng: random.Rng, length: Span) {
+fn Trial.put_off_any(edit self, edit rng: random.Rng, length: Duration) {
   if rng.choice(@inside.keys()) is some(id) { @make(:put_off(id, length)) }
 }
 
@@ -123,6 +123,7 @@ type Step =
   | add(Few, [Few; 4], Few)
   | cancel(Few)
   | put_off(Few, Few)
+  | put_off_by(Few, Duration)
   | release_due
   | release_oldest
   | wait(Few)
@@ -139,6 +140,7 @@ test "any steps in a small world" (capacity: Few, radius: Few, hold: Few, steps:
       })
       :cancel(id) => :cancel(u64(id))
       :put_off(id, seconds) => :put_off(u64(id), seconds * 1s)
+      :put_off_by(id, length) => :put_off(u64(id), length)
       :release_due => :release_due
       :release_oldest => :release_oldest
       :wait(seconds) => :wait((seconds - 2) * 1s)  // Time may also go back.
@@ -232,7 +234,7 @@ test "a long, crowded day with times" {
     })
 
     if put_off_percent > 0 and rng.below(100) < put_off_percent {
-      trial.put_off_any(edit rng, rng.below(60) * 1s)
+      trial.put_off_any(edit rng, rng.between(-15, 59) * 1s)
     }
   }
 
@@ -241,7 +243,7 @@ test "a long, crowded day with times" {
 }
 
 // The times are at or near the ends and the middle of the clock's range, and so are rides that
-// start from them. Orders are put off by lengths like those.
+// start from them. Orders are put off by lengths like those, of either sign.
 test "times and rides that fill the clock's range" {
   (first, range) = (MonotonicTime.distant_past(), (1 << 60) * 1us)
   spans = [0s, 1us, range / 8, range / 2, range]
@@ -261,7 +263,12 @@ test "times and rides that fill the clock's range" {
       promised: times.get(rng.below(8)),
     }))
 
-    if puts_off { trial.put_off_any(edit rng, spans[rng.below(spans.size)]) }
+    if puts_off {
+      for sign in [1, -1] {
+        trial.put_off_any(edit rng, spans[rng.below(spans.size)] * sign)
+      }
+    }
+
     if id % 2 == 0 { trial.make(:release_due) }
   }
 

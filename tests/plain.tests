@@ -150,7 +150,8 @@ pub fn PlainTable.cancel(edit self, id: u64) -> Order? {
 
 pub fn PlainTable.put_off(edit self, id: u64, length: Duration) -> MonotonicTime? {
   at = try @waiting.find_where(other => other.order.id == id)
-  var due = micros(@due(@waiting[at])) + length.micros()
+  var due = micros(@due(@waiting[at]))
+  if length > 0s { due += length.micros() }
   if @exact_last_start(@waiting[at].order) is some(last_start) { due = min(due, last_start) }
   @waiting[at].moved_to = reported(due)
   reported(due)
