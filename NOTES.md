@@ -24,7 +24,8 @@ Each line says what the package does today.
 8. No timetable picks my order up before it's ready.
 9. No order that's due is stuck behind one that isn't.
 10. An order that's put off keeps its place among the longest waits.
-11. Putting off never makes an order due sooner, and changes no other order's due time.
+11. No length that I put an order off by stops the program, makes the order due sooner, or changes
+    another order's due time.
 12. An app that gives no times builds, prints, logs and saves as it did before orders had them, and
     opens what it saved then, but for the exceptions below.
 
@@ -69,8 +70,8 @@ Each line says what the package does today.
   - JSON that flattens an order, or puts a case's tag among its fields, needs an UntimedOrder.
   - An app that has recorded its saved types confirms the change once, with `stet accept`.
   - It can't be proved that every Order reads back as it was saved, since one with times doesn't.
-- Putting off counts from when the order was due, by a length that's zero or more. Lengths add up,
-  and a due time that would pass the clock's last time ends there. If no order with that id is
+- Putting off counts from when the order was due, and a negative length counts as zero. Lengths add
+  up, and a due time that would pass the clock's last time ends there. If no order with that id is
   waiting, the answer says so.
 - Putting off stops at the order's last start, since it may not make the order late. The answer
   gives that time, which may already have passed.

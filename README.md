@@ -42,7 +42,7 @@ can build and run with `stet build demo/main.stet -o tmp/demo && tmp/demo`.
 | `Table.new(settings)` | Reserves all the memory that the table will use: 150 to 170 bytes for each order of its capacity. In a large table, most of that isn't touched until so many orders are waiting at once, and about 60 bytes of it never are unless orders have times or are put off. If the system won't reserve that much, the program stops. |
 | `add(order, now)` | Returns `:paired(pair)`, `:held`, or `:alone` if there's no partner, and either no room or no time to wait. It fails with `AlreadyWaiting` if that id is in the table. An id is forgotten once its order has left, so repeating an `add` that paired hands that order out twice. |
 | `cancel(id)` | Takes an order out and returns it, or returns none if it isn't there. |
-| `put_off(id, length)` | Makes a waiting order due later by that length, but not past its last start, and returns when it's now due. It returns none if the order isn't there. |
+| `put_off(id, length)` | Makes a waiting order due later by that length, but not past its last start, and returns when it's now due. A negative length counts as zero. It returns none if the order isn't there. |
 | `release_due(now)` | Takes out the order that's due earliest, if its time has come. A tie goes to the longest wait. Call it until it returns none, and do that before you add, since an overdue order takes up room until it's released. |
 | `next_due()` | Says when to call `release_due` next. |
 | `release_oldest()` | Takes out the longest-waiting order even if it isn't due, as when shutting down. |
@@ -146,7 +146,7 @@ That prints:
 ```
 
 - **The length counts from when the order was due,** and not from now. Lengths add up, as far as the
-  clock's last time. A length is a `Span`, which is zero or more, so a negative one panics.
+  clock's last time. A negative length counts as zero, so the due time stays where it was.
 - **An order is never put off past its last start,** which would make it late. Above, that's minute
   10. So go by the answer, which may be sooner than you asked for, or may already have passed.
 - It works on an order that's due and hasn't been released, which can then pair again until its new
@@ -276,20 +276,18 @@ with times out of order.
   returns the order that's due earliest, with ties to the longest wait, exactly when its time has
   come. `next_due` gives that time. `release_oldest` returns the longest-waiting order, due or not,
   unless the table is empty.
-- **Putting off moves one due time, and nothing else.** It moves later by the length given, but
-  stops at the order's last start or the clock's last time, so it may not move at all. The answer is
-  the new due time, and the order is still on time alone if it's released then. Every order keeps
-  its place among the longest waits and its time of adding. An order that's added starts with no
-  extra time.
+- **Putting off moves one due time, and nothing else.** It moves later by the length given, or by
+  nothing if that's negative, but stops at the order's last start or the clock's last time. No length
+  makes an order due sooner. The answer is the new due time, and the order is still on time alone if
+  it's released then. Every order keeps its place among the longest waits and its time of adding. An
+  order that's added starts with no extra time.
 - An order with no partner is sent alone if the table is full or it has no time to wait, and is
   otherwise held.
 - An id is refused exactly while its order is in the table, which is also when `get`, `cancel` and
   `put_off` find it.
 - A refused `add`, an order that's sent alone, and a `cancel`, `put_off` or release that returns
   none all leave the table as it was.
-- Once a table is made, every call ends, and only two things can make one panic. One is giving
-  `put_off` a negative length, so check a length that you get by subtracting times. The other is
-  adding 2^63 orders to one table.
+- Once a table is made, every call ends, and only adding 2^63 orders to it can make one panic.
 - Adding, canceling, putting off and releasing never allocate memory. The compiler checks this in
   the package's own build, and never for JavaScript. To have it checked in your app, put
   `claim never allocates` on a function that makes those calls.
@@ -299,7 +297,7 @@ the first pickup when the timetable starts, or when a lone order is due.
 
 The claims are in pairing.stet, and are about the list `Table.waiting()`. They measure routes by the
 spec functions at the end of routes.stet, and times by those at the end of times.stet. proved.stet
-has the law about a series of calls, and proofs/ ties the links, buckets and due index to that list.
+has the laws about a series of calls and about any length, and proofs/ ties the links, buckets and due index to that list.
 An app that imports the package proves some of this again, which adds over a minute to its first
 `stet prove`.
 

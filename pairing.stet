@@ -278,10 +278,11 @@ pub simd fn Table.cancel(edit self, id: u64) -> Order? {
 }
 
 // Makes the order with this id due later by this length, counted from when it was due, and returns
-// when it's now due. That's never past its last start, since waiting longer would make it late. It
-// returns none if no such order is in the table.
-pub fn Table.put_off(edit self, id: u64, length: Span) -> MonotonicTime? {
+// when it's now due. That's never past its last start, since waiting longer would make it late. A
+// negative length counts as zero. It returns none if no such order is in the table.
+pub fn Table.put_off(edit self, id: u64, length: Duration) -> MonotonicTime? {
   spec before = old self
+  spec counted = if length < 0s { 0s } else { length }
 
   claim never allocates
   claim never panics
@@ -289,8 +290,8 @@ pub fn Table.put_off(edit self, id: u64, length: Span) -> MonotonicTime? {
   claim (result is none) == (before.get(id) is none)
   claim if result is some(due) {
     any at, entry in before.waiting() {
-      later = Waiting { ..entry, extra: entry.extra + length }
-      wanted = before.due_time(entry) + length
+      later = Waiting { ..entry, extra: entry.extra + counted }
+      wanted = before.due_time(entry) + counted
       entry.order.id == id
         and @waiting() == before.waiting().with_item_at(at, later)
         and due == @due_time(later)
@@ -316,7 +317,7 @@ pub fn Table.put_off(edit self, id: u64, length: Span) -> MonotonicTime? {
 
   slot = try @find(id)
   @dues.remove(slot)
-  @queue.put_off(slot, length)
+  @queue.put_off(slot, max(length, 0s))
   prove has_early_orders(@dues, @queue, slot, @queue.newer_of(slot))
   file_if_early(edit @dues, @queue, slot)
   file_if_early(edit @dues, @queue, @queue.newer(slot))
