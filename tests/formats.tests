@@ -135,3 +135,10 @@ test "any orders, in any place, are saved and read as before" (one: Order, drawn
   expect json.try_decode<Now>(json.encode(then)) == read_back
   expect bytes.try_decode<Now>(bytes.encode(then)) == read_back
 }
+
+test "an order is logged without quotes" {
+  line: LogLine = "order {a} left"
+  expect Str(line)
+    == "order Order \{ id: 1, pickup: Point \{ x: 0, y: 0 }, dropoff: Point \{ x: 1000, y: 0 }, "
+      + "max_detour: 1000 } left"
+}
