@@ -142,3 +142,17 @@ test "an order is logged without quotes" {
     == "order Order \{ id: 1, pickup: Point \{ x: 0, y: 0 }, dropoff: Point \{ x: 1000, y: 0 }, "
       + "max_detour: 1000 } left"
 }
+
+data Rejected { order: Order }
+
+test "any order is logged just as it prints, wherever it is" (order: Order) {
+  zero = MonotonicTime.distant_past() + (1 << 59) * 1us
+  var text = Text("{before.order(order)}".trim_suffix(" }"))
+  if order.ready is some(time) { text.add(", ready: {time - zero}") }
+  if order.promised is some(time) { text.add(", promised: {time - zero}") }
+  text.add(" }")
+  expect "{order}" == text and order.text() + "." == "{text}."
+
+  line: LogLine = "{order} {some(order)} {[order]} {Rejected { order }} {Event.placed(order)}"
+  expect Str(line) == "{text} some({text}) [{text}] Rejected \{ order: {text} } placed({text})"
+}
