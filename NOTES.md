@@ -5,9 +5,9 @@ Each line says what the package does today.
 - **Are stores, rows and sets worth three new exceptions?** They refuse an order that skips its
   times, so it's now saved through a stand-in, and Stet has no way that suits every app. The worst
   cost is that **a list of orders that any earlier version saved as bytes, or in a store, only opens
-  as a list of UntimedOrder.** The other two are listed with it below. They also hit apps with times,
-  which the ticket wants unchanged. The other choice is to skip the times again, and have stores,
-  rows and sets use UntimedOrder, which fails the ticket's cases 1, 2 and 6.
+  as a list of UntimedOrder.** The other two are listed with it below. They also hit apps with
+  times, which the ticket wants unchanged. The other choice is to skip the times again, and have
+  stores, rows and sets use UntimedOrder, which fails the ticket's cases 1, 2 and 6.
 
 ## Rules that must always hold
 1. Every order that the table accepts leaves exactly once: paired, alone or canceled.
@@ -55,7 +55,8 @@ Each line says what the package does today.
   for shutting down takes the longest wait.
 - Promises are judged exactly, however long the ride. A time that's reported, and lies beyond the
   clock's range, is given as the nearer end of that range.
-- An order prints only the times that it has, as the clock's readings.
+- An order prints only the times that it has, as the clock's readings. It's logged just as it
+  prints, with no quotes, also inside a failure.
 - A saved order leaves out its times, since they're readings of a clock that means nothing after a
   reboot. That goes for stores and databases too.
 - A set or a map with two keys that differ only in their times is refused: by a store as it's saved,

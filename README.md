@@ -156,9 +156,9 @@ That prints:
 
 ## Saving orders
 An order can be saved as JSON or bytes, in a store or in a database row's JSON, and it can be in a
-set or be a map's key. It's written as an `UntimedOrder`, which has its four other parts, and is read
-back with no times. A store can't pack a row that holds an `Order`, so a million take about 115 MB,
-where they took 32 MB before orders had times.
+set or be a map's key. It's written as an `UntimedOrder`, which has its four other parts, and is
+read back with no times. A store can't pack a row that holds an `Order`, so a million take about 115
+MB, where they took 32 MB before orders had times.
 
 **Two keys that differ only in their times are refused.** A store refuses the change, and saves
 nothing. JSON and bytes, also in a database row, write both keys, and then refuse to read that set
@@ -277,16 +277,17 @@ with times out of order.
   come. `next_due` gives that time. `release_oldest` returns the longest-waiting order, due or not,
   unless the table is empty.
 - **Putting off moves one due time, and nothing else.** It moves later by the length given, or by
-  nothing if that's negative, but stops at the order's last start or the clock's last time. No length
-  makes an order due sooner. The answer is the new due time, and the order is still on time alone if
-  it's released then. Every order keeps its place among the longest waits and its time of adding. An
-  order that's added starts with no extra time.
+  nothing if that's negative, but stops at the order's last start or the clock's last time. No
+  length makes an order due sooner. The answer is the new due time, and the order is still on time
+  alone if it's released then. Every order keeps its place among the longest waits and its time of
+  adding. An order that's added starts with no extra time.
 - An order with no partner is sent alone if the table is full or it has no time to wait, and is
   otherwise held.
 - An id is refused exactly while its order is in the table, which is also when `get`, `cancel` and
   `put_off` find it.
 - A refused `add`, an order that's sent alone, and a `cancel`, `put_off` or release that returns
   none all leave the table as it was.
+- `untimed()` and then `to_order()` give the same order back, but with no times.
 - Once a table is made, every call ends, and only adding 2^63 orders to it can make one panic.
 - Adding, canceling, putting off and releasing never allocate memory. The compiler checks this in
   the package's own build, and never for JavaScript. To have it checked in your app, put
@@ -297,9 +298,9 @@ the first pickup when the timetable starts, or when a lone order is due.
 
 The claims are in pairing.stet, and are about the list `Table.waiting()`. They measure routes by the
 spec functions at the end of routes.stet, and times by those at the end of times.stet. proved.stet
-has the laws about a series of calls and about any length, and proofs/ ties the links, buckets and due index to that list.
-An app that imports the package proves some of this again, which adds over a minute to its first
-`stet prove`.
+has the laws about a series of calls and about any length, and proofs/ ties the links, buckets and
+due index to that list. An app that imports the package proves some of this again, which adds over a
+minute to its first `stet prove`.
 
 ## What's only tested
 `Table.new` isn't proved to return. It searches for a prime, and that search alone is tested at the
@@ -308,7 +309,9 @@ largest capacity, whose table would need about 600 GB.
 No claim limits a call's time, so the speeds and sizes above are only measured.
 
 tests/ compares every call with a plain table that scans all orders and walks all six stop
-sequences, and checks how orders are printed and saved. test/million.stet takes a million orders
-through a full table. test/reload.stet puts a time limit on loading orders whose times of adding
-aren't sorted, and test/due_times.stet puts one on half a million due times, in six arrangements,
-whether they come from the orders' own times or from putting them off.
+sequences. It also compares how orders are printed, logged and saved with a copy of the type from
+before they had times. test/saving.sh builds servers that save orders, and restarts those that have
+a store. test/wrappers.sh passes orders to and from C, JavaScript and Wasm. test/million.stet takes
+a million orders through a full table. test/reload.stet puts a time limit on loading orders whose
+times of adding aren't sorted, and test/due_times.stet puts one on half a million due times, in six
+arrangements, whether they come from the orders' own times or from putting them off.

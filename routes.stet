@@ -43,15 +43,19 @@ pub Order is StandIn {
   fn from_stand_in(take saved: untimed.Order) -> Order? { saved.to_order() }
 }
 
-// A MonotonicTime can't be printed, so without this an order couldn't be, even with no times.
+// A MonotonicTime can't be printed, so without this an order couldn't be, even with no times. It
+// gives a LogLine because a log would put quotes around a Text.
 Order is Shown {
-  fn text(self) -> Text {
-    "Order \{ id: {@id}, pickup: {@pickup}, dropoff: {@dropoff}, max_detour: {@max_detour}"
-      + (if @ready is some(time) { ", ready: {time - clock_zero}" } else { "" })
-      + (if @promised is some(time) { ", promised: {time - clock_zero}" } else { "" })
-      + " }"
+  fn text(self) -> LogLine {
+    ready: LogLine = if @ready is some(time) { ", ready: {time - clock_zero}" } else { "" }
+    promise: LogLine = if @promised is some(time) { ", promised: {time - clock_zero}" } else { "" }
+    trip: LogLine = "pickup: {@pickup}, dropoff: {@dropoff}"
+    "Order \{ id: {@id}, {trip}, max_detour: {@max_detour}{ready}{promise} }"
   }
 }
+
+// An app that calls `order.text()` gets this, and not the LogLine, so it can join or edit it.
+pub fn Order.text(self) -> Text { "{self}" }
 
 // Whether the order that was picked up first is also dropped off first.
 pub type Unloading = first_in_first_out | last_in_first_out
