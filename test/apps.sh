@@ -29,6 +29,9 @@ new_app() {
   mkdir -p "$work/$1/src"
   cd "$work/$1"
   cp "$current/package.stet" .
+
+  # `stet test` gives a script one folder for data, but each app needs a store of its own.
+  export DATA=$PWD/data
 }
 
 # Runs a command, and shows what it printed only if it fails.
