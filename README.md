@@ -5,6 +5,9 @@ it's held for a while, and then released alone. An order may say when its food i
 it's promised for, and then neither waiting nor sharing makes it late. When no rider is free, the
 app can put an order off, so that it stays open to a partner.
 
+If your app has saved orders with an earlier version, read [Saving orders](#saving-orders) before
+you upgrade.
+
 Add the package with `stet add PATH/TO/THIS/FOLDER delivery/pairing`, and then:
 
 ```stet
@@ -187,14 +190,14 @@ wrapper passes an `UntimedOrder`, which has just `id`, `pickup`, `dropoff` and `
 wrapper from before orders had times changes like this:
 
 ```diff
--import delivery/pairing { Order, Table }
-+import delivery/pairing { Table, UntimedOrder }
+-import delivery/pairing { AlreadyWaiting, Order, Table }
++import delivery/pairing { AlreadyWaiting, Table, UntimedOrder }
 
  pub type City { waiting: Table }
 
--export fn City.add(edit self, order: Order) -> Bool {
+-export fn City.add(edit self, order: Order) -> Bool fails AlreadyWaiting {
 -  @waiting.add(order, Clock.monotonic()) is :paired(_)
-+export fn City.add(edit self, order: UntimedOrder) -> Bool {
++export fn City.add(edit self, order: UntimedOrder) -> Bool fails AlreadyWaiting {
 +  @waiting.add(order.to_order(), Clock.monotonic()) is :paired(_)
  }
 
