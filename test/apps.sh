@@ -46,3 +46,14 @@ prints() {
   actual=$("${@:2}" 2> "$work/log") || { cat "$work/log"; exit 1; }
   [ "$actual" = "$1" ] || { printf 'expected: %s\nbut got:  %s\n' "$1" "$actual"; exit 1; }
 }
+
+# Stet has to refuse the app, because it saves an order where no field may be skipped.
+is_refused() {
+  ! stet check > "$work/log" 2>&1 && grep -q 'error: refused: .*skip' "$work/log" \
+    || { echo "expected a refusal, but got:"; cat "$work/log"; exit 1; }
+}
+
+# If the app builds, it has to print this text.
+is_refused_or_prints() {
+  if stet check > "$work/log" 2>&1; then prints "$1" stet run src/main.stet; else is_refused; fi
+}

@@ -68,13 +68,14 @@ quietly stet accept src/main.stet src/main.State:same src/main.Job:same \
   from_deps/delivery_pairing/routes.Order=from_deps/delivery_pairing/untimed.Order
 prints "$has_a" stet run src/main.stet
 
-echo "so does one whose row has a list of orders, once they're UntimedOrders"
+echo "one whose row has a list of orders opens if it builds, and does with UntimedOrders"
 new_app list_store
 write_server "$a"
 edit_server 's/order: Order, rider/order: List<Order>, rider/; s/Job { order, /Job { order: [order], /'
 use "$before"
 prints "[] []" stet run src/main.stet
 use "$current"
+is_refused_or_prints "[$a] [Job { order: [$a], rider: 7 }]"
 edit_server 's/List<Order>/List<pairing.UntimedOrder>/; s/\[order\]/[order.untimed()]/'
 prints "[$a] [Job { order: [$a], rider: 7 }]" stet run src/main.stet
 

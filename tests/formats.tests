@@ -17,6 +17,7 @@ const untimed = Order {
 }
 
 const a = Order { ..untimed, dropoff: Point { x: 1000, y: 0 }, max_detour: 1000 }
+const c = Order { ..a, id: 3, pickup: Point { x: 5000, y: 0 }, dropoff: Point { x: 6000, y: 0 } }
 const a_json = `{"id":1,"pickup":{"x":0,"y":0},"dropoff":{"x":1000,"y":0},"max_detour":1000}`
 
 const old_json =
@@ -35,24 +36,58 @@ test "an order prints only the times that it has" {
     == "{start}, max_detour: 4, ready: 5s, promised: 60s }"
 }
 
-test "a list of orders is saved without their times, and its JSON is as it always was" {
+test "orders are saved as they always were, without their times" {
   now = Clock.monotonic()
   saved = Backlog { orders: [each(untimed, Order { ..untimed, ready: now, promised: now + 1m })] }
-  expect json.encode(saved) == old_json
+  expect json.encode(saved) == old_json and bytes.encode(saved) == old_bytes
   expect json.try_decode<Backlog>(old_json) == Backlog { orders: [untimed] }
-  expect bytes.try_decode<Backlog>(bytes.encode(saved)) == Backlog { orders: [untimed] }
+  expect bytes.try_decode<Backlog>(old_bytes) == Backlog { orders: [untimed] }
 }
 
 data UntimedBacklog is Bytes { orders: List<UntimedOrder> }
 
-// Stet writes a list of records with their names just once, and can't read that into a type that
-// has a stand-in. NOTES.md has this as an open question.
-test "the old bytes of a list of orders are only read and written as a list of UntimedOrder" {
+test "a list of UntimedOrder has the same bytes" {
   backlog = UntimedBacklog { orders: [untimed.untimed()] }
   expect bytes.encode(backlog) == old_bytes
   expect bytes.try_decode<UntimedBacklog>(old_bytes) == backlog
   expect bytes.try_decode<UntimedBacklog>(bytes.encode(Backlog { orders: [untimed] })) == backlog
-  expect bytes.try_decode<Backlog>(old_bytes) is none
+}
+
+data ArrayBacklog is Bytes { orders: [Order; 2] }
+data DequeBacklog is Bytes { orders: Deque<Order> }
+
+const a_and_c_bytes: List<u8> = [
+  129, 178, 164, 162, 4, 121, 32, 21, 42, 216, 93, 221, 153, 130, 139, 173, 248, 178, 25, 232, 3, 0,
+  25, 232, 3, 1, 130, 139, 173, 248, 178, 0, 0, 130, 139, 173, 248, 178, 25, 112, 23, 0, 25, 232, 3,
+  3, 130, 139, 173, 248, 178, 25, 136, 19, 0,
+]
+
+// The version that saved an order through a stand-in repeated the fields' names for each one.
+const a_and_c_stand_in_bytes: List<u8> = [
+  129, 178, 164, 98, 132, 121, 32, 21, 42, 216, 93, 221, 153, 130, 139, 173, 248, 178, 25, 232, 3,
+  0, 25, 232, 3, 1, 130, 139, 173, 248, 178, 0, 0, 132, 121, 32, 21, 42, 216, 93, 221, 153, 130,
+  139, 173, 248, 178, 25, 112, 23, 0, 25, 232, 3, 3, 130, 139, 173, 248, 178, 25, 136, 19, 0,
+]
+
+fn deque<T: Copy + Owned>(items: [T]) -> Deque<T> {
+  var all = Deque<T>()
+  for item in items { all.push_back(item) }
+  all
+}
+
+test "a list, an array and a deque of orders are written as they always were" {
+  now = Clock.monotonic()
+  first = each(a, Order { ..a, ready: now, promised: now + 1m })
+  expect bytes.encode(Backlog { orders: [first, c] }) == a_and_c_bytes
+  expect bytes.encode(ArrayBacklog { orders: [first, c] }) == a_and_c_bytes
+  expect bytes.encode(DequeBacklog { orders: deque([first, c]) }) == a_and_c_bytes
+}
+
+test "a list, an array and a deque of orders are read, whichever version wrote them" {
+  saved = each(a_and_c_bytes, a_and_c_stand_in_bytes)
+  expect bytes.try_decode<Backlog>(saved) == Backlog { orders: [a, c] }
+  expect bytes.try_decode<ArrayBacklog>(saved) == ArrayBacklog { orders: [a, c] }
+  expect bytes.try_decode<DequeBacklog>(saved) is some(back) and back.orders == deque([a, c])
 }
 
 type Tagged = placed(UntimedOrder) | closed
