@@ -24,6 +24,34 @@ pub type Point = routes.Point
 pub type Order = routes.Order
 END
 
+# The order as one later version saved it, through a stand-in.
+stand_in=$work/stand_in
+cp -r "$before" "$stand_in"
+cat > "$stand_in/untimed.stet" <<'END'
+import ./routes { Point }
+
+pub data Order { id: u64, pickup: Point, dropoff: Point, max_detour: u32 }
+END
+cat > "$stand_in/routes.stet" <<'END'
+import ./untimed
+
+pub data Point { x: i32, y: i32 }
+pub data Order { id: u64, pickup: Point, dropoff: Point, max_detour: u32 }
+
+pub Order is StandIn {
+  fn stand_in(self) -> untimed.Order {
+    untimed.Order { id: @id, pickup: @pickup, dropoff: @dropoff, max_detour: @max_detour }
+  }
+
+  fn from_stand_in(take saved: untimed.Order) -> Order? {
+    untimed.Order { id, pickup, dropoff, max_detour } = saved
+    Order { id, pickup, dropoff, max_detour }
+  }
+}
+END
+
+a_json='{"id":1,"pickup":{"x":0,"y":0},"dropoff":{"x":1000,"y":0},"max_detour":1000}'
+
 # Makes an empty app with this name, and moves to its folder.
 new_app() {
   mkdir -p "$work/$1/src"

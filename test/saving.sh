@@ -5,7 +5,6 @@
 source test/apps.sh
 
 a='Order { id: 1, pickup: Point { x: 0, y: 0 }, dropoff: Point { x: 1000, y: 0 }, max_detour: 1000 }'
-a_json='{"id":1,"pickup":{"x":0,"y":0},"dropoff":{"x":1000,"y":0},"max_detour":1000}'
 
 # Writes a server that prints what its store has, and then saves this order in it, both alone and
 # inside a row.

@@ -6,6 +6,7 @@ import format
 import json { Json }
 import pairing { Order, Point, UntimedOrder }
 import ./before
+import ./stand_in
 
 data Backlog is Bytes, Json { orders: List<Order> }
 
@@ -130,45 +131,70 @@ test "two keys that differ only in their times are both written, and a reader re
 data Job<T> { order: T, rider: Int }
 type Event<T> = placed(T) | closed
 
-// The places where an app might keep an order.
-data Places<T: Key> {
+// The places where an app might keep an order. K is the kind of order that's used as a key.
+data Places<T: Copy + Owned, K: Key> {
   alone: T,
   optional: T?,
   tuple: (T, Int),
+  list: List<T>,
+  array: [T; 2],
+  deque: Deque<T>,
+  batches: List<Job<List<T>>>,
   rows: List<Job<T>>,
   events: List<Event<T>>,
-  set: Set<T>,
-  keys: Map<T, Int>,
   values: Map<Int, T>,
+  set: Set<K>,
+  keys: Map<K, Int>,
 }
 
-data Now is Bytes, Json { places: Places<Order> }
-data Then is Bytes, Json { places: Places<before.Order> }
+data Now is Bytes, Json { places: Places<Order, UntimedOrder> }
+data Then is Bytes, Json { places: Places<before.Order, before.Order> }
+data Between is Bytes, Json { places: Places<stand_in.Order, stand_in.Order> }
 
-fn places<T: Key + Copy + Owned>(one: T, many: [T]) -> Places<T> {
+fn places<T: Copy + Owned, K: Key + Copy + Owned>(
+  first: Order,
+  orders: [Order],
+  to_item: fn(Order) -> T,
+  to_key: fn(Order) -> K,
+) -> Places<T, K> {
+  (one, many) = (to_item(first), orders.map(order => to_item(order)))
+  keys = orders.map(order => to_key(order))
   Places {
     alone: one,
     optional: many.first(),
     tuple: (one, 7),
+    list: many,
+    array: [one, many.last() else one],
+    deque: deque(many),
+    batches: [Job { order: many, rider: 7 }, Job { order: [one], rider: 8 }],
     rows: many.map(order => Job { order, rider: 7 }),
     events: many.map(order => Event<T>.placed(order)),
-    set: Set.of(many),
-    keys: Map.of(many, order => (order, 7)),
     values: Map.of_pairs(List.filled_by(many.size, n => (n, many[n]))),
+    set: Set.of(keys),
+    keys: Map.of(keys, key => (key, 7)),
   }
 }
 
 fn timeless(order: Order) -> Order { Order { ..order, ready: none, promised: none } }
 
-test "any orders, in any place, are saved and read as before" (one: Order, drawn: List<Order>) {
-  many = List.filled_by(drawn.size, n => Order { ..drawn[n], id: u64(n) })
-  now = Now { places: places(one, many) }
-  then = Then { places: places(before.order(one), many.map(order => before.order(order))) }
+test "any orders, in any place, are saved as they were before times" (
+  one: Order,
+  many: List<Order>,
+) {
+  now = Now { places: places(one, many, order => order, order => order.untimed()) }
+  then = Then { places: places(one, many, before.order, before.order) }
   expect json.encode(now) == json.encode(then) and bytes.encode(now) == bytes.encode(then)
+}
 
-  read_back = Now { places: places(timeless(one), many.map(order => timeless(order))) }
-  expect json.try_decode<Now>(json.encode(then)) == read_back
-  expect bytes.try_decode<Now>(bytes.encode(then)) == read_back
+test "any orders, in any place, are read, whichever version saved them" (
+  one: Order,
+  many: List<Order>,
+) {
+  then = Then { places: places(one, many, before.order, before.order) }
+  between = Between { places: places(one, many, stand_in.order, stand_in.order) }
+  read_back = Now { places: places(one, many, timeless, order => order.untimed()) }
+  expect json.try_decode<Now>(each(json.encode(then), json.encode(between))) == read_back
+  expect bytes.try_decode<Now>(each(bytes.encode(then), bytes.encode(between))) == read_back
 }
 
 test "an order is logged without quotes" {
