@@ -91,13 +91,34 @@ test "a list, an array and a deque of orders are read, whichever version wrote t
   expect bytes.try_decode<DequeBacklog>(saved) is some(back) and back.orders == deque([a, c])
 }
 
-type Tagged = placed(UntimedOrder) | closed
+type Tagged = placed(Order) | closed
 Tagged is Json { tag = :member("type") }
-data Flattened is Json { order: format.Flat<UntimedOrder> }
+data Flattened is Json { order: format.Flat<Order>, rider: Int }
+
+test "an order can be a tagged case or be flattened, with the JSON that it always had" {
+  tagged_json = `{"type":"placed",` + a_json[1..]
+  expect json.encode(Tagged.placed(a)) == tagged_json
+  expect json.try_decode<Tagged>(tagged_json) == Tagged.placed(a)
+
+  flattened = Flattened { order: format.Flat(a), rider: 7 }
+  flattened_json = a_json.trim_suffix("}") + `,"rider":7}`
+  expect json.encode(flattened) == flattened_json
+  expect json.try_decode<Flattened>(flattened_json) == flattened
+}
+
+test "an order, or a list of them, can be saved with no record around it" {
+  expect json.encode(a) == a_json and json.try_decode<Order>(a_json) == a
+  orders: List<Order> = [a, c]
+  expect bytes.try_decode<List<Order>>(bytes.encode(orders)) == orders
+}
+
+type UntimedTagged = placed(UntimedOrder) | closed
+UntimedTagged is Json { tag = :member("type") }
+data UntimedFlattened is Json { order: format.Flat<UntimedOrder> }
 
 test "an UntimedOrder can be a tagged case or be flattened, with the JSON that an order had" {
-  expect json.encode(Tagged.placed(a.untimed())) == `{"type":"placed",` + a_json[1..]
-  expect json.encode(Flattened { order: format.Flat(a.untimed()) }) == a_json
+  expect json.encode(UntimedTagged.placed(a.untimed())) == `{"type":"placed",` + a_json[1..]
+  expect json.encode(UntimedFlattened { order: format.Flat(a.untimed()) }) == a_json
 }
 
 data Pile is Bytes, Json { m: Set<Order> }
