@@ -218,6 +218,38 @@ test "any orders, in any place, are read, whichever version saved them" (
   expect bytes.try_decode<Now>(each(bytes.encode(then), bytes.encode(between))) == read_back
 }
 
+// The JSON shapes that mix an order's fields with an app's own. Some of those have a time's name.
+data Inline<T> { order: format.Flat<T>, ready: Bool, promised: Int }
+Inline<T: Json> is Json
+
+type Marked<T> = placed(T) | closed
+Marked<T: Json> is Json { tag = :member("ready") }
+
+data Envelope<T> { event: format.Flat<Marked<T>>, rider_id: Int }
+Envelope<T: Json> is Json { casing = :camel }
+
+type Either<T> = whole(T) | id(u64)
+Either<T: Json> is Json { tag = :untagged }
+
+data Shapes<T> { flat: Inline<T>, tagged: Marked<T>, both: Envelope<T>, untagged: Either<T> }
+data ShapesNow is Json { shapes: Shapes<Order> }
+data ShapesThen is Json { shapes: Shapes<before.Order> }
+
+fn shapes<T: Copy + Owned>(order: T) -> Shapes<T> {
+  Shapes {
+    flat: Inline { order: format.Flat(order), ready: true, promised: 7 },
+    tagged: :placed(order),
+    both: Envelope { event: format.Flat(Marked<T>.placed(order)), rider_id: 7 },
+    untagged: :whole(order),
+  }
+}
+
+test "any order, in any shape of JSON, is written and read as before times" (order: Order) {
+  then = json.encode(ShapesThen { shapes: shapes(before.order(order)) })
+  expect json.encode(ShapesNow { shapes: shapes(order) }) == then
+  expect json.try_decode<ShapesNow>(then) == ShapesNow { shapes: shapes(timeless(order)) }
+}
+
 test "an order is logged without quotes" {
   line: LogLine = "order {a} left"
   expect Str(line)
