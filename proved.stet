@@ -1,6 +1,8 @@
-// Laws about any series of calls. This file is only here for its proofs, and uses just what the
-// package's users can.
+// Laws about any series of calls, and about saving. This file is only here for its proofs, and uses
+// just what the package's users can.
 
+import bytes
+import json
 import ./pairing { Order, Settings, Table }
 
 pub type Call =
@@ -97,3 +99,6 @@ pub fn put_off_by_any_length(edit orders: Table, id: u64, length: Duration) {
 
   _ = orders.put_off(id, length)
 }
+
+// A saved order leaves out its times, so no format may be told that every order reads back.
+claim not json.is_lossless<Order>() and not bytes.is_lossless<Order>()
