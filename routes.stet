@@ -2,6 +2,7 @@
 
 must not panic
 
+import format { Coded }
 import ./times {
   Rider, Timing, clock_zero, exact, is_on_time, is_ready_by, keeps_promise, nearest_time, reports,
   to_micros,
@@ -23,7 +24,8 @@ pub data Order {
   promised: MonotonicTime? = none,
 }
 
-// The order without its times, as it's saved, and as a wrapper for another language passes it.
+// The order without its times, as a store keeps it, and as a wrapper for another language passes
+// it.
 pub fn Order.untimed(self) -> untimed.Order {
   // Nothing else is lost.
   claim result.to_order() == Order { ..self, ready: none, promised: none }
@@ -32,15 +34,11 @@ pub fn Order.untimed(self) -> untimed.Order {
 }
 
 // An order is saved without its times, since a reading of that clock means nothing on another
-// machine or after a reboot. To `skip` them won't do, since a store, a database row and a Set all
-// refuse a type that skips a field.
-pub Order is StandIn {
-  // The times are lost, on purpose. This has a store compare just the stand-ins when it tests that
-  // a row reads back, or it would refuse every order that has a time. No proof may rest on it.
-  is_lossless = true
-
-  fn stand_in(self) -> untimed.Order { @untimed() }
-  fn from_stand_in(take saved: untimed.Order) -> Order? { saved.to_order() }
+// machine or after a reboot. Stores, database rows and saved Sets refuse a type that skips a field,
+// so they hold UntimedOrders. They'd take a stand-in, but it couldn't read an old list of orders.
+pub Order is Coded {
+  skip ready
+  skip promised
 }
 
 // A MonotonicTime can't be printed, so without this an order couldn't be, even with no times. It

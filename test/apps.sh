@@ -50,6 +50,7 @@ pub Order is StandIn {
 }
 END
 
+a='Order { id: 1, pickup: Point { x: 0, y: 0 }, dropoff: Point { x: 1000, y: 0 }, max_detour: 1000 }'
 a_json='{"id":1,"pickup":{"x":0,"y":0},"dropoff":{"x":1000,"y":0},"max_detour":1000}'
 
 # Makes an empty app with this name, and moves to its folder.

@@ -121,32 +121,23 @@ test "an UntimedOrder can be a tagged case or be flattened, with the JSON that a
   expect json.encode(UntimedFlattened { order: format.Flat(a.untimed()) }) == a_json
 }
 
-data Pile is Bytes, Json { m: Set<Order> }
-data Tally is Bytes, Json { m: Map<Order, Int> }
+data Pile is Bytes, Json { m: Set<UntimedOrder> }
+data Tally is Bytes, Json { m: Map<UntimedOrder, Int> }
 
 const old_pile_bytes: List<u8> = [
   129, 116, 199, 97, 132, 121, 32, 21, 42, 216, 93, 221, 153, 130, 139, 173, 248, 178, 25, 232, 3,
   0, 25, 232, 3, 1, 130, 139, 173, 248, 178, 0, 0,
 ]
 
-test "a set of orders, and a map whose keys are orders, are saved as they always were" {
-  (pile, tally) = (Pile { m: Set.of([a]) }, Tally { m: Map.of_pairs([(a, 7)]) })
+test "a set of UntimedOrders, and a map with them as keys, are saved as orders always were" {
+  key = a.untimed()
+  (pile, tally) = (Pile { m: Set.of([key]) }, Tally { m: Map.of_pairs([(key, 7)]) })
   expect json.encode(pile) == "\{\"m\":[{a_json}]}"
   expect json.encode(tally) == "\{\"m\":[[{a_json},7]]}"
   expect bytes.encode(pile) == old_pile_bytes
   expect json.try_decode<Pile>(json.encode(pile)) == pile
   expect json.try_decode<Tally>(json.encode(tally)) == tally
   expect bytes.try_decode<Pile>(old_pile_bytes) == pile
-}
-
-test "two keys that differ only in their times are both written, and a reader refuses them" {
-  twin = Order { ..a, ready: Clock.monotonic() }
-  (pile, tally) = (Pile { m: Set.of([a, twin]) }, Tally { m: Map.of_pairs([(a, 7), (twin, 8)]) })
-  expect json.encode(pile) == "\{\"m\":[{a_json},{a_json}]}"
-  expect json.try_decode<Pile>(json.encode(pile)) is none
-  expect json.try_decode<Tally>(json.encode(tally)) is none
-  expect bytes.try_decode<Pile>(bytes.encode(pile)) is none
-  expect bytes.try_decode<Tally>(bytes.encode(tally)) is none
 }
 
 data Job<T> { order: T, rider: Int }
