@@ -24,7 +24,34 @@ pub type Point = routes.Point
 pub type Order = routes.Order
 END
 
-# The order as one later version saved it, through a stand-in.
+# The order as it was when it first had times. Stet records how it prints, too.
+skipping=$work/skipping
+cp -r "$before" "$skipping"
+cat > "$skipping/routes.stet" <<'END'
+import format { Coded }
+
+pub data Point { x: i32, y: i32 }
+
+pub data Order {
+  id: u64,
+  pickup: Point,
+  dropoff: Point,
+  max_detour: u32,
+  ready: MonotonicTime? = none,
+  promised: MonotonicTime? = none,
+}
+
+pub Order is Coded {
+  skip ready
+  skip promised
+}
+
+Order is Shown {
+  fn text(self) -> Text { "order {@id}" }
+}
+END
+
+# The order as the next version saved it, through a stand-in.
 stand_in=$work/stand_in
 cp -r "$before" "$stand_in"
 cat > "$stand_in/untimed.stet" <<'END'

@@ -73,6 +73,17 @@ quietly stet accept src/main.stet \
   from_deps/delivery_pairing/routes.Order=from_deps/delivery_pairing/untimed.Order
 prints "$has_a" stet run src/main.stet
 
+echo "and one that recorded the stand-in, after README.md's command for that"
+new_app stand_in_store
+write_server "$a"
+use "$stand_in"
+quietly stet accept
+prints "[] []" stet run src/main.stet
+use "$current"
+change_to_untimed
+quietly stet accept src/main.stet src/main.State:same src/main.Job:same
+prints "$has_a" stet run src/main.stet
+
 echo "an order with times is saved in a store, and has none after a restart"
 new_app timed_store
 write_server "Order { ..$a, ready: Clock.monotonic() + 300s, promised: Clock.monotonic() + 2000s }"
