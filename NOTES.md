@@ -1,13 +1,7 @@
 # Notes
 
 ## Open questions about the spec
-Each line says what the package does today.
-- **Are stores, rows and sets worth three new exceptions?** They refuse an order that skips its
-  times, so it's now saved through a stand-in, and Stet has no way that suits every app. The worst
-  cost is that **a list of orders that any earlier version saved as bytes, or in a store, only opens
-  as a list of UntimedOrder.** The other two are listed with it below. They also hit apps with
-  times, which the ticket wants unchanged. The other choice is to skip the times again, and have
-  stores, rows and sets use UntimedOrder, which fails the ticket's cases 1, 2 and 6.
+None.
 
 ## Rules that must always hold
 1. Every order that the table accepts leaves exactly once: paired, alone or canceled.
@@ -26,8 +20,9 @@ Each line says what the package does today.
 10. An order that's put off keeps its place among the longest waits.
 11. No length that I put an order off by stops the program, makes the order due sooner, or changes
     another order's due time.
-12. An app that gives no times builds, prints, logs and saves as it did before orders had them, and
-    opens what it saved then, but for the exceptions below.
+12. An app that gives no times builds, prints, logs and saves as it did before orders had them, but
+    for the exceptions below. No exception stops it reading its data once it builds.
+13. If my app builds with this package, it reads the orders that it saved with an earlier one.
 
 ## Other rules
 - An `add` that's repeated is refused only while the order is waiting. Once it has left, its id is
@@ -58,18 +53,19 @@ Each line says what the package does today.
 - An order prints only the times that it has, as the clock's readings. It's logged just as it
   prints, with no quotes, also inside a failure.
 - A saved order leaves out its times, since they're readings of a clock that means nothing after a
-  reboot. That goes for stores and databases too.
-- A set or a map with two keys that differ only in their times is refused: by a store as it's saved,
-  and by any other format as it's read.
+  reboot. So nothing in the package may declare that saving one loses nothing.
 - These are the exceptions to rule 12:
   - A pattern that lists every field of an Order, of Settings or of a Pairing needs `..`.
   - Settings print and are saved with their pace and stop time, and two pairings are equal only if
     their timetables are too.
   - A wrapper for another language passes an UntimedOrder in place of an Order.
-  - A List, array or Deque of orders has other bytes, in a store too. The old ones are read and
-    written only if its items are UntimedOrders.
-  - JSON that flattens an order, or puts a case's tag among its fields, needs an UntimedOrder.
-  - An app that has recorded its saved types confirms the change once, with `stet accept`.
+  - An app is refused when it's built if it keeps an Order in a store, in a database row, in a saved
+    set or in a saved map's keys. So is one that keeps it as JSON text inside bytes, or flattens it
+    beside a `json.Unknown` or a flattened Map. It uses an UntimedOrder there, and confirms that
+    once if it has recorded its saved types.
+  - An app that recorded its saved types with the one version that had times and let a store hold an
+    Order confirms them once, even if it needs no edit. Any other may have to record them again
+    before a release, with a plain `stet accept`, but has nothing to confirm.
   - It can't be proved that every Order reads back as it was saved, since one with times doesn't.
 - Putting off counts from when the order was due, and a negative length counts as zero. Lengths add
   up, and a due time that would pass the clock's last time ends there. If no order with that id is

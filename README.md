@@ -5,8 +5,8 @@ it's held for a while, and then released alone. An order may say when its food i
 it's promised for, and then neither waiting nor sharing makes it late. When no rider is free, the
 app can put an order off, so that it stays open to a partner.
 
-If your app has saved orders with an earlier version, read [Saving orders](#saving-orders) before
-you upgrade.
+If your app doesn't build after an upgrade, see [Saving orders](#saving-orders) or
+[Wrappers for other languages](#wrappers-for-other-languages).
 
 Add the package with `stet add PATH/TO/THIS/FOLDER delivery/pairing`, and then:
 
@@ -113,9 +113,8 @@ drop_off 2 at minute 22
   ready time. It still looks for a partner first.
 - Promises are judged exactly, however long the ride. A time that's reported, and lies beyond the
   clock's range, is given as the nearer end of that range.
-- **An order that's saved leaves out its times, whether as JSON, as bytes, in a store or in a
-  database.** A reading of the monotonic clock means nothing after a reboot. A store's table drops
-  the times at once, and not only at a restart. Save wall-clock times beside the order.
+- **An order that's saved leaves out its times,** since a reading of the monotonic clock means
+  nothing after a reboot. Save wall-clock times beside it.
 
 ## Putting an order off
 When no rider is free, an order that's due can't leave anyway. Put it off before `release_due` hands
@@ -158,36 +157,69 @@ That prints:
   unchanged, and the extra time is forgotten once it has left.
 
 ## Saving orders
-An order can be saved as JSON or bytes, in a store or in a database row's JSON, and it can be in a
-set or be a map's key. It's written as an `UntimedOrder`, which has its four other parts, and is
-read back with no times. A store can't pack a row that holds an `Order`, so a million take about 115
-MB, where they took 32 MB before orders had times.
+An `Order` can be saved as JSON or bytes, by itself, in a list or in a type of your own, where its
+JSON may be flattened or tagged. It's written just as it was before orders had times, and is read
+back with none. If your app builds, it reads all the orders that any earlier version could read.
 
-**Two keys that differ only in their times are refused.** A store refuses the change, and saves
-nothing. JSON and bytes, also in a database row, write both keys, and then refuse to read that set
-or map. Neither stops the program. To avoid it, use ids or `order.untimed()` as the keys.
+Since an `Order` skips its times, Stet refuses to build an app that keeps one:
+- anywhere in a store,
+- in a `json.AsText` that's saved in a database row or as bytes,
+- in a saved `Set`, or in a saved `Map`'s keys, or
+- flattened beside a `json.Unknown` or a flattened `Map`.
 
-An app that saved orders with any earlier version of this package may need three changes:
-1. **A `List`, array or `Deque` of orders that was saved as bytes, or in a store, can't be read as
-   one any more.** `bytes.try_decode` returns none, and a store won't start. Make its items
-   `UntimedOrder`, which reads and writes the same bytes as before. JSON isn't affected, and nor is
-   a list of your own records that each hold an order.
-2. `format.Flat<Order>` doesn't build, and nor does a case that holds just an order, in a variant
-   whose line has `tag = :member(…)`. Use `UntimedOrder` there, which has the same JSON.
-3. If the app has recorded its types in saved/, `stet check` asks you to confirm that old orders
-   are read as they were. They are, **once you've made the first change.** Put the words that it
-   prints in one command, with `:same` and not `:lost`, such as:
-   ```sh
-   stet accept src/main.stet src/main.State:same \
-     from_deps/delivery_pairing/routes.Order=from_deps/delivery_pairing/untimed.Order
-   ```
-   Stet warns that an earlier release may then refuse the data, so take a backup first.
+The error speaks of a field that's skipped. In those places, use an `UntimedOrder`, which has just
+`id`, `pickup`, `dropoff` and `max_detour`. It reads what the app saved there, and has the same JSON
+and bytes as an order had before it had times. An order's `untimed()` gives one, and its
+`to_order()` gives an order with no times:
+
+```diff
+-import delivery/pairing { Order }
++import delivery/pairing { Order, UntimedOrder }
+
+-data Job { orders: List<Order>, rider: Int }
++data Job { orders: List<UntimedOrder>, rider: Int }
+
+ type State {
+-  orders: store.Table<u64, Order> = store.Table(),
++  orders: store.Table<u64, UntimedOrder> = store.Table(),
+   jobs: store.Table<u64, Job> = store.Table(),
+ }
+
+ fn assign(edit state: State, order: Order, rider: Int) {
+-  state.orders.put(order.id, order)
+-  state.jobs.put(order.id, Job { orders: [order], rider })
++  state.orders.put(order.id, order.untimed())
++  state.jobs.put(order.id, Job { orders: [order.untimed()], rider })
+ }
+
+-fn find(state: State, id: u64) -> Order? { state.orders.get(id) }
++fn find(state: State, id: u64) -> Order? { (try state.orders.get(id)).to_order() }
+```
+
+**If the app has recorded its types in saved/,** make that change first, and then confirm it once:
+
+```sh
+stet accept src/main.stet \
+  from_deps/delivery_pairing/routes.Order=from_deps/delivery_pairing/untimed.Order
+```
+
+If it recorded them with the one version that had times and let a store hold an `Order`, it has
+other words to confirm, even if it needs no edit. `stet check` prints them. Put them all in one
+command, with `:same` and never `:lost`. These are for the server above, and for an app that saves a
+list of orders in a `Backlog`:
+
+```sh
+stet accept src/main.stet src/main.State:same src/main.Job:same
+stet accept src/main.stet src/main.Backlog:same \
+  from_deps/delivery_pairing/untimed.Order=from_deps/delivery_pairing/routes.Order
+```
+
+No other app has anything to confirm, though a release may ask for a plain `stet accept`, which just
+records the package's new code.
 
 ## Wrappers for other languages
 A clock's reading can't be passed to or from C, JavaScript or Wasm, so neither can an `Order`. A
-wrapper passes an `UntimedOrder`, which has just `id`, `pickup`, `dropoff` and `max_detour`. Its
-`to_order()` gives an order with no times, and an order's `untimed()` leaves its times out. A
-wrapper from before orders had times changes like this:
+wrapper passes an `UntimedOrder` in its place. One from before orders had times changes like this:
 
 ```diff
 -import delivery/pairing { AlreadyWaiting, Order, Table }
@@ -291,6 +323,7 @@ with times out of order.
 - A refused `add`, an order that's sent alone, and a `cancel`, `put_off` or release that returns
   none all leave the table as it was.
 - `untimed()` and then `to_order()` give the same order back, but with no times.
+- Neither JSON nor bytes is told that saving an `Order` loses nothing.
 - Once a table is made, every call ends, and only adding 2^63 orders to it can make one panic.
 - Adding, canceling, putting off and releasing never allocate memory. The compiler checks this in
   the package's own build, and never for JavaScript. To have it checked in your app, put
@@ -301,9 +334,9 @@ the first pickup when the timetable starts, or when a lone order is due.
 
 The claims are in pairing.stet, and are about the list `Table.waiting()`. They measure routes by the
 spec functions at the end of routes.stet, and times by those at the end of times.stet. proved.stet
-has the laws about a series of calls and about any length, and proofs/ ties the links, buckets and
-due index to that list. An app that imports the package proves some of this again, which adds over a
-minute to its first `stet prove`.
+has the laws about a series of calls, about any length and about saving, and proofs/ ties the links,
+buckets and due index to that list. An app that imports the package proves some of this again, which
+adds over a minute to its first `stet prove`.
 
 ## What's only tested
 `Table.new` isn't proved to return. It searches for a prime, and that search alone is tested at the
@@ -312,9 +345,13 @@ largest capacity, whose table would need about 600 GB.
 No claim limits a call's time, so the speeds and sizes above are only measured.
 
 tests/ compares every call with a plain table that scans all orders and walks all six stop
-sequences. It also compares how orders are printed, logged and saved with a copy of the type from
-before they had times. test/saving.sh builds servers that save orders, and restarts those that have
-a store. test/wrappers.sh passes orders to and from C, JavaScript and Wasm. test/million.stet takes
-a million orders through a full table. test/reload.stet puts a time limit on loading orders whose
-times of adding aren't sorted, and test/due_times.stet puts one on half a million due times, in six
-arrangements, whether they come from the orders' own times or from putting them off.
+sequences. test/million.stet takes a million orders through a full table. test/reload.stet puts a
+time limit on loading orders whose times of adding aren't sorted, and test/due_times.stet puts one
+on half a million due times, in six arrangements, whether they come from the orders' own times or
+from putting them off. test/wrappers.sh passes orders to and from C, JavaScript and Wasm.
+
+Reading what earlier versions saved is only tested, against small copies of their order types.
+tests/ compares how orders are printed, logged and saved with those. test/places.sh restarts a
+server that has orders in each kind of place in its store, test/saving.sh makes the changes that a
+refused app makes, and test/backlog.sh upgrades an app that needs none. A database row is built and
+its JSON is compared, but no database is run.

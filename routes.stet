@@ -24,8 +24,7 @@ pub data Order {
   promised: MonotonicTime? = none,
 }
 
-// The order without its times, as a store keeps it, and as a wrapper for another language passes
-// it.
+// The order without its times, for a store, a saved Set or a wrapper for another language.
 pub fn Order.untimed(self) -> untimed.Order {
   // Nothing else is lost.
   claim result.to_order() == Order { ..self, ready: none, promised: none }

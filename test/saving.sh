@@ -1,6 +1,6 @@
 #!/usr/bin/env bash
-# An app that's refused for where it keeps its orders makes the change that README.md shows, and then
-# opens what it saved.
+# An app that's refused for where it keeps its orders makes the change that README.md shows, and
+# then opens what it saved.
 
 source test/apps.sh
 
