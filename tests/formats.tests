@@ -112,6 +112,13 @@ test "an order, or a list of them, can be saved with no record around it" {
   expect bytes.try_decode<List<Order>>(bytes.encode(orders)) == orders
 }
 
+data Request is Json { order: Order }
+
+test "times in an order's JSON are ignored" {
+  text = `{"order":` + a_json.trim_suffix("}") + `,"ready":5,"promised":9}}`
+  expect json.try_decode<Request>(text) == Request { order: a }
+}
+
 type UntimedTagged = placed(UntimedOrder) | closed
 UntimedTagged is Json { tag = :member("type") }
 data UntimedFlattened is Json { order: format.Flat<UntimedOrder> }

@@ -1,14 +1,14 @@
 // Worked cases about ready times, promises and putting off. Times are in seconds.
 
-import pairing { Order, Point, Settings, Span, Table }
+import pairing { Capacity, Order, Pairing, Point, Settings, Span, Table }
 
 const first_time = MonotonicTime.distant_past()
 const last_time = MonotonicTime.distant_future()
 
 fn second(n: Int) -> MonotonicTime { first_time + 1000h + n * 1s }
 
-fn new_table(pace: Span = 1s, stop_time: Span = 10s) -> Table {
-  Table.new(Settings { capacity: 10, radius: 500, hold: 100s, pace, stop_time })
+fn new_table(capacity: Capacity = 10, pace: Span = 1s, stop_time: Span = 10s) -> Table {
+  Table.new(Settings { capacity, radius: 500, hold: 100s, pace, stop_time })
 }
 
 // An order that's named by a letter, and goes along the street at `y`.
@@ -20,6 +20,7 @@ const a = trip('A', 0, 1000)
 const b = trip('B', 100, 1100)
 const c = trip('C', 100, 900)
 const d = trip('D', 550, 1550)
+const e = trip('E', 0, 1000)
 
 fn ready(order: Order, at: Int) -> Order { Order { ..order, ready: second(at) } }
 
@@ -71,6 +72,17 @@ test "with no pace or stop time, every stop is reached at the start" {
   expect add(edit waiting, b, 20) == "saves 900: +A 20, +B 20, -A 20, -B 20"
 }
 
+fn a_with_b(b_at: Int) -> Pairing {
+  var waiting = holding(a)
+  :paired(pair) = waiting.add(b, second(b_at)) else panic("they should pair")
+  pair
+}
+
+test "two pairings are equal only if their timetables are too" {
+  expect a_with_b(20) == a_with_b(20)
+  expect a_with_b(21).stops() == a_with_b(20).stops() and a_with_b(21) != a_with_b(20)
+}
+
 test "a route starts late enough to reach the second pickup when it's ready" {
   var waiting = holding(a)
   expect add(edit waiting, ready(b, 500), 20) == "saves 900: +A 390, +B 500, -A 1410, -B 1520"
@@ -98,6 +110,29 @@ test "a drop-off may be exactly on time, but no later" {
 test "a longer route is taken when the shortest breaks a promise" {
   var waiting = holding(promised(a, 1040))
   expect add(edit waiting, c, 20) == "saves 700: +A 20, +C 130, -A 1040, -C 1150"
+}
+
+test "of equal routes, one that keeps the new order's promise is taken" {
+  (promise, answer) = each(
+    (1050, "saves 1000: +A 20, +E 30, -A 1040, -E 1050"),
+    (1049, "saves 1000: +A 20, +E 30, -E 1040, -A 1050"),
+    (1040, "saves 1000: +A 20, +E 30, -E 1040, -A 1050"),
+  )
+
+  var waiting = holding(a)
+  expect add(edit waiting, promised(e, promise), 20) == answer
+}
+
+test "a new order is held if only sharing would make it late" {
+  var waiting = holding(a)
+  expect add(edit waiting, promised(e, 1039), 20) == "held"
+  expect release_all(edit waiting) == "E 29, A 100"
+}
+
+test "a new order whose promise no route can keep leaves alone, and takes no partner" {
+  var waiting = holding(a)
+  expect add(edit waiting, promised(b, 500), 20) == "alone"
+  expect release_all(edit waiting) == "A 100"
 }
 
 test "a partner that saves less is taken when the best would be late" {
@@ -155,6 +190,21 @@ test "an order with no time to wait looks for a partner first" {
 test "an id that's waiting is refused, even with no time to wait" {
   var waiting = holding(a)
   expect waiting.add(promised(a, 0), second(0)) fails pairing.AlreadyWaiting { .. }
+}
+
+test "an `add` that's repeated after its order has paired isn't refused" {
+  var waiting = holding(a)
+  expect add(edit waiting, b, 20) == "saves 900: +A 20, +B 130, -A 1040, -B 1150"
+  expect add(edit waiting, b, 21) == "held"
+  expect release_all(edit waiting) == "B 121"
+}
+
+test "an order that's due isn't pushed out of a full table" {
+  var waiting = new_table(capacity: 1)
+  expect add(edit waiting, a, 0) == "held"
+  expect add(edit waiting, b, 100) == "alone"
+  expect release_all(edit waiting) == "A 100"
+  expect add(edit waiting, b, 100) == "held"
 }
 
 test "a last start that's before the clock's range is given as its first time" {
@@ -247,6 +297,13 @@ test "the lengths add up, and the order can pair until its new due time" {
   expect waiting.put_off('A', 20s) == second(150)
   (at, answer) = each((149, "saves 900: +A 149, +B 259, -A 1169, -B 1279"), (150, "held"))
   expect add(edit waiting, b, at) == answer
+}
+
+test "an order that's put off can pair in a full table, when it would have been due" {
+  var waiting = new_table(capacity: 1)
+  expect add(edit waiting, a, 0) == "held"
+  expect waiting.put_off('A', 1s) == second(101)
+  expect add(edit waiting, b, 100) == "saves 900: +A 100, +B 210, -A 1120, -B 1230"
 }
 
 test "releasing goes by the new due time, with ties to the longest wait" {
