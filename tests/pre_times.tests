@@ -1,5 +1,5 @@
-// An order as it was before it had times. It has no lines, so Stet prints, logs and saves it just
-// as it did that one.
+// An order as it was in the pre-times version, before it had times. It says nothing about how it is
+// printed, logged or saved, so Stet does those just as it did for that one.
 
 import pairing { Point }
 

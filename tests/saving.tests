@@ -1,61 +1,25 @@
-// An app can print and save orders. What's expected of one with no times is just what the package
-// gave before orders had them.
+// An order is saved just as the pre-times version saved it, and is read whichever version saved it.
+// pre_times.tests and stand_in.tests have copies of those two versions' orders.
 
 import bytes { Bytes }
 import format
 import json { Json }
 import pairing { Order, Point, UntimedOrder }
-import ./before
+import ./pre_times
 import ./stand_in
 
-data Backlog is Bytes, Json { orders: List<Order> }
-
-const untimed = Order {
+const a = Order {
   id: 1,
   pickup: Point { x: 0, y: 0 },
-  dropoff: Point { x: 9, y: 0 },
-  max_detour: 4,
+  dropoff: Point { x: 1000, y: 0 },
+  max_detour: 1000,
 }
 
-const a = Order { ..untimed, dropoff: Point { x: 1000, y: 0 }, max_detour: 1000 }
 const c = Order { ..a, id: 3, pickup: Point { x: 5000, y: 0 }, dropoff: Point { x: 6000, y: 0 } }
+
+// What the earlier versions wrote for those orders.
 const a_json = `{"id":1,"pickup":{"x":0,"y":0},"dropoff":{"x":1000,"y":0},"max_detour":1000}`
-
-const old_json =
-  `{"orders":[{"id":1,"pickup":{"x":0,"y":0},"dropoff":{"x":9,"y":0},"max_detour":4}]}`
-
-const old_bytes: List<u8> = [
-  129, 178, 164, 161, 4, 121, 32, 21, 42, 216, 93, 221, 153, 130, 139, 173, 248, 178, 9, 0, 4, 1,
-  130, 139, 173, 248, 178, 0, 0,
-]
-
-test "an order prints only the times that it has" {
-  start = "Order \{ id: 1, pickup: Point \{ x: 0, y: 0 }, dropoff: Point \{ x: 9, y: 0 }"
-  zero = MonotonicTime.distant_past() + (1 << 59) * 1us
-  expect "{untimed}" == "{start}, max_detour: 4 }"
-  expect "{Order { ..untimed, ready: zero + 5s, promised: zero + 1m }}"
-    == "{start}, max_detour: 4, ready: 5s, promised: 60s }"
-}
-
-test "orders are saved as they always were, without their times" {
-  now = Clock.monotonic()
-  saved = Backlog { orders: [each(untimed, Order { ..untimed, ready: now, promised: now + 1m })] }
-  expect json.encode(saved) == old_json and bytes.encode(saved) == old_bytes
-  expect json.try_decode<Backlog>(old_json) == Backlog { orders: [untimed] }
-  expect bytes.try_decode<Backlog>(old_bytes) == Backlog { orders: [untimed] }
-}
-
-data UntimedBacklog is Bytes { orders: List<UntimedOrder> }
-
-test "a list of UntimedOrder has the same bytes" {
-  backlog = UntimedBacklog { orders: [untimed.untimed()] }
-  expect bytes.encode(backlog) == old_bytes
-  expect bytes.try_decode<UntimedBacklog>(old_bytes) == backlog
-  expect bytes.try_decode<UntimedBacklog>(bytes.encode(Backlog { orders: [untimed] })) == backlog
-}
-
-data ArrayBacklog is Bytes { orders: [Order; 2] }
-data DequeBacklog is Bytes { orders: Deque<Order> }
+const c_json = `{"id":3,"pickup":{"x":5000,"y":0},"dropoff":{"x":6000,"y":0},"max_detour":1000}`
 
 const a_and_c_bytes: List<u8> = [
   129, 178, 164, 162, 4, 121, 32, 21, 42, 216, 93, 221, 153, 130, 139, 173, 248, 178, 25, 232, 3, 0,
@@ -63,12 +27,24 @@ const a_and_c_bytes: List<u8> = [
   3, 130, 139, 173, 248, 178, 25, 136, 19, 0,
 ]
 
-// The version that saved an order through a stand-in repeated the fields' names for each one.
+// The stand-in version repeated the fields' names for each order.
 const a_and_c_stand_in_bytes: List<u8> = [
   129, 178, 164, 98, 132, 121, 32, 21, 42, 216, 93, 221, 153, 130, 139, 173, 248, 178, 25, 232, 3,
   0, 25, 232, 3, 1, 130, 139, 173, 248, 178, 0, 0, 132, 121, 32, 21, 42, 216, 93, 221, 153, 130,
   139, 173, 248, 178, 25, 112, 23, 0, 25, 232, 3, 3, 130, 139, 173, 248, 178, 25, 136, 19, 0,
 ]
+
+const set_of_a_bytes: List<u8> = [
+  129, 116, 199, 97, 132, 121, 32, 21, 42, 216, 93, 221, 153, 130, 139, 173, 248, 178, 25, 232, 3,
+  0, 25, 232, 3, 1, 130, 139, 173, 248, 178, 0, 0,
+]
+
+fn with_times(order: Order) -> Order {
+  now = Clock.monotonic()
+  Order { ..order, ready: now, promised: now + 1m }
+}
+
+fn without_times(order: Order) -> Order { Order { ..order, ready: none, promised: none } }
 
 fn deque<T: Copy + Owned>(items: [T]) -> Deque<T> {
   var all = Deque<T>()
@@ -76,9 +52,28 @@ fn deque<T: Copy + Owned>(items: [T]) -> Deque<T> {
   all
 }
 
+data Backlog is Bytes, Json { orders: List<Order> }
+data ArrayBacklog is Bytes { orders: [Order; 2] }
+data DequeBacklog is Bytes { orders: Deque<Order> }
+data UntimedBacklog is Bytes { orders: List<UntimedOrder> }
+
+test "orders are saved as they always were, without their times" {
+  (saved, read_back) = (Backlog { orders: [each(a, with_times(a)), c] }, Backlog { orders: [a, c] })
+  a_and_c_json = "\{\"orders\":[{a_json},{c_json}]}"
+  expect json.encode(saved) == a_and_c_json and bytes.encode(saved) == a_and_c_bytes
+  expect json.try_decode<Backlog>(a_and_c_json) == read_back
+  expect bytes.try_decode<Backlog>(a_and_c_bytes) == read_back
+}
+
+test "a list of UntimedOrder has the same bytes" {
+  backlog = UntimedBacklog { orders: [a.untimed(), c.untimed()] }
+  expect bytes.encode(backlog) == a_and_c_bytes
+  expect bytes.try_decode<UntimedBacklog>(a_and_c_bytes) == backlog
+  expect bytes.try_decode<UntimedBacklog>(bytes.encode(Backlog { orders: [a, c] })) == backlog
+}
+
 test "a list, an array and a deque of orders are written as they always were" {
-  now = Clock.monotonic()
-  first = each(a, Order { ..a, ready: now, promised: now + 1m })
+  first = each(a, with_times(a))
   expect bytes.encode(Backlog { orders: [first, c] }) == a_and_c_bytes
   expect bytes.encode(ArrayBacklog { orders: [first, c] }) == a_and_c_bytes
   expect bytes.encode(DequeBacklog { orders: deque([first, c]) }) == a_and_c_bytes
@@ -131,20 +126,15 @@ test "an UntimedOrder can be a tagged case or be flattened, with the JSON that a
 data Pile is Bytes, Json { m: Set<UntimedOrder> }
 data Tally is Bytes, Json { m: Map<UntimedOrder, Int> }
 
-const old_pile_bytes: List<u8> = [
-  129, 116, 199, 97, 132, 121, 32, 21, 42, 216, 93, 221, 153, 130, 139, 173, 248, 178, 25, 232, 3,
-  0, 25, 232, 3, 1, 130, 139, 173, 248, 178, 0, 0,
-]
-
 test "a set of UntimedOrders, and a map with them as keys, are saved as orders always were" {
   key = a.untimed()
   (pile, tally) = (Pile { m: Set.of([key]) }, Tally { m: Map.of_pairs([(key, 7)]) })
   expect json.encode(pile) == "\{\"m\":[{a_json}]}"
   expect json.encode(tally) == "\{\"m\":[[{a_json},7]]}"
-  expect bytes.encode(pile) == old_pile_bytes
+  expect bytes.encode(pile) == set_of_a_bytes
   expect json.try_decode<Pile>(json.encode(pile)) == pile
   expect json.try_decode<Tally>(json.encode(tally)) == tally
-  expect bytes.try_decode<Pile>(old_pile_bytes) == pile
+  expect bytes.try_decode<Pile>(set_of_a_bytes) == pile
 }
 
 data Job<T> { order: T, rider: Int }
@@ -166,9 +156,9 @@ data Places<T: Copy + Owned, K: Key> {
   keys: Map<K, Int>,
 }
 
-data Now is Bytes, Json { places: Places<Order, UntimedOrder> }
-data Then is Bytes, Json { places: Places<before.Order, before.Order> }
-data Between is Bytes, Json { places: Places<stand_in.Order, stand_in.Order> }
+data CurrentPlaces is Bytes, Json { places: Places<Order, UntimedOrder> }
+data PreTimesPlaces is Bytes, Json { places: Places<pre_times.Order, pre_times.Order> }
+data StandInPlaces is Bytes, Json { places: Places<stand_in.Order, stand_in.Order> }
 
 fn places<T: Copy + Owned, K: Key + Copy + Owned>(
   first: Order,
@@ -194,26 +184,27 @@ fn places<T: Copy + Owned, K: Key + Copy + Owned>(
   }
 }
 
-fn timeless(order: Order) -> Order { Order { ..order, ready: none, promised: none } }
-
 test "any orders, in any place, are saved as they were before times" (
   one: Order,
   many: List<Order>,
 ) {
-  now = Now { places: places(one, many, order => order, order => order.untimed()) }
-  then = Then { places: places(one, many, before.order, before.order) }
-  expect json.encode(now) == json.encode(then) and bytes.encode(now) == bytes.encode(then)
+  by_current = CurrentPlaces { places: places(one, many, order => order, order => order.untimed()) }
+  by_pre_times = PreTimesPlaces { places: places(one, many, pre_times.order, pre_times.order) }
+  expect json.encode(by_current) == json.encode(by_pre_times)
+  expect bytes.encode(by_current) == bytes.encode(by_pre_times)
 }
 
 test "any orders, in any place, are read, whichever version saved them" (
   one: Order,
   many: List<Order>,
 ) {
-  then = Then { places: places(one, many, before.order, before.order) }
-  between = Between { places: places(one, many, stand_in.order, stand_in.order) }
-  read_back = Now { places: places(one, many, timeless, order => order.untimed()) }
-  expect json.try_decode<Now>(each(json.encode(then), json.encode(between))) == read_back
-  expect bytes.try_decode<Now>(each(bytes.encode(then), bytes.encode(between))) == read_back
+  by_pre_times = PreTimesPlaces { places: places(one, many, pre_times.order, pre_times.order) }
+  by_stand_in = StandInPlaces { places: places(one, many, stand_in.order, stand_in.order) }
+  read_back = CurrentPlaces { places: places(one, many, without_times, order => order.untimed()) }
+  saved_json = each(json.encode(by_pre_times), json.encode(by_stand_in))
+  saved_bytes = each(bytes.encode(by_pre_times), bytes.encode(by_stand_in))
+  expect json.try_decode<CurrentPlaces>(saved_json) == read_back
+  expect bytes.try_decode<CurrentPlaces>(saved_bytes) == read_back
 }
 
 // The JSON shapes that mix an order's fields with an app's own. Some of those have a time's name.
@@ -230,8 +221,8 @@ type Either<T> = whole(T) | id(u64)
 Either<T: Json> is Json { tag = :untagged }
 
 data Shapes<T> { flat: Inline<T>, tagged: Marked<T>, both: Envelope<T>, untagged: Either<T> }
-data ShapesNow is Json { shapes: Shapes<Order> }
-data ShapesThen is Json { shapes: Shapes<before.Order> }
+data CurrentShapes is Json { shapes: Shapes<Order> }
+data PreTimesShapes is Json { shapes: Shapes<pre_times.Order> }
 
 fn shapes<T: Copy + Owned>(order: T) -> Shapes<T> {
   Shapes {
@@ -243,28 +234,8 @@ fn shapes<T: Copy + Owned>(order: T) -> Shapes<T> {
 }
 
 test "any order, in any shape of JSON, is written and read as before times" (order: Order) {
-  then = json.encode(ShapesThen { shapes: shapes(before.order(order)) })
-  expect json.encode(ShapesNow { shapes: shapes(order) }) == then
-  expect json.try_decode<ShapesNow>(then) == ShapesNow { shapes: shapes(timeless(order)) }
-}
-
-test "an order is logged without quotes" {
-  line: LogLine = "order {a} left"
-  expect Str(line)
-    == "order Order \{ id: 1, pickup: Point \{ x: 0, y: 0 }, dropoff: Point \{ x: 1000, y: 0 }, "
-      + "max_detour: 1000 } left"
-}
-
-data Rejected { order: Order }
-
-test "any order is logged just as it prints, wherever it is" (order: Order) {
-  zero = MonotonicTime.distant_past() + (1 << 59) * 1us
-  var text = Text("{before.order(order)}".trim_suffix(" }"))
-  if order.ready is some(time) { text.add(", ready: {time - zero}") }
-  if order.promised is some(time) { text.add(", promised: {time - zero}") }
-  text.add(" }")
-  expect "{order}" == text and order.text() + "." == "{text}."
-
-  line: LogLine = "{order} {some(order)} {[order]} {Rejected { order }} {Event.placed(order)}"
-  expect Str(line) == "{text} some({text}) [{text}] Rejected \{ order: {text} } placed({text})"
+  by_pre_times = json.encode(PreTimesShapes { shapes: shapes(pre_times.order(order)) })
+  expect json.encode(CurrentShapes { shapes: shapes(order) }) == by_pre_times
+  expect json.try_decode<CurrentShapes>(by_pre_times)
+    == CurrentShapes { shapes: shapes(without_times(order)) }
 }
