@@ -7,15 +7,16 @@ current=$PWD
 work=$(mktemp -d)
 trap 'rm -rf "$work"' EXIT
 
-# The package's order as it was before it had times, and in the module where it was.
-before=$work/before
-mkdir "$before"
-cp package.stet "$before"
-cat > "$before/routes.stet" <<'END'
+# These are small copies of the earlier versions that README.md names, with each type in the module
+# where it was. In the pre-times version, an order had no times.
+pre_times=$work/pre_times
+mkdir "$pre_times"
+cp package.stet "$pre_times"
+cat > "$pre_times/routes.stet" <<'END'
 pub data Point { x: i32, y: i32 }
 pub data Order { id: u64, pickup: Point, dropoff: Point, max_detour: u32 }
 END
-cat > "$before/pairing.stet" <<'END'
+cat > "$pre_times/pairing.stet" <<'END'
 pub module
 
 import ./routes
@@ -24,10 +25,10 @@ pub type Point = routes.Point
 pub type Order = routes.Order
 END
 
-# The order as it was when it first had times. Stet records how it prints, too.
-skipping=$work/skipping
-cp -r "$before" "$skipping"
-cat > "$skipping/routes.stet" <<'END'
+# The first-times version skipped an order's times in saving it. Stet records how it prints, too.
+first_times=$work/first_times
+cp -r "$pre_times" "$first_times"
+cat > "$first_times/routes.stet" <<'END'
 import format { Coded }
 
 pub data Point { x: i32, y: i32 }
@@ -51,9 +52,9 @@ Order is Shown {
 }
 END
 
-# The order as the next version saved it, through a stand-in.
+# The stand-in version saved an order through a StandIn.
 stand_in=$work/stand_in
-cp -r "$before" "$stand_in"
+cp -r "$pre_times" "$stand_in"
 cat > "$stand_in/untimed.stet" <<'END'
 import ./routes { Point }
 
@@ -88,6 +89,36 @@ new_app() {
 
   # `stet test` gives a script one folder for data, but each app needs a store of its own.
   export DATA=$PWD/data
+}
+
+# Writes a server that prints some of its store, and then changes it. It's given three pieces of
+# source: its State with the imports and types that it needs, the text to print from `saved`, and
+# the change to make to `state`.
+write_server() {
+  local declarations=$1 printed=$2 change=$3
+  cat > src/main.stet <<END
+import delivery/pairing { Order, Point }
+import server/rules
+import server/saved_state
+import server/store
+$declarations
+
+State is store.Tables
+
+State is saved_state.Stored {
+  fn rules(_before: State, _after: State, edit _tx: saved_state.Tx) {}
+}
+
+const database = saved_state.Database<State>.new()
+
+fn main() {
+  with saved_state.Store = database.open() {
+    saved = database.state()
+    Console.print($printed)
+    database.change(rules.no_caller(), (state, _) => { $change })
+  }
+}
+END
 }
 
 # Runs a command, and shows what it printed only if it fails.

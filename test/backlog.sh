@@ -25,14 +25,14 @@ END
   use "$current"
 }
 
-for version in before skipping; do
+for version in pre_times first_times; do
   echo "an app from the version '$version' has nothing to confirm"
   save_with "${!version}"
   prints "[$a]" stet run src/main.stet
   quietly stet accept
 done
 
-echo "one that recorded the stand-in confirms the change, as README.md shows"
+echo "one from the version 'stand_in' confirms the change, as README.md shows"
 save_with "$stand_in"
 quietly stet accept src/main.stet src/main.Backlog:same \
   from_deps/delivery_pairing/untimed.Order=from_deps/delivery_pairing/routes.Order

@@ -18,54 +18,40 @@ places=(
   'text | json.AsText<Job<Order>> | {"order":A}'
 )
 
-names=() fields= members=
+declare -A types
+names=() members=
 for place in "${places[@]}"; do
   IFS='|' read -r name type json <<< "${place// | /|}"
   names+=("$name")
-  fields+="  $name: $type,"$'\n'
+  types[$name]=$type
   members+=",\"$name\":${json//A/$a_json}"
 done
 row="{${members:1}}"
 
 # Writes a server that prints its store's rows, and then saves one with an order in every place.
-# The places whose names don't match the first argument hold UntimedOrders.
-write_server() {
-  cat > src/main.stet <<END
-import delivery/pairing
-import json { Json }
-import server/rules
-import server/saved_state
-import server/store
+# The places that it's given hold Orders, and the rest hold UntimedOrders.
+keep_orders_in() {
+  local name type fields=
+  for name in "${names[@]}"; do
+    type=${types[$name]}
+    [[ " $* " == *" $name "* ]] || type=${type/Order/pairing.UntimedOrder}
+    fields+="$name: $type, "
+  done
+
+  write_server "import json { Json }
 
 data Job<T> { order: T }
 Job<T: Json> is Json
 
-data Row is Json {
-$(sed "s/Order/pairing.&/; /^  $1:/!s/Order/UntimedOrder/" <<< "$fields")
+data Row is Json { $fields}
+type State { rows: store.Table<u64, Row> = store.Table() }" \
+    'json.encode(saved.rows.all().values())' \
+    "state.rows.put(1, json.decode<Row>(\`$row\`))"
 }
 
-type State { rows: store.Table<u64, Row> = store.Table() }
-State is store.Tables
-
-State is saved_state.Stored {
-  fn rules(_before: State, _after: State, edit _tx: saved_state.Tx) {}
-}
-
-const database = saved_state.Database<State>.new()
-
-fn main() {
-  row = json.decode<Row>(\`$row\`)
-  with saved_state.Store = database.open() {
-    Console.print(json.encode(database.state().rows.all().values()))
-    database.change(rules.no_caller(), (state, _) => state.rows.put(1, row))
-  }
-}
-END
-}
-
-for version in before stand_in; do
+for version in pre_times stand_in; do
   new_app $version.app
-  write_server '.*'
+  keep_orders_in "${names[@]}"
   use "${!version}"
   prints "[]" stet run src/main.stet
   mv data saved_data
@@ -75,7 +61,7 @@ for version in before stand_in; do
     echo "a store from the version '$version', with Orders kept in '$name'"
     rm -rf data
     cp -rp saved_data data
-    write_server "$name"
+    keep_orders_in "$name"
     if [ "$name" = nowhere ]; then
       prints "[$row]" stet run src/main.stet
     else

@@ -4,110 +4,81 @@
 
 source test/apps.sh
 
-# Writes a server that prints what its store has, and then saves this order in it, both alone and
-# in a list inside a row.
-write_server() {
-  cat > src/main.stet <<END
-import delivery/pairing { Order, Point }
-import server/rules
-import server/saved_state
-import server/store
-
-data Job { orders: List<Order>, rider: Int }
+# Writes a server that prints what its store has, and then saves an order in it, both alone and in
+# a list inside a row. It's given the type that it keeps, and a value of that type.
+keep_orders_as() {
+  local type=$1 order=$2
+  write_server "data Job { orders: List<$type>, rider: Int }
 
 type State {
-  orders: store.Table<u64, Order> = store.Table(),
+  orders: store.Table<u64, $type> = store.Table(),
   jobs: store.Table<u64, Job> = store.Table(),
-}
-
-State is store.Tables
-
-State is saved_state.Stored {
-  fn rules(_before: State, _after: State, edit _tx: saved_state.Tx) {}
-}
-
-const database = saved_state.Database<State>.new()
-
-fn main() {
-  order = $1
-  with saved_state.Store = database.open() {
-    saved = database.state()
-    Console.print("{saved.orders.all().values()} {saved.jobs.all().values()}")
-    database.change(rules.no_caller(), (state, _) => {
-      state.orders.put(order.id, order)
-      state.jobs.put(order.id, Job { orders: [order], rider: 7 })
-    })
-  }
-}
-END
-}
-
-change_to_untimed() {
-  sed -i 's/{ Order, Point }/{ Order, Point, UntimedOrder }/
-    /^data\|Table</s/\bOrder\b/UntimedOrder/
-    s/\border\([])]\)/order.untimed()\1/' src/main.stet
+}" \
+    '"{saved.orders.all().values()} {saved.jobs.all().values()}"' \
+    "state.orders.put(1, $order); state.jobs.put(1, Job { orders: [$order], rider: 7 })"
 }
 
 has_a="[$a] [Job { orders: [$a], rider: 7 }]"
 
-echo "a store from before orders had times is refused, and opens with UntimedOrders"
-new_app old_store
-write_server "$a"
-use "$before"
-prints "[] []" stet run src/main.stet
-use "$current"
-is_refused
-change_to_untimed
-prints "$has_a" stet run src/main.stet
+# Has a server with this name save an order with this version, and then upgrades it. If any words
+# follow, the server has recorded its types, and confirms the change with those.
+upgrade_store() {
+  local name=$1 version=$2 words=("${@:3}")
+  new_app "$name"
+  keep_orders_as Order "$a"
+  use "$version"
+  if [ "${#words[@]}" -gt 0 ]; then quietly stet accept; fi
+  prints "[] []" stet run src/main.stet
+
+  # With types from the stand-in version, Stet asks about those before it finds the skipped fields.
+  use "$current"
+  if [ "$version" != "$stand_in" ]; then is_refused; fi
+  keep_orders_as pairing.UntimedOrder "$a.untimed()"
+  if [ "${#words[@]}" -gt 0 ]; then quietly stet accept src/main.stet "${words[@]}"; fi
+  prints "$has_a" stet run src/main.stet
+}
+
+echo "a store from the pre-times version is refused, and opens with UntimedOrders"
+upgrade_store unrecorded_store "$pre_times"
 
 echo "so does one whose types were recorded, after the command that README.md gives"
-new_app recorded_store
-write_server "$a"
-use "$before"
-quietly stet accept
-prints "[] []" stet run src/main.stet
-use "$current"
-is_refused
-change_to_untimed
-quietly stet accept src/main.stet \
+upgrade_store recorded_store "$pre_times" \
   from_deps/delivery_pairing/routes.Order=from_deps/delivery_pairing/untimed.Order
-prints "$has_a" stet run src/main.stet
 
-echo "and one that recorded the stand-in, after README.md's command for that"
-new_app stand_in_store
-write_server "$a"
-use "$stand_in"
-quietly stet accept
-prints "[] []" stet run src/main.stet
-use "$current"
-change_to_untimed
-quietly stet accept src/main.stet src/main.State:same src/main.Job:same
-prints "$has_a" stet run src/main.stet
+echo "and one from the stand-in version, after README.md's command for that"
+upgrade_store stand_in_store "$stand_in" src/main.State:same src/main.Job:same
 
 echo "an order with times is saved in a store, and has none after a restart"
 new_app timed_store
-write_server "Order { ..$a, ready: Clock.monotonic() + 300s, promised: Clock.monotonic() + 2000s }"
+timed="Order { ..$a, ready: Clock.monotonic() + 300s, promised: Clock.monotonic() + 2000s }"
+keep_orders_as pairing.UntimedOrder "$timed.untimed()"
 use "$current"
-change_to_untimed
 prints "[] []" stet run src/main.stet
 prints "$has_a" stet run src/main.stet
 
-# Checks an app that reads and writes the JSON of a Body. It's given that JSON, and then the app's
-# imports and types.
-needs_untimed() {
+# Writes an app that reads this JSON as a Body and prints it again. It's given the JSON, and then
+# the app's imports and types.
+write_echo() {
   cat > src/main.stet <<END
-import delivery/pairing { Order, Point }
+import delivery/pairing { Order }
 import json { Json }
 $2
 
 fn main() { Console.print(json.encode(json.decode<Body>(\`$1\`))) }
 END
-  use "$before"
-  prints "$1" stet run src/main.stet
+}
+
+# Such an app has to be refused after an upgrade, and work again once each Order is an UntimedOrder.
+needs_untimed() {
+  local json=$1 declarations=$2
+  write_echo "$json" "$declarations"
+  use "$pre_times"
+  prints "$json" stet run src/main.stet
+
   use "$current"
   is_refused
-  change_to_untimed
-  prints "$1" stet run src/main.stet
+  write_echo "$json" "${declarations//Order/pairing.UntimedOrder}"
+  prints "$json" stet run src/main.stet
 }
 
 new_app json
