@@ -1,64 +1,9 @@
-// Worked cases about ready times, promises and putting off. Times are in seconds.
+// Worked cases about ready times and promises. Times are in seconds.
 
-import pairing { Capacity, Order, Pairing, Point, Settings, Span, Table }
-
-const first_time = MonotonicTime.distant_past()
-const last_time = MonotonicTime.distant_future()
-
-fn second(n: Int) -> MonotonicTime { first_time + 1000h + n * 1s }
-
-fn new_table(capacity: Capacity = 10, pace: Span = 1s, stop_time: Span = 10s) -> Table {
-  Table.new(Settings { capacity, radius: 500, hold: 100s, pace, stop_time })
-}
-
-// An order that's named by a letter, and goes along the street at `y`.
-fn trip(name: u8, from: i32, to: i32, y: i32 = 0) -> Order {
-  Order { id: name, pickup: Point { x: from, y }, dropoff: Point { x: to, y }, max_detour: 1000 }
-}
-
-const a = trip('A', 0, 1000)
-const b = trip('B', 100, 1100)
-const c = trip('C', 100, 900)
-const d = trip('D', 550, 1550)
-const e = trip('E', 0, 1000)
-
-fn ready(order: Order, at: Int) -> Order { Order { ..order, ready: second(at) } }
-
-fn promised(order: Order, at: Int) -> Order { Order { ..order, promised: second(at) } }
-
-// Adds an order, and describes the answer. In a pairing, "+A 20" means to pick up A at 20.
-fn add(edit waiting: Table, order: Order, at: Int) -> Text {
-  match waiting.add(order, second(at)) {
-    :paired(pair) => {
-      stops = List.filled_by(4, n => {
-        stop = pair.stops()[n]
-        sign = if stop.action is :pick_up { "+" } else { "-" }
-        "{sign}{Char(u8(stop.id))} {(pair.times()[n] - second(0)).seconds()}"
-      })
-
-      "saves {pair.saving}: {stops.join(", ")}"
-    }
-    :held => "held"
-    :alone => "alone"
-  }
-}
-
-// Releases each order when it's due, and lists them with those times.
-fn release_all(edit waiting: Table) -> Text {
-  var released = List<Text>()
-  while waiting.next_due() is some(due) {
-    expect waiting.release_due(due - 1us) is none
-    order = waiting.release_due(due) else panic("an order is due")
-    released.push("{Char(u8(order.id))} {(due - second(0)).seconds()}")
-  }
-
-  released.join(", ")
-}
-
-fn holding(order: Order, at: Int = 0) -> Table {
-  var waiting = new_table()
-  expect add(edit waiting, order, at) == "held"
-  waiting
+import pairing { Order, Pairing, Point, Settings, Table }
+import ./cases {
+  a, add, b, c, d, e, first_time, holding, holding_all, last_time, new_table, p, promised, q, r,
+  ready, release_all, s, second, trip,
 }
 
 test "each stop is reached after a stop time and a ride" {
@@ -234,29 +179,24 @@ test "an order can't pair from its last start on" {
   expect add(edit waiting, b, 20) == "held"
 }
 
-fn four_far_apart() -> Table {
-  var waiting = holding(trip('P', 0, 1000))
-  expect add(edit waiting, promised(trip('Q', 0, 1000, y: 5000), 1060), 10) == "held"
-  expect add(edit waiting, ready(trip('R', 0, 1000, y: 10_000), 300), 20) == "held"
-  expect add(edit waiting, promised(trip('S', 0, 1000, y: 15_000), 1110), 30) == "held"
-  waiting
-}
+// They're due at 100, 50, 300 and 100.
+const mixed_dues = [p, promised(q, 1060), ready(r, 300), promised(s, 1110)]
 
 test "the order that's due earliest is released first, with ties to the longest wait" {
-  var waiting = four_far_apart()
+  var waiting = holding_all(mixed_dues)
   expect waiting.next_due() == second(50) and waiting.release_due(second(49)) is none
   for name in "QPS".bytes { expect waiting.release_due(second(100))?.id == u64(name) }
   expect waiting.release_due(second(100)) is none and waiting.next_due() == second(300)
 }
 
 test "canceling the order that's due first moves the next due time" {
-  var waiting = four_far_apart()
+  var waiting = holding_all(mixed_dues)
   expect waiting.cancel('Q') is not none
   expect release_all(edit waiting) == "P 100, S 100, R 300"
 }
 
 test "shutting down takes the longest wait, whatever is due" {
-  var waiting = four_far_apart()
+  var waiting = holding_all(mixed_dues)
   for name in "PQRS".bytes { expect waiting.release_oldest()?.id == u64(name) }
   expect waiting.release_oldest() is none
 }
@@ -269,122 +209,4 @@ test "orders with no times aren't stuck behind one that's cooking" {
 
   expect add(edit waiting, ready(a, 900), each(0, 10, 11)) == "held"
   expect release_all(edit waiting) == "P 110, Q 111, R 112, A 900"
-}
-
-const longest = Duration.from_ms(Int.max_value())
-
-// P, Q and R are added at 0, 10 and 20.
-fn far_apart(names: Str) -> Table {
-  var waiting = new_table()
-  for n, name in names.bytes {
-    expect add(edit waiting, trip(name, 0, 1000, y: i32(5000 * n)), 10 * n) == "held"
-  }
-
-  waiting
-}
-
-test "an order that's put off is due later by that length" {
-  var waiting = holding(a)
-  expect waiting.put_off('A', 0s) == second(100)
-  expect waiting.put_off('A', 50s) == second(150) and waiting.next_due() == second(150)
-  expect waiting.release_due(second(149)) is none
-  expect waiting.release_due(second(150)) == a
-}
-
-test "the lengths add up, and the order can pair until its new due time" {
-  var waiting = holding(a)
-  expect waiting.put_off('A', 30s) == second(130)
-  expect waiting.put_off('A', 20s) == second(150)
-  (at, answer) = each((149, "saves 900: +A 149, +B 259, -A 1169, -B 1279"), (150, "held"))
-  expect add(edit waiting, b, at) == answer
-}
-
-test "an order that's put off can pair in a full table, when it would have been due" {
-  var waiting = new_table(capacity: 1)
-  expect add(edit waiting, a, 0) == "held"
-  expect waiting.put_off('A', 1s) == second(101)
-  expect add(edit waiting, b, 100) == "saves 900: +A 100, +B 210, -A 1120, -B 1230"
-}
-
-test "releasing goes by the new due time, with ties to the longest wait" {
-  (length, released) = each((20s, "QPR"), (21s, "QR"))
-  var waiting = far_apart("PQR")
-  expect waiting.put_off('P', length) == second(100) + length
-  expect waiting.next_due() == second(110)
-  for name in released.bytes { expect waiting.release_due(second(120))?.id == u64(name) }
-  expect waiting.release_due(second(120)) is none
-}
-
-test "an order that's put off keeps its place for shutting down" {
-  var waiting = far_apart("PQR")
-  expect waiting.put_off('P', each(20s, 21s)) is not none
-  for name in "PQR".bytes { expect waiting.release_oldest()?.id == u64(name) }
-}
-
-test "an overdue order that's put off can pair again, and wins a tie, but looks for no partner" {
-  var waiting = holding(a)
-  expect add(edit waiting, b, 120) == "held"
-  expect waiting.put_off('A', 50s) == second(150)
-  expect waiting.get('A') == a and waiting.get('B') == b
-  expect add(edit waiting, c, 130) == "saves 800: +A 130, +C 240, -C 1050, -A 1160"
-}
-
-test "an order that's cooking is put off from its ready time, and comes back unchanged" {
-  order = promised(ready(a, 300), 2000)
-  var waiting = holding(order)
-  expect waiting.put_off('A', 60s) == second(360)
-  expect waiting.release_due(second(360)) == order
-}
-
-test "the extra time is forgotten once the order has left" {
-  var waiting = holding(a)
-  expect waiting.put_off('A', 500s) == second(600)
-  expect waiting.cancel('A') == a
-  expect waiting.put_off('A', 500s) is none and waiting.next_due() is none
-  expect add(edit waiting, a, 10) == "held" and waiting.next_due() == second(110)
-}
-
-test "putting off ends at the clock's last time" {
-  var waiting = far_apart("PQ")
-  for _ in 0..2 { expect waiting.put_off('P', longest) == last_time }
-  expect waiting.next_due() == second(110)
-}
-
-// A's last start is 990.
-test "putting off stops at the last start, so it can't make an order late" {
-  (length, due) = each((889s, 989), (890s, 990), (891s, 990), (longest, 990))
-  var waiting = holding(promised(a, 2000))
-  expect waiting.put_off('A', length) == second(due)
-  expect waiting.put_off('A', 1s) == second(990)
-  expect release_all(edit waiting) == "A 990"
-}
-
-test "an order that's due at its last start stays due then" {
-  var waiting = holding(promised(a, 1040))
-  expect waiting.put_off('A', 50s) == second(30)
-  expect release_all(edit waiting) == "A 30"
-}
-
-test "putting off an order that was due early moves only that one" {
-  var waiting = far_apart("PQR")
-  expect waiting.put_off('P', 100s) == second(200)
-  (length, released) = each((50s, "R 120, Q 160, P 200"), (100s, "R 120, P 200, Q 210"))
-  expect waiting.put_off('Q', length) == second(110) + length
-  expect release_all(edit waiting) == released
-}
-
-test "a negative length counts as zero, and undoes no earlier putting off" {
-  var waiting = holding(a)
-  expect waiting.put_off('A', -10s) == second(100)
-  expect waiting.put_off('A', 30s) == second(130)
-  expect waiting.put_off('A', -10s) == second(130)
-  expect waiting.put_off('A', first_time - last_time) == second(130)
-  expect waiting.release_due(second(129)) is none
-  expect waiting.release_due(second(130)) == a
-  expect waiting.put_off('A', -10s) is none
-}
-
-test "a negative length doesn't move an order from its last start" {
-  var waiting = holding(promised(a, 1060))
-  for length in [60s, -60s, 60s] { expect waiting.put_off('A', length) == second(50) }
 }
