@@ -1,6 +1,7 @@
-fn second(n: Int) -> MonotonicTime { MonotonicTime.distant_past() + n * 1s }
+// These tests start at the clock's very first time.
+fn clock_at(seconds: Int) -> MonotonicTime { MonotonicTime.distant_past() + seconds * 1s }
 
-fn new_table(capacity: Capacity = 8, hold: Hold = 60s) -> Table {
+fn small_table(capacity: Capacity = 8, hold: Hold = 60s) -> Table {
   Table.new(Settings { capacity, radius: 10, hold })
 }
 
@@ -9,18 +10,18 @@ fn trip(id: u64, from: i32, to: i32, y: i32 = 0, max_detour: u32 = 0) -> Order {
   Order { id, pickup: Point { x: from, y }, dropoff: Point { x: to, y }, max_detour }
 }
 
-fn Table.hold(edit self, order: Order, at: Int = 0) { expect @add(order, second(at)) == :held }
+fn Table.hold(edit self, order: Order, at: Int = 0) { expect @add(order, clock_at(at)) == :held }
 
 // Adds an order, and returns the id of its partner.
 fn Table.partner(edit self, order: Order, at: Int = 0) -> u64? {
-  :paired(pairing) = @add(order, second(at)) else return none
+  :paired(pairing) = @add(order, clock_at(at)) else return none
   if pairing.first == order { pairing.second.id } else { pairing.first.id }
 }
 
 test "two orders that go the same way leave together" {
-  var waiting = new_table()
+  var waiting = small_table()
   waiting.hold(trip(1, 0, 100))
-  :paired(pairing) = waiting.add(trip(2, 5, 105), second(1)) else panic("they should pair")
+  :paired(pairing) = waiting.add(trip(2, 5, 105), clock_at(1)) else panic("they should pair")
   expect pairing.first == trip(1, 0, 100) and pairing.second == trip(2, 5, 105)
   expect pairing.saving == 95
   expect waiting.size() == 0 and waiting.release_oldest() is none
@@ -28,7 +29,7 @@ test "two orders that go the same way leave together" {
 }
 
 test "both ends have to be within the radius" {
-  var waiting = new_table()
+  var waiting = small_table()
   waiting.hold(trip(1, 0, 100))
   waiting.hold(trip(2, 11, 100))
   waiting.hold(trip(3, 0, 111))
@@ -36,14 +37,14 @@ test "both ends have to be within the radius" {
 }
 
 test "the largest saving wins, over a longer wait and a nearer pickup" {
-  var waiting = new_table()
+  var waiting = small_table()
   waiting.hold(trip(1, 3, 100))
   waiting.hold(trip(2, -9, 100), at: 1)
   expect waiting.partner(trip(3, 0, 100), at: 2) == 2
 }
 
 test "a partner that would break a detour limit is passed over" {
-  var waiting = new_table()
+  var waiting = small_table()
   waiting.hold(trip(1, 0, 100, y: 1))
   waiting.hold(trip(2, 9, 91))
   expect waiting.partner(trip(3, 0, 100)) == 2
@@ -52,14 +53,14 @@ test "a partner that would break a detour limit is passed over" {
 test "a tie goes to the longest wait, and then to the order that was added first" {
   side = each(i32(-6), 6)
   (first_at, second_at, winner) = each((1, 2, u64(1)), (2, 1, u64(2)), (1, 1, u64(1)))
-  var waiting = new_table()
+  var waiting = small_table()
   waiting.hold(trip(1, 0, 100, y: side), at: first_at)
   waiting.hold(trip(2, 0, 100, y: -side), at: second_at)
   expect waiting.partner(trip(3, 0, 100, max_detour: 12), at: 3) == winner
 }
 
 test "a tie in time is settled afresh, in slots that earlier ties have used" {
-  var waiting = new_table()
+  var waiting = small_table()
   for id in 1..=3 { waiting.hold(trip(u64(id), 0, 100, y: i32(100 * id))) }
   for id in each([u64(1), 2, 3], [u64(3), 2, 1]) { expect waiting.cancel(id) is not none }
 
@@ -71,38 +72,38 @@ test "a tie in time is settled afresh, in slots that earlier ties have used" {
 }
 
 test "an order is released once, when its hold is over" {
-  var waiting = new_table()
+  var waiting = small_table()
   expect waiting.next_due() is none
   waiting.hold(trip(1, 0, 100), at: 5)
-  expect waiting.next_due() == second(65)
-  expect waiting.release_due(second(65) - 1us) is none
-  expect waiting.release_due(second(65)) == trip(1, 0, 100)
-  expect waiting.release_due(second(65)) is none and waiting.next_due() is none
+  expect waiting.next_due() == clock_at(65)
+  expect waiting.release_due(clock_at(65) - 1us) is none
+  expect waiting.release_due(clock_at(65)) == trip(1, 0, 100)
+  expect waiting.release_due(clock_at(65)) is none and waiting.next_due() is none
 }
 
 test "an order that's due doesn't pair, even before it's released" {
-  var waiting = new_table()
+  var waiting = small_table()
   waiting.hold(trip(1, 0, 100))
   waiting.hold(trip(2, 0, 100), at: 60)
   expect waiting.partner(trip(3, 0, 100), at: 119) == 2
-  expect waiting.release_due(second(119))?.id == 1
+  expect waiting.release_due(clock_at(119))?.id == 1
 }
 
 test "an order with a time far in the future doesn't hold up the others" {
-  var waiting = new_table()
+  var waiting = small_table()
   waiting.hold(trip(1, 0, 100), at: 1_000_000_000)
   waiting.hold(trip(2, 100, 0), at: 7)
   waiting.hold(trip(3, 0, 500), at: 5)
-  expect waiting.release_due(second(67))?.id == 3
-  expect waiting.release_due(second(67))?.id == 2
-  expect waiting.release_due(second(67)) is none
+  expect waiting.release_due(clock_at(67))?.id == 3
+  expect waiting.release_due(clock_at(67))?.id == 2
+  expect waiting.release_due(clock_at(67)) is none
   expect waiting.release_oldest()?.id == 1
 }
 
 test "a hold may be nothing, or longer than the clock can count" {
-  var hasty = new_table(hold: 0s), patient = new_table(hold: Duration.from_ms(Int.max_value()))
+  var hasty = small_table(hold: 0s), patient = small_table(hold: Duration.from_ms(Int.max_value()))
   hasty.hold(trip(1, 0, 100))
-  expect hasty.release_due(second(0))?.id == 1
+  expect hasty.release_due(clock_at(0))?.id == 1
 
   patient.hold(trip(1, 0, 100), at: 9)
   expect patient.release_due(MonotonicTime.distant_future() - 1us) is none
@@ -111,15 +112,15 @@ test "a hold may be nothing, or longer than the clock can count" {
 }
 
 test "a full table still pairs, and sends any other order alone" {
-  var waiting = new_table(capacity: 1)
+  var waiting = small_table(capacity: 1)
   waiting.hold(trip(1, 0, 100))
-  expect waiting.add(trip(2, 100, 0), second(0)) == :alone
+  expect waiting.add(trip(2, 100, 0), clock_at(0)) == :alone
   expect waiting.partner(trip(3, 0, 100)) == 1
   waiting.hold(trip(4, 100, 0))
 }
 
 test "orders that go nowhere are held like any other, but no search visits them" {
-  var waiting = new_table(), visits = 0
+  var waiting = small_table(), visits = 0
   waiting.hold(trip(1, 0, 5))
   waiting.hold(trip(2, 0, 0))
   waiting.hold(trip(3, 0, 0))
@@ -131,7 +132,7 @@ test "orders that go nowhere are held like any other, but no search visits them"
   expect visits == 0
   expect waiting.cancel(2) == trip(2, 0, 0)
   expect waiting.partner(trip(4, 0, 5)) == 1
-  expect waiting.release_due(second(60)) == trip(3, 0, 0)
+  expect waiting.release_due(clock_at(60)) == trip(3, 0, 0)
 }
 
 // The orders on the first street are too short to pair, and pile up in one bucket's overflow.
@@ -157,7 +158,7 @@ test "every order can still be paired or canceled after the index has grown" {
 }
 
 test "a canceled order is neither paired nor released" {
-  var waiting = new_table()
+  var waiting = small_table()
   waiting.hold(trip(1, 0, 100))
   expect waiting.cancel(1) == trip(1, 0, 100)
   expect waiting.cancel(1) is none and waiting.get(1) is none
@@ -166,7 +167,7 @@ test "a canceled order is neither paired nor released" {
 }
 
 test "canceling too late doesn't touch the order that took the slot" {
-  var waiting = new_table(capacity: 1)
+  var waiting = small_table(capacity: 1)
   waiting.hold(trip(1, 0, 100))
   expect waiting.partner(trip(2, 0, 100)) == 1
   waiting.hold(trip(3, 0, 100))
@@ -175,28 +176,28 @@ test "canceling too late doesn't touch the order that took the slot" {
 }
 
 test "an id is refused while its order waits, and is free once it has left" {
-  var waiting = new_table()
+  var waiting = small_table()
   id = each(0, u64.max_value())
   waiting.hold(trip(id, 0, 100))
-  expect waiting.add(trip(id, 1, 100), second(1)) fails AlreadyWaiting { .. }
-  expect waiting.size() == 1 and waiting.release_due(second(60)) == trip(id, 0, 100)
+  expect waiting.add(trip(id, 1, 100), clock_at(1)) fails AlreadyWaiting { .. }
+  expect waiting.size() == 1 and waiting.release_due(clock_at(60)) == trip(id, 0, 100)
   waiting.hold(trip(id, 1, 100), at: 60)
 }
 
 test "an order comes back with the times that it was given" {
   order = Order {
     ..trip(1, 0, 100),
-    ready: each(none, some(second(0)), some(second(30))),
-    promised: each(none, some(second(500)), some(MonotonicTime.distant_future())),
+    ready: each(none, some(clock_at(0)), some(clock_at(30))),
+    promised: each(none, some(clock_at(500)), some(MonotonicTime.distant_future())),
   }
 
-  var waiting = new_table(capacity: 1)
+  var waiting = small_table(capacity: 1)
   waiting.hold(order)
   expect waiting.get(1) == order and waiting.cancel(1) == order
   waiting.hold(order)
-  expect waiting.release_due(second(60)) == order
+  expect waiting.release_due(clock_at(60)) == order
   waiting.hold(order)
-  expect waiting.add(trip(2, 0, 100), second(0)) is :paired(pair) and pair.first == order
+  expect waiting.add(trip(2, 0, 100), clock_at(0)) is :paired(pair) and pair.first == order
 
   // The slot's next order doesn't inherit them.
   waiting.hold(trip(3, 0, 100))

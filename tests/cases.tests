@@ -14,21 +14,21 @@ pub fn new_table(capacity: Capacity = 10, pace: Span = 1s, stop_time: Span = 10s
 }
 
 // An order that's named by a letter, and goes along the street at `y`.
-pub fn trip(name: u8, from: i32, to: i32, y: i32 = 0) -> Order {
+pub fn lettered(name: u8, from: i32, to: i32, y: i32 = 0) -> Order {
   Order { id: name, pickup: Point { x: from, y }, dropoff: Point { x: to, y }, max_detour: 1000 }
 }
 
-pub const a = trip('A', 0, 1000)
-pub const b = trip('B', 100, 1100)
-pub const c = trip('C', 100, 900)
-pub const d = trip('D', 550, 1550)
-pub const e = trip('E', 0, 1000)
+pub const a = lettered('A', 0, 1000)
+pub const b = lettered('B', 100, 1100)
+pub const c = lettered('C', 100, 900)
+pub const d = lettered('D', 550, 1550)
+pub const e = lettered('E', 0, 1000)
 
 // These are too far apart to pair with each other.
-pub const p = trip('P', 0, 1000)
-pub const q = trip('Q', 0, 1000, y: 5000)
-pub const r = trip('R', 0, 1000, y: 10_000)
-pub const s = trip('S', 0, 1000, y: 15_000)
+pub const p = lettered('P', 0, 1000)
+pub const q = lettered('Q', 0, 1000, y: 5000)
+pub const r = lettered('R', 0, 1000, y: 10_000)
+pub const s = lettered('S', 0, 1000, y: 15_000)
 
 pub fn ready(order: Order, at: Int) -> Order { Order { ..order, ready: second(at) } }
 

@@ -2,8 +2,8 @@
 
 import pairing { Order, Pairing, Point, Settings, Table }
 import ./cases {
-  a, add, b, c, d, e, first_time, holding, holding_all, last_time, new_table, p, promised, q, r,
-  ready, release_all, s, second, trip,
+  a, add, b, c, d, e, first_time, holding, holding_all, last_time, lettered, new_table, p, promised,
+  q, r, ready, release_all, s, second,
 }
 
 test "each stop is reached after a stop time and a ride" {
@@ -104,8 +104,8 @@ test "a new order isn't made late by a partner that was added with a later time"
 test "a promise is judged exactly, however long the ride" {
   (length, is_on_time) = each((i32(1024), true), (i32(1025), false), (i32.max_value(), false))
   var waiting = new_table(pace: (last_time - first_time) / 1024, stop_time: 0s)
-  expect waiting.add(trip('A', 0, length), first_time) == :held
-  outcome = waiting.add(Order { ..trip('B', 0, length), promised: last_time }, first_time)
+  expect waiting.add(lettered('A', 0, length), first_time) == :held
+  outcome = waiting.add(Order { ..lettered('B', 0, length), promised: last_time }, first_time)
   expect (outcome is :paired(_)) == is_on_time
 }
 
@@ -204,7 +204,7 @@ test "shutting down takes the longest wait, whatever is due" {
 test "orders with no times aren't stuck behind one that's cooking" {
   var waiting = new_table()
   for n, name in "PQR".bytes {
-    expect add(edit waiting, trip(name, 0, 1000, y: i32(5000 * (n + 1))), 10 + n) == "held"
+    expect add(edit waiting, lettered(name, 0, 1000, y: i32(5000 * (n + 1))), 10 + n) == "held"
   }
 
   expect add(edit waiting, ready(a, 900), each(0, 10, 11)) == "held"
