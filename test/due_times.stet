@@ -2,8 +2,9 @@
 // times are arranged, it has to be quick, and the orders have to come out earliest due first, with
 // ties to the longest wait.
 
-import pairing { Order, Point, Settings, Table }
+import pairing { Order, Settings, Table }
 import random { Rng }
+import ./grid { order_at, radius }
 
 const count = 500_000
 
@@ -25,30 +26,19 @@ fn delay(arrangement: Arrangement, id: Int, edit rng: Rng) -> Duration {
   }
 }
 
-// The pickups are 100 apart, so no two orders pair. Each takes 910 s. One in three is due when it's
-// ready, and the rest at their last start, which comes before their hold is over.
-fn order_due_at(id: Int, start: MonotonicTime, due: MonotonicTime) -> Order {
-  (x, y) = (i32(id % 1000 * 100), i32(id / 1000 * 100))
-  Order {
-    id: u64(id),
-    pickup: Point { x, y },
-    dropoff: Point { x: x + 900, y },
-    max_detour: 50,
-    ready: if id % 3 == 0 { due } else { start },
-    promised: if id % 3 == 0 { due + 1h } else { due + 910s },
-  }
-}
-
-// An order that's to be put off has no times, so it's first due when its hold is over.
+// An order that's to be put off has no times, so it's first due when its hold is over. Of the rest,
+// one in three is due when it's ready. The others are due at their last start, which comes before
+// their hold is over, and 910 s before their promise.
 fn order_for(id: Int, start: MonotonicTime, due: MonotonicTime, puts_off: Bool) -> Order {
-  order = order_due_at(id, start, due)
-  if puts_off { Order { ..order, ready: none, promised: none } } else { order }
+  order = order_at(id)
+  if puts_off { return order }
+  if id % 3 == 0 { return Order { ..order, ready: due, promised: due + 1h } }
+  Order { ..order, ready: start, promised: due + 910s }
 }
 
 // Returns what went wrong, if anything did.
 fn fault_in(arrangement: Arrangement, puts_off: Bool, edit rng: Rng) -> Text? {
-  var waiting =
-    Table.new(Settings { capacity: count, radius: 99, hold: 1h, pace: 1s, stop_time: 10s })
+  var waiting = Table.new(Settings { capacity: count, radius, hold: 1h, pace: 1s, stop_time: 10s })
   start = Clock.monotonic()
   dues = List.filled_by(count, id => {
     start + (if puts_off or id % 3 == 0 { 2h } else { 1m }) + delay(arrangement, id, edit rng)

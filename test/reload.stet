@@ -2,8 +2,9 @@
 // restart. However those times are arranged, it has to be quick, and the orders have to come out
 // from the longest wait to the shortest.
 
-import pairing { Order, Point, Settings, Table }
+import pairing { Settings, Table }
 import random { Rng }
+import ./grid { order_at, radius }
 
 const count = 100_000
 
@@ -42,17 +43,13 @@ fn times_for(load: Load, edit rng: Rng) -> List<Duration> {
   })
 }
 
-// The pickups are 100 apart, so no two orders pair.
 fn hold(edit waiting: Table, id: Int, now: MonotonicTime) {
-  (x, y) = (i32(id % 1000 * 100), i32(id / 1000 * 100))
-  pickup = Point { x, y }
-  order = Order { id: u64(id), pickup, dropoff: Point { x: x + 900, y }, max_detour: 50 }
-  if waiting.add(order, now) != :held { panic("each order is held") }
+  if waiting.add(order_at(id), now) != :held { panic("each order is held") }
 }
 
 // Returns what went wrong, if anything did.
 fn fault_in(load: Load, edit rng: Rng) -> Text? {
-  var waiting = Table.new(Settings { capacity: count, radius: 99, hold: 3m })
+  var waiting = Table.new(Settings { capacity: count, radius, hold: 3m })
   var ids = List.filled_by(count, id => id)
   if load.is_used {
     for id in ids { hold(edit waiting, id, Clock.monotonic()) }
