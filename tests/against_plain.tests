@@ -122,8 +122,10 @@ type Few = Int where 0 <= it <= 5
 type Step =
   | add(Few, [Few; 4], Few)
   | cancel(Few)
-  | put_off(Few, Few)
-  | put_off_by(Few, Duration)
+  // A few whole seconds make due times tie, which a length that's drawn freely almost never does.
+  | put_off_briefly(Few, Few)
+  // A free one may be negative, or reach the clock's last time.
+  | put_off_freely(Few, Duration)
   | release_due
   | release_oldest
   | wait(Few)
@@ -139,8 +141,8 @@ test "any steps in a small world" (capacity: Few, radius: Few, hold: Few, steps:
         max_detour: u32(limit),
       })
       :cancel(id) => :cancel(u64(id))
-      :put_off(id, seconds) => :put_off(u64(id), seconds * 1s)
-      :put_off_by(id, length) => :put_off(u64(id), length)
+      :put_off_briefly(id, seconds) => :put_off(u64(id), seconds * 1s)
+      :put_off_freely(id, length) => :put_off(u64(id), length)
       :release_due => :release_due
       :release_oldest => :release_oldest
       :wait(seconds) => :wait((seconds - 2) * 1s)  // Time may also go back.
@@ -156,32 +158,83 @@ test "any orders and any radius" (radius: u32, orders: List<Order>) {
   trial.finish()
 }
 
-// Generated steps are few, so this fills a larger table, where orders compete for partners. It's
-// run at the middle of the map and in two of its corners.
+// Generated steps are few, so a long day of calls fills a larger table, where orders compete for
+// partners.
+data Day {
+  // On both axes, the pickups are within `spread` of `from`, and the drop-offs of `to`.
+  from: Int,
+  to: Int,
+  spread: Int,
+  most_detour: Int,
+  // Of 100 calls, this many add and this many release what's due. Another 10 cancel, one releases
+  // the oldest order, and the rest wait.
+  adds: Int,
+  releases: Int,
+  // The chance that an order has a ready time, and also that it has a promise.
+  timed_percent: Int = 0,
+  // The chance that an order is put off after a call.
+  put_off_percent: Int = 0,
+}
+
+fn Day.order(self, edit rng: random.Rng, id: u64, now: MonotonicTime) -> Order {
+  Order {
+    id,
+    pickup: near(edit rng, @from, @spread),
+    dropoff: near(edit rng, @to, @spread),
+    max_detour: u32(rng.below(@most_detour + 1)),
+    ready: maybe(edit rng, @timed_percent, now - 10s, 70),
+    promised: maybe(edit rng, @timed_percent, now + 10s, 100),
+  }
+}
+
+fn Day.call(self, edit rng: random.Rng, now: MonotonicTime) -> Call {
+  id = u64(rng.below(400))
+  roll = rng.below(100)
+  if roll < @adds { return :add(@order(edit rng, id, now)) }
+  if roll < @adds + 10 { return :cancel(id) }
+  if roll < @adds + 10 + @releases { return :release_due }
+  if roll == @adds + 10 + @releases { :release_oldest } else { :wait(rng.between(-2, 6) * 1s) }
+}
+
+fn Trial.run(edit self, day: Day, seed: Int) {
+  var rng = random.new(seed)
+  for _ in 0..1500 {
+    @make(day.call(edit rng, @now))
+    if day.put_off_percent > 0 and rng.below(100) < day.put_off_percent {
+      @put_off_any(edit rng, rng.between(-15, 59) * 1s)
+    }
+  }
+}
+
+// It's run at the middle of the map and in two of its corners.
 test "a long, crowded day" {
   (radius, spread, capacity) =
     each((0, 1, 20), (3, 4, 100), (8, 6, 30), (8, 20, 100), (50, 20, 100))
   center = each(0, Int(i32.min_value()) + 50, Int(i32.max_value()) - 50)
-  var trial = Trial.new(Settings { capacity, radius: u32(radius), hold: 60s })
-  var rng = random.new(center + spread)
-  for _ in 0..1500 {
-    roll = rng.below(100)
-    id = u64(rng.below(400))
-    trial.make(match roll {
-      0..=64 => :add(Order {
-        id,
-        pickup: near(edit rng, center - 3, spread),
-        dropoff: near(edit rng, center + 3, spread),
-        max_detour: u32(rng.below(spread + 1)),
-      })
-      65..=74 => :cancel(id)
-      75..=89 => :release_due
-      90 => :release_oldest
-      else => :wait(rng.between(-2, 6) * 1s)
-    })
+  day = Day {
+    from: center - 3,
+    to: center + 3,
+    spread,
+    most_detour: spread,
+    adds: 65,
+    releases: 15,
   }
 
+  var trial = Trial.new(Settings { capacity, radius: u32(radius), hold: 60s })
+  trial.run(day, seed: center + spread)
   expect trial.pairs >= 10
+  trial.finish()
+}
+
+// Times are whole seconds, so many tie or fall just on a promise. Some orders have neither time.
+// On half of the days, orders are put off too.
+test "a long, crowded day with times" {
+  (pace, stop_time, capacity) = each((1s, 2s, 100), (1s, 0s, 12), (0s, 3s, 100), (0s, 0s, 40))
+  (timed_percent, put_off_percent) = each((5, 0), (50, 0), (100, 0), (0, 30), (5, 1), (50, 30))
+  day = Day { from: -6, to: 6, spread: 8, most_detour: 11, adds: 55, releases: 20 }
+  var trial = Trial.new(Settings { capacity, radius: 8, hold: 40s, pace, stop_time })
+  trial.run(Day { ..day, timed_percent, put_off_percent }, seed: capacity + timed_percent)
+  expect trial.pairs >= 50
   trial.finish()
 }
 
@@ -206,39 +259,6 @@ test "a rush from a few kitchens" {
   }
 
   expect trial.pairs >= 100
-  trial.finish()
-}
-
-// Times are whole seconds, so many tie or fall just on a promise. Some orders have neither time.
-// On half of the days, orders are put off too.
-test "a long, crowded day with times" {
-  (pace, stop_time, capacity) = each((1s, 2s, 100), (1s, 0s, 12), (0s, 3s, 100), (0s, 0s, 40))
-  (timed_percent, put_off_percent) = each((5, 0), (50, 0), (100, 0), (0, 30), (5, 1), (50, 30))
-  var trial = Trial.new(Settings { capacity, radius: 8, hold: 40s, pace, stop_time })
-  var rng = random.new(capacity + timed_percent)
-  for _ in 0..1500 {
-    id = u64(rng.below(400))
-    trial.make(match rng.below(100) {
-      0..=54 => :add(Order {
-        id,
-        pickup: near(edit rng, -6, 8),
-        dropoff: near(edit rng, 6, 8),
-        max_detour: u32(rng.below(12)),
-        ready: maybe(edit rng, timed_percent, trial.now - 10s, 70),
-        promised: maybe(edit rng, timed_percent, trial.now + 10s, 100),
-      })
-      55..=64 => :cancel(id)
-      65..=84 => :release_due
-      85 => :release_oldest
-      else => :wait(rng.between(-2, 6) * 1s)
-    })
-
-    if put_off_percent > 0 and rng.below(100) < put_off_percent {
-      trial.put_off_any(edit rng, rng.between(-15, 59) * 1s)
-    }
-  }
-
-  expect trial.pairs >= 50
   trial.finish()
 }
 

@@ -1,4 +1,4 @@
-// A slow, plain table to check the real one against. It's written from SPEC.md and NOTES.md, and
+// A slow, plain table to check the real one against. It's written from the package's rules, and
 // uses only the package's data types. It scans every order, and walks every stop sequence. It
 // counts time in microseconds from the clock's first, in numbers too wide to overflow.
 
