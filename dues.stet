@@ -11,11 +11,11 @@ import ./times { clock_zero }
 
 // Where an order stands among those to be released. The last two fields settle ties by the longest
 // wait.
-pub data Turn { due: MonotonicTime, arrived: MonotonicTime, rank: Int }
+pub data Turn { due: MonotonicTime, since: MonotonicTime, rank: Int }
 
 pub inline fn Turn.is_before(self, other: Turn) -> Bool {
   if @due != other.due { return @due < other.due }
-  @arrived < other.arrived or (@arrived == other.arrived and @rank < other.rank)
+  @since < other.since or (@since == other.since and @rank < other.rank)
 }
 
 // Both lists start as all zeros, so their pages take no memory until they're used.
@@ -45,7 +45,7 @@ pub fn DueIndex.new(capacity: Capacity) -> DueIndex {
   claim every slot: Slot { result.turn(slot) is none }
 
   DueIndex {
-    turns: List.filled(capacity + 1, Turn { due: clock_zero, arrived: clock_zero, rank: 0 }),
+    turns: List.filled(capacity + 1, Turn { due: clock_zero, since: clock_zero, rank: 0 }),
     winners: List.filled(2 * (capacity + 1), no_slot),
   }
 }

@@ -1,10 +1,10 @@
 import random
 
-fn turn(due: Int, arrived: Int = 0, rank: Int = 0) -> Turn {
-  Turn { due: clock_zero + due * 1s, arrived: clock_zero + arrived * 1s, rank }
+fn turn(due: Int, since: Int = 0, rank: Int = 0) -> Turn {
+  Turn { due: clock_zero + due * 1s, since: clock_zero + since * 1s, rank }
 }
 
-test "the earliest due time comes first, then the earliest arrival, and then the lowest rank" {
+test "the earliest due time comes first, then the longest wait, and then the lowest rank" {
   var index = DueIndex.new(4)
   for at, filed in [turn(6), turn(5, 2, 1), turn(5, 1, 9), turn(5, 2, 0)] {
     index.insert(Slot(at + 1), filed)
@@ -34,7 +34,7 @@ test "the first is just what a scan finds, at any capacity" {
       filed.push((slot, new))
     }
 
-    first = filed.min_by(((_, turn)) => (turn.due, turn.arrived, turn.rank))
+    first = filed.min_by(((_, turn)) => (turn.due, turn.since, turn.rank))
     expect index.first() == first.map(entry => (entry.0, entry.1.due))
   }
 }

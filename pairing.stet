@@ -81,8 +81,9 @@ pub unique type Table {
   queue: Queue,
   cells: CellIndex,
   ids: IdIndex,
-  // Has every order that's due before the one just ahead of it in the queue. So whichever order is
-  // due first is either the oldest or in here. It's empty if no order has times or is put off.
+  // Has every order that overtakes, which means that it's due before the one just ahead of it in
+  // the queue. So whichever order is due first is either the oldest or in here. It's empty if no
+  // order has times or is put off.
   dues: DueIndex,
 }
   // No id is in the table twice, and its orders are in order of time.
@@ -97,7 +98,7 @@ pub unique type Table {
   claim @fits_settings()
   claim has_every_id(@ids, @queue)
   claim has_trips_below(@cells, @queue, @settings.capacity + 1)
-  claim has_early_orders(@dues, @queue, no_slot, no_slot)
+  claim has_overtakers(@dues, @queue, no_slot, no_slot)
   claim every pub method { @settings == old @settings }
 
 // The orders in the table, from the longest wait to the shortest. The claims of each call say just
@@ -239,20 +240,20 @@ pub simd fn Table.add(edit self, order: Order, now: MonotonicTime) -> Outcome fa
   (partner, offer) = @best_partner(order, now)
   if @find(order.id) is not none { fail AlreadyWaiting { id: order.id } }
   if offer.saving() > 0 {
-    timing = @settings.timing(@queue.arrived(partner), now)
+    timing = @settings.timing(@queue.since(partner), now)
     return :paired(pair_up(@remove(partner), order, offer, timing))
   }
 
   if not @settings.rider().can_wait(order, now) { return :alone }
   slot = @queue.push(order, now) else return :alone
   @ids.insert(slot, order.id)
-  proof queue.none_is_early_without_times(@queue)
-  if @queue.has_times {
-    file_if_early(edit @dues, @queue, slot)
-    file_if_early(edit @dues, @queue, @queue.newer(slot))
+  proof queue.none_overtakes_without_times_or_extras(@queue)
+  if @queue.has_times_or_extras {
+    file_if_overtaking(edit @dues, @queue, slot)
+    file_if_overtaking(edit @dues, @queue, @queue.newer(slot))
   }
 
-  prove has_early_orders(@dues, @queue, no_slot, no_slot)
+  prove has_overtakers(@dues, @queue, no_slot, no_slot)
 
   if slot > @cells.room() { grow_cells(edit @cells, edit @queue, slot) }
   index_trip(edit @cells, edit @queue, slot, order)
@@ -318,9 +319,9 @@ pub fn Table.put_off(edit self, id: u64, length: Duration) -> MonotonicTime? {
   slot = try @find(id)
   @dues.remove(slot)
   @queue.put_off(slot, max(length, 0s))
-  prove has_early_orders(@dues, @queue, slot, @queue.newer_of(slot))
-  file_if_early(edit @dues, @queue, slot)
-  file_if_early(edit @dues, @queue, @queue.newer(slot))
+  prove has_overtakers(@dues, @queue, slot, @queue.newer_of(slot))
+  file_if_overtaking(edit @dues, @queue, slot)
+  file_if_overtaking(edit @dues, @queue, @queue.newer(slot))
   @queue.due(slot)
 }
 
@@ -418,7 +419,7 @@ inline fn Table.first_due(self) -> (Slot, MonotonicTime)? {
   }
 
   var first = try @queue.oldest(), first_due = @queue.oldest_due
-  if @queue.has_times and @dues.first() is some((slot, due)) and due < first_due {
+  if @queue.has_times_or_extras and @dues.first() is some((slot, due)) and due < first_due {
     (first, first_due) = (slot, due)
   }
 
@@ -467,7 +468,7 @@ inline fn Table.best_partner(self, order: Order, now: MonotonicTime) -> (Slot, O
     @queue.prefetch(slot)
     if @queue.is_due(slot, now) { return }
 
-    timing = @settings.timing(@queue.arrived(slot), now)
+    timing = @settings.timing(@queue.since(slot), now)
     offer = best_offer(@queue.order(slot), order, @settings.radius, timing)
     is_tie = offer.saving() == best.saving() and partner != no_slot
     if is_tie and @queue.has_waited_longer(slot, partner) { (partner, best) = (slot, offer) }
@@ -504,7 +505,7 @@ inline fn index_trip(edit cells: CellIndex, edit queue: Queue, slot: Slot, order
 }
 
 // Call this whenever an order has a new one ahead of it in the queue, or either is put off.
-inline fn file_if_early(edit dues: DueIndex, queue: Queue, slot: Slot) {
+inline fn file_if_overtaking(edit dues: DueIndex, queue: Queue, slot: Slot) {
   proved require dues.is_valid(), dues.capacity() == queue.capacity()
   proved require slot == no_slot or queue.has(slot)
   claim never panics
@@ -512,7 +513,7 @@ inline fn file_if_early(edit dues: DueIndex, queue: Queue, slot: Slot) {
   claim dues.is_valid() and dues.capacity() == queue.capacity()
   claim every other: Slot {
     was = (old dues).turn(other)
-    is_new = other == slot and was is none and queue.is_early(slot)
+    is_new = other == slot and was is none and queue.is_overtaking(slot)
     dues.turn(other) == if is_new { queue.turn_of(slot) } else { was }
   }
 
@@ -553,11 +554,11 @@ inline fn Table.remove(edit self, slot: Slot) -> Order {
   (order, block, newer) = (@queue.order(slot), @queue.block(slot), @queue.newer(slot))
   @queue.remove(slot)
 
-  proof queue.none_is_early_without_times(@queue)
-  if @queue.has_times {
+  proof queue.none_overtakes_without_times_or_extras(@queue)
+  if @queue.has_times_or_extras {
     @dues.remove(slot)
-    prove has_early_orders(@dues, @queue, newer, no_slot)
-    file_if_early(edit @dues, @queue, newer)
+    prove has_overtakers(@dues, @queue, newer, no_slot)
+    file_if_overtaking(edit @dues, @queue, newer)
   }
 
   @ids.remove(slot, order.id)

@@ -15,7 +15,8 @@ type Entry {
   max_detour: u32,
   // Where the cell index has this order. It's kept here so that one cache miss finds both.
   block: Block,
-  arrived: MonotonicTime,
+  // The time that the order was added with.
+  since: MonotonicTime,
   // In a free slot, this is `no_slot`.
   older: Slot,
   // In a free slot, this is the next free one.
@@ -29,7 +30,7 @@ const unused = Entry {
   dropoff: Point { x: 0, y: 0 },
   max_detour: 0,
   block: 0,
-  arrived: clock_zero,
+  since: clock_zero,
   older: no_slot,
   newer: no_slot,
 }
@@ -57,13 +58,13 @@ pub type Queue {
   pub readonly rider: Rider,
   // The list is a ring through entry 0, whose `newer` is the oldest order and `older` the newest.
   entries: List<Entry>,
-  // Among orders that arrived at the same time, this rises in the order they were pushed. It's only
-  // written for such a tie, and the first of them keeps whatever its slot had.
+  // Among orders that were added with the same time, this rises in the order they were pushed. It's
+  // only written for such a tie, and the first of them keeps whatever its slot had.
   ranks: List<Int>,
   times: List<Times>,
   // Whether any order has ever had a time or been put off. Until then, `times` isn't touched, and
-  // the list is in order of due time too.
-  pub readonly has_times: Bool,
+  // each order is due at the end of its hold, so none overtakes another.
+  pub readonly has_times_or_extras: Bool,
   // How long each order has been put off by. It isn't touched until one has been.
   extras: List<Span>,
   has_extras: Bool,
@@ -81,9 +82,9 @@ pub type Queue {
   claim @is_linked()
   claim @is_ranked()
   claim @has_free_list()
-  claim @has_times or every stored in @times { stored == no_times }
+  claim @has_times_or_extras or every stored in @times { stored == no_times }
   claim if @has_extras {
-    @has_times
+    @has_times_or_extras
   } else {
     every extra in @extras { extra == 0s }
   }
@@ -113,10 +114,10 @@ pub spec fn Queue.due_time(self, entry: Waiting) -> MonotonicTime {
 }
 
 pub spec fn Queue.turn_of(self, slot: Int) -> Turn {
-  arrived = (@entries.get(slot) else unused).arrived
+  since = (@entries.get(slot) else unused).since
   extra = @extras.get(slot) else 0s
-  due = @due_time(Waiting { order: @order_in(slot), since: arrived, extra })
-  Turn { due, arrived, rank: @ranks.get(slot) else 0 }
+  due = @due_time(Waiting { order: @order_in(slot), since, extra })
+  Turn { due, since, rank: @ranks.get(slot) else 0 }
 }
 
 // The slot that's just ahead of this one in the line, or `no_slot`.
@@ -125,8 +126,8 @@ pub spec fn Queue.older_of(self, slot: Int) -> Slot { (@entries.get(slot) else u
 // The one that's just behind it.
 pub spec fn Queue.newer_of(self, slot: Int) -> Slot { @line().get(@place(slot) + 1) else no_slot }
 
-// Whether this slot's order is due before the one that's just ahead of it.
-pub spec fn Queue.is_early(self, slot: Int) -> Bool {
+// This is `overtakes`, but has a value for any slot.
+pub spec fn Queue.is_overtaking(self, slot: Int) -> Bool {
   @has(slot) and @older_of(slot) != no_slot and @turn_of(slot).due < @turn_of(@older_of(slot)).due
 }
 
@@ -140,7 +141,7 @@ pub spec fn Queue.has_same_orders(self, before: Queue) -> Bool {
     and @capacity() == before.capacity()
     and @hold == before.hold
     and @rider == before.rider
-    and @has_times == before.has_times
+    and @has_times_or_extras == before.has_times_or_extras
     and every slot: Slot {
       if @has(slot) {
         @order_in(slot) == before.order_in(slot)
@@ -178,7 +179,7 @@ pub spec fn Queue.keeps_links(self, before: Queue, a: Slot, b: Slot) -> Bool {
 }
 
 pub fn Queue.new(capacity: Capacity, hold: Duration, rider: Rider) -> Queue {
-  claim result.size == 0 and result.peak == 0 and not result.has_times
+  claim result.size == 0 and result.peak == 0 and not result.has_times_or_extras
   claim result.capacity() == capacity and result.hold == hold and result.rider == rider
 
   Queue {
@@ -187,7 +188,7 @@ pub fn Queue.new(capacity: Capacity, hold: Duration, rider: Rider) -> Queue {
     entries: List.filled(capacity + 1, unused),
     ranks: List.filled(capacity + 1, 0),
     times: List.filled(capacity + 1, no_times),
-    has_times: false,
+    has_times_or_extras: false,
     extras: List.filled(capacity + 1, Span(0s)),
     has_extras: false,
     first_free: no_slot,
@@ -200,21 +201,21 @@ pub fn Queue.new(capacity: Capacity, hold: Duration, rider: Rider) -> Queue {
 
 pub inline fn Queue.order(self, slot: Slot) -> Order {
   Entry { id, pickup, dropoff, max_detour, .. } = @entries[slot]
-  Times { ready, promised } = if @has_times { @times[slot] } else { no_times }
+  Times { ready, promised } = if @has_times_or_extras { @times[slot] } else { no_times }
   Order { id, pickup, dropoff, max_detour, ready, promised }
 }
 
-pub inline fn Queue.arrived(self, slot: Slot) -> MonotonicTime {
+pub inline fn Queue.since(self, slot: Slot) -> MonotonicTime {
   claim if @has(slot) { result == @waiting()[@place(slot)].since }
 
-  @entries[slot].arrived
+  @entries[slot].since
 }
 
 pub inline fn Queue.due(self, slot: Slot) -> MonotonicTime {
   claim result == @turn_of(slot).due
 
-  hold_end = @entries[slot].arrived + @hold
-  if not @has_times { return hold_end }
+  hold_end = @entries[slot].since + @hold
+  if not @has_times_or_extras { return hold_end }
   @rider.due(@order(slot), hold_end, if @has_extras { @extras[slot] } else { 0s })
 }
 
@@ -223,14 +224,14 @@ pub inline fn Queue.turn(self, slot: Slot) -> Turn {
   claim never panics
   claim result == @turn_of(slot)
 
-  Turn { due: @due(slot), arrived: @entries[slot].arrived, rank: @ranks[slot] }
+  Turn { due: @due(slot), since: @entries[slot].since, rank: @ranks[slot] }
 }
 
-// Whether an order is due before the one that's just ahead of it.
+// An order overtakes if it's due before the one that's just ahead of it.
 pub inline fn Queue.overtakes(self, slot: Slot) -> Bool {
   proved require slot == no_slot or @has(slot)
   claim never panics
-  claim result == @is_early(slot)
+  claim result == @is_overtaking(slot)
 
   older = @entries[slot].older
   slot != no_slot and older != no_slot and @due(slot) < @due(older)
@@ -273,24 +274,24 @@ pub inline fn Queue.prefetch(self, slot: Slot) {
 
 pub inline fn Queue.prefetch_after(self, slot: Slot) { @prefetch(@entries[slot].newer) }
 
-// Without times, the oldest order is due first. Most callers release what's due before they add, so
-// then there's no need to read the entry.
+// Without times or extras, the oldest order is due first. Most callers release what's due before
+// they add, so then there's no need to read the entry.
 pub inline fn Queue.is_due(self, slot: Slot, now: MonotonicTime) -> Bool {
   claim if @has(slot) { result == (now >= @due_time(@waiting()[@place(slot)])) }
 
-  (@has_times or now >= @oldest_due) and now >= @due(slot)
+  (@has_times_or_extras or now >= @oldest_due) and now >= @due(slot)
 }
 
 pub inline fn Queue.has_waited_longer(self, slot: Slot, other: Slot) -> Bool {
   claim if @has(slot) and @has(other) { result == (@place(slot) < @place(other)) }
 
-  (arrived, other_arrived) = (@entries[slot].arrived, @entries[other].arrived)
-  arrived < other_arrived or (arrived == other_arrived and @ranks[slot] < @ranks[other])
+  (since, other_since) = (@entries[slot].since, @entries[other].since)
+  since < other_since or (since == other_since and @ranks[slot] < @ranks[other])
 }
 
 // Stores an order and returns its slot, or returns none if the array is full. Slots are used in
 // order, and a new one is only taken when all those before it are in use.
-pub inline fn Queue.push(edit self, order: Order, arrived: MonotonicTime) -> Slot? {
+pub inline fn Queue.push(edit self, order: Order, since: MonotonicTime) -> Slot? {
   claim never panics except [too_many_ties]
   claim terminates
   claim (result is none) == (old @size == @capacity())
@@ -301,8 +302,8 @@ pub inline fn Queue.push(edit self, order: Order, arrived: MonotonicTime) -> Slo
       and @order_in(slot) == order
       and @keeps_others(old self, slot)
       and @keeps_links(old self, slot, @newer_of(slot))
-      and (@has_times or not old @has_times)
-      and joins(@waiting(), (old self).waiting(), @place(slot), Waiting { order, since: arrived })
+      and (@has_times_or_extras or not old @has_times_or_extras)
+      and joins(@waiting(), (old self).waiting(), @place(slot), Waiting { order, since })
   }
 
   claim if result is some(slot) {
@@ -315,8 +316,8 @@ pub inline fn Queue.push(edit self, order: Order, arrived: MonotonicTime) -> Slo
   if @size + 1 == @entries.size { return none }
 
   var older = @entries[no_slot].older, newer = no_slot
-  if older != no_slot and @entries[older].arrived > arrived {
-    newer = @first_after(arrived)
+  if older != no_slot and @entries[older].since > since {
+    newer = @first_after(since)
     older = @entries[newer].older
   }
 
@@ -330,24 +331,24 @@ pub inline fn Queue.push(edit self, order: Order, arrived: MonotonicTime) -> Slo
   }
 
   if older == no_slot {
-    @oldest_due = @rider.due(order, arrived + @hold, extra: 0s)
-  } else if @entries[older].arrived == arrived {
+    @oldest_due = @rider.due(order, since + @hold, extra: 0s)
+  } else if @entries[older].since == since {
     @ranks[slot] = @ranks[older].checked_add(1) else too_many_ties()
   }
 
   Order { id, pickup, dropoff, max_detour, ready, promised } = order
-  if ready is not none or promised is not none { @has_times = true }
-  if @has_times { @times[slot] = Times { ready, promised } }
+  if ready is not none or promised is not none { @has_times_or_extras = true }
+  if @has_times_or_extras { @times[slot] = Times { ready, promised } }
   if @has_extras { @extras[slot] = 0s }
-  @entries[slot] = Entry { id, pickup, dropoff, max_detour, block: 0, arrived, older, newer }
+  @entries[slot] = Entry { id, pickup, dropoff, max_detour, block: 0, since, older, newer }
   @entries[older].newer = slot
   @entries[newer].older = slot
   @size += 1
-  @layout = proof_only(@layout.with_order(at, slot, Waiting { order, since: arrived }))
+  @layout = proof_only(@layout.with_order(at, slot, Waiting { order, since }))
   slot
 }
 
-// Finds the longest-waiting order of those that arrived after this time.
+// Finds the longest-waiting order of those that were added with a later time than this.
 //
 // It walks back from the newest, which is quick for a caller that read the clock and then waited
 // for a lock. But an app that reloads its orders may give their times in any order. So each step
@@ -361,22 +362,22 @@ fn Queue.first_after(self, time: MonotonicTime) -> Slot {
     and every at, other in @waiting() { (at < @place(result)) == (other.since <= time) }
 
   oldest = @entries[no_slot].newer
-  if @entries[oldest].arrived > time { return oldest }
+  if @entries[oldest].since > time { return oldest }
 
   var first = @entries[no_slot].older, fraction = u32(0)
-  while @entries[@entries[first].older].arrived > time {
-    invariant @place(first) > 0 and @entries[first].arrived > time
+  while @entries[@entries[first].older].since > time {
+    invariant @place(first) > 0 and @entries[first].since > time
     decreases @place(first)
 
     first = @entries[first].older
     spec stepped = first
     for _ in 0..guesses_per_step {
-      invariant 0 < @place(first) <= @place(stepped) and @entries[first].arrived > time
+      invariant 0 < @place(first) <= @place(stepped) and @entries[first].since > time
 
       fraction +%= golden_fraction
       guess = Slot(1 + ((u64(fraction) * @peak) >> 32))
-      Entry { arrived, older, .. } = @entries[guess]
-      is_between = time < arrived <= @entries[first].arrived
+      Entry { since, older, .. } = @entries[guess]
+      is_between = time < since <= @entries[first].since
       if is_between and older != no_slot and @has_waited_longer(guess, first) { first = guess }
     }
   }
@@ -406,18 +407,19 @@ pub inline fn Queue.put_off(edit self, slot: Slot, length: Span) {
   claim never panics
   claim @waiting()
     == (old self).waiting().with_item_at(at, Waiting { ..was, extra: was.extra + length })
-  claim @line() == (old self).line() and @place(slot) == at and @peak == old @peak and @has_times
+  claim @line() == (old self).line()
+    and @place(slot) == at
+    and @peak == old @peak
+    and @has_times_or_extras
   claim @order_in(slot) == (old self).order_in(slot)
     and @block_of(slot) == (old self).block_of(slot)
   claim @keeps_others(old self, slot) and @keeps_links(old self, slot, @newer_of(slot))
 
-  Entry { arrived, older, .. } = @entries[slot]
+  Entry { since, older, .. } = @entries[slot]
   extra = @extras[slot] + length
-  if older == no_slot {
-    @oldest_due = @rider.due(@order(slot), arrived + @hold, extra)
-  }
+  if older == no_slot { @oldest_due = @rider.due(@order(slot), since + @hold, extra) }
 
-  @has_times = true
+  @has_times_or_extras = true
   @has_extras = true
   @extras[slot] = extra
   @layout = proof_only(@layout.with_extra(slot, extra))
@@ -429,7 +431,8 @@ pub inline fn Queue.remove(edit self, slot: Slot) {
   claim never panics
   claim @waiting() == (old self).waiting().without((old self).place(slot))
   claim not @has(slot) and @keeps_others(old self, slot) and @peak == old @peak
-  claim @keeps_links(old self, slot, (old self).newer_of(slot)) and @has_times == old @has_times
+  claim @keeps_links(old self, slot, (old self).newer_of(slot))
+    and @has_times_or_extras == old @has_times_or_extras
 
   Entry { older, newer, .. } = @entries[slot]
   var oldest_due = @oldest_due

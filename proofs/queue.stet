@@ -57,7 +57,7 @@ spec fn Entry.order(self, times: Times) -> Order {
 }
 
 spec fn Entry.waiting(self, times: Times, extra: Span) -> Waiting {
-  Waiting { order: @order(times), since: @arrived, extra }
+  Waiting { order: @order(times), since: @since, extra }
 }
 
 spec fn Queue.has_sizes(self) -> Bool {
@@ -103,8 +103,8 @@ spec fn Queue.is_ranked(self) -> Bool {
   @has_sizes() and every a, a_at in @layout.places {
     every b, b_at in @layout.places {
       if 0 <= a_at < b_at {
-        @entries[a].arrived < @entries[b].arrived
-          or (@entries[a].arrived == @entries[b].arrived and @ranks[a] < @ranks[b])
+        @entries[a].since < @entries[b].since
+          or (@entries[a].since == @entries[b].since and @ranks[a] < @ranks[b])
       }
     }
   }
@@ -143,6 +143,6 @@ pub proof fn reads_line(queue: Queue, at: Int) {
   }
 }
 
-pub proof fn none_is_early_without_times(queue: Queue) {
-  claim queue.has_times or every slot: Slot { not queue.is_early(slot) }
+pub proof fn none_overtakes_without_times_or_extras(queue: Queue) {
+  claim queue.has_times_or_extras or every slot: Slot { not queue.is_overtaking(slot) }
 }

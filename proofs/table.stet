@@ -22,13 +22,13 @@ spec fn has_every_id(ids: IdIndex, queue: Queue) -> Bool {
   }
 }
 
-// The due index has only waiting orders, and has all the early ones, apart from these two.
-spec fn has_early_orders(dues: DueIndex, queue: Queue, a: Slot, b: Slot) -> Bool {
+// The due index has only waiting orders, and has all those that overtake, apart from these two.
+spec fn has_overtakers(dues: DueIndex, queue: Queue, a: Slot, b: Slot) -> Bool {
   every slot: Slot {
     if dues.turn(slot) is some(turn) {
-      queue.has_times and queue.has(slot) and turn == queue.turn_of(slot)
+      queue.has_times_or_extras and queue.has(slot) and turn == queue.turn_of(slot)
     } else {
-      slot == a or slot == b or not queue.is_early(slot)
+      slot == a or slot == b or not queue.is_overtaking(slot)
     }
   }
 }
