@@ -214,9 +214,17 @@ pub inline fn Queue.since(self, slot: Slot) -> MonotonicTime {
 pub inline fn Queue.due(self, slot: Slot) -> MonotonicTime {
   claim result == @turn_of(slot).due
 
-  hold_end = @entries[slot].since + @hold
-  if not @has_times_or_extras { return hold_end }
-  @rider.due(@order(slot), hold_end, if @has_extras { @extras[slot] } else { 0s })
+  // The shortcut spares an app that gives no times all the work for them.
+  since = @entries[slot].since
+  if not @has_times_or_extras { return since + @hold }
+  @due_from(@order(slot), since, if @has_extras { @extras[slot] } else { 0s })
+}
+
+// Works out a due time from its parts, which needn't be stored yet.
+inline fn Queue.due_from(self, order: Order, since: MonotonicTime, extra: Span) -> MonotonicTime {
+  claim result == @due_time(Waiting { order, since, extra })
+
+  @rider.due(order, since + @hold, extra)
 }
 
 pub inline fn Queue.turn(self, slot: Slot) -> Turn {
@@ -322,6 +330,8 @@ pub inline fn Queue.push(edit self, order: Order, since: MonotonicTime) -> Slot?
   }
 
   spec at = if newer == no_slot { @size } else { @place(newer) }
+  if older == no_slot { @oldest_due = @due_from(order, since, extra: 0s) }
+
   var slot = @first_free
   if slot != no_slot {
     @first_free = @entries[slot].newer
@@ -330,9 +340,7 @@ pub inline fn Queue.push(edit self, order: Order, since: MonotonicTime) -> Slot?
     slot = @peak
   }
 
-  if older == no_slot {
-    @oldest_due = @rider.due(order, since + @hold, extra: 0s)
-  } else if @entries[older].since == since {
+  if older != no_slot and @entries[older].since == since {
     @ranks[slot] = @ranks[older].checked_add(1) else too_many_ties()
   }
 
@@ -417,7 +425,7 @@ pub inline fn Queue.put_off(edit self, slot: Slot, length: Span) {
 
   Entry { since, older, .. } = @entries[slot]
   extra = @extras[slot] + length
-  if older == no_slot { @oldest_due = @rider.due(@order(slot), since + @hold, extra) }
+  if older == no_slot { @oldest_due = @due_from(@order(slot), since, extra) }
 
   @has_times_or_extras = true
   @has_extras = true
