@@ -142,6 +142,13 @@ pub spec fn Table.has_no_partner(self, order: Order, now: MonotonicTime) -> Bool
   every entry in @waiting() { @saving(entry, order, now) == 0 }
 }
 
+// Whether this is the order that had waited longest, and it's the only one to have gone.
+pub spec fn Table.has_released(self, before: Table, order: Order?) -> Bool {
+  before.waiting().first() is some(oldest)
+    and oldest.order == order
+    and @waiting() == before.waiting()[1..]
+}
+
 pub spec fn is_pair_of(pair: Pairing, a: Order, b: Order) -> Bool {
   (pair.first == a and pair.second == b) or (pair.first == b and pair.second == a)
 }
@@ -367,31 +374,6 @@ pub inline fn Table.release_oldest(edit self) -> Order? {
   @release(try @queue.oldest())
 }
 
-simd fn Table.release(edit self, slot: Slot) -> Order {
-  proved require @queue.has(slot)
-  claim never panics
-  claim terminates
-  claim result == (old @queue).order_in(slot) and @settings == old @settings
-  claim @waiting() == (old self).waiting().without((old @queue).place(slot))
-
-  order = @remove(slot)
-
-  // In a large table, the next orders to go have long since left the processor's cache.
-  if @queue.oldest() is some(next) {
-    @queue.prefetch_after(next)
-    @cells.prefetch(@queue.block(next))
-  }
-
-  order
-}
-
-// Whether this is the order that had waited longest, and it's the only one to have gone.
-pub spec fn Table.has_released(self, before: Table, order: Order?) -> Bool {
-  before.waiting().first() is some(oldest)
-    and oldest.order == order
-    and @waiting() == before.waiting()[1..]
-}
-
 // When `release_due` will next have an order, or none if the table is empty.
 pub fn Table.next_due(self) -> MonotonicTime? {
   claim never panics
@@ -405,6 +387,8 @@ pub fn Table.next_due(self) -> MonotonicTime? {
 
   (try @first_due()).1
 }
+
+// The rest of this file is private.
 
 // The order that's due first, and when.
 inline fn Table.first_due(self) -> (Slot, MonotonicTime)? {
@@ -541,6 +525,25 @@ simd fn grow_cells(edit cells: CellIndex, edit queue: Queue, newest: Slot) {
 
     index_trip(edit cells, edit queue, Slot(slot), queue.order(Slot(slot)))
   }
+}
+
+// Removes an order that goes alone, and gets ready for the next.
+simd fn Table.release(edit self, slot: Slot) -> Order {
+  proved require @queue.has(slot)
+  claim never panics
+  claim terminates
+  claim result == (old @queue).order_in(slot) and @settings == old @settings
+  claim @waiting() == (old self).waiting().without((old @queue).place(slot))
+
+  order = @remove(slot)
+
+  // In a large table, the next orders to go have long since left the processor's cache.
+  if @queue.oldest() is some(next) {
+    @queue.prefetch_after(next)
+    @cells.prefetch(@queue.block(next))
+  }
+
+  order
 }
 
 // Every waiting order leaves through here, so that no index is left pointing at it.
