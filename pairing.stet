@@ -28,6 +28,9 @@ pub type Capacity = slots.Capacity
 pub type Span = times.Span
 pub type Waiting = queue.Waiting
 
+// This is the same as a Span, and either can be passed for the other. But neither may become an
+// alias: apps record their saved types by name, and would have to confirm the change. A wrapper for
+// Python or Rust can also pass only a type that's defined here.
 pub type Hold = Duration where it >= 0s
 
 pub data Settings {

@@ -11,6 +11,7 @@ import ./routes { Order, Point, blocks, distance }
 pub const clock_zero =
   MonotonicTime.distant_past() + (MonotonicTime.distant_future() - MonotonicTime.distant_past()) / 2
 
+// A length of time. pairing.stet says why its Hold is defined apart from this.
 pub type Span = Duration where it >= 0s
 
 pub data Rider { pace: Span, stop_time: Span }

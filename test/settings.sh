@@ -40,3 +40,41 @@ is_out_of_range 0 100s 1s 10s
 is_out_of_range 10 -1s 1s 10s
 is_out_of_range 10 100s -1s 10s
 is_out_of_range 10 100s 1s -1s
+
+echo "an app that has recorded a saved Hold and a saved Span has nothing to confirm"
+
+# This is a small copy of those types, each in the module where apps have recorded it.
+recorded=$work/recorded
+mkdir "$recorded"
+cp "$current/package.stet" "$recorded"
+echo 'pub type Span = Duration where it >= 0s' > "$recorded/times.stet"
+cat > "$recorded/pairing.stet" <<'END'
+pub module
+
+import ./times
+
+pub type Span = times.Span
+pub type Hold = Duration where it >= 0s
+END
+
+new_app lengths
+cat > src/main.stet <<'END'
+import bytes { Bytes }
+import delivery/pairing { Hold, Span }
+
+data Lengths is Bytes { hold: Hold, span: Span }
+
+fn main() { _ = bytes.encode(Lengths { hold: 100s, span: 1s }) }
+END
+use "$recorded"
+quietly stet accept
+use "$current"
+quietly stet check
+
+echo "a wrapper for Python can pass a Hold"
+cat > wrapper.stet <<'END'
+import delivery/pairing { Hold }
+
+export fn echo(hold: Hold) -> Hold { hold }
+END
+quietly stet build wrapper.stet --lib python -o python
