@@ -11,7 +11,7 @@ part proofs/table
 import ./cells { CellIndex, Trip }
 import ./dues { DueIndex }
 import ./ids { IdIndex }
-import ./queue { Queue, joins }
+import ./queue { Queue, joins, none_overtakes_without_times_or_extras }
 import ./routes { Offer, are_near, best_offer, best_saving, follows, pair_up, wins_ties }
 import ./slots { Slot, no_slot }
 import ./times { Rider, Timing, exact, reports }
@@ -101,7 +101,7 @@ pub unique type Table {
   claim @fits_settings()
   claim has_every_id(@ids, @queue)
   claim has_trips_below(@cells, @queue, @settings.capacity + 1)
-  claim has_overtakers(@dues, @queue, no_slot, no_slot)
+  claim has_overtakers(@dues, @queue)
   claim every pub method { @settings == old @settings }
 
 // The orders in the table, from the longest wait to the shortest. The claims of each call say just
@@ -254,20 +254,7 @@ pub simd fn Table.add(edit self, order: Order, now: MonotonicTime) -> Outcome fa
     return :paired(pair_up(@remove(partner), order, offer, timing))
   }
 
-  if not @settings.rider().can_wait(order, now) { return :alone }
-  slot = @queue.push(order, now) else return :alone
-  @ids.insert(slot, order.id)
-  proof queue.none_overtakes_without_times_or_extras(@queue)
-  if @queue.has_times_or_extras {
-    file_if_overtaking(edit @dues, @queue, slot)
-    file_if_overtaking(edit @dues, @queue, @queue.newer(slot))
-  }
-
-  prove has_overtakers(@dues, @queue, no_slot, no_slot)
-
-  if slot > @cells.room() { grow_cells(edit @cells, edit @queue, slot) }
-  index_trip(edit @cells, edit @queue, slot, order)
-  :held
+  if @settings.rider().can_wait(order, now) and @insert(order, now) { :held } else { :alone }
 }
 
 // Takes out the order with this id. It returns none if there isn't one, as when it has already
@@ -327,11 +314,8 @@ pub fn Table.put_off(edit self, id: u64, length: Duration) -> MonotonicTime? {
   }
 
   slot = try @find(id)
-  @dues.remove(slot)
   @queue.put_off(slot, max(length, 0s))
-  prove has_overtakers(@dues, @queue, slot, @queue.newer_of(slot))
-  file_if_overtaking(edit @dues, @queue, slot)
-  file_if_overtaking(edit @dues, @queue, @queue.newer(slot))
+  update_dues(edit @dues, @queue, :put_off, slot, @queue.newer(slot))
   @queue.due(slot)
 }
 
@@ -471,6 +455,109 @@ inline fn Table.best_partner(self, order: Order, now: MonotonicTime) -> (Slot, O
   (partner, best)
 }
 
+// Every order that's held comes in through here, so that no index misses it. It returns false if
+// the table is full.
+inline fn Table.insert(edit self, order: Order, now: MonotonicTime) -> Bool {
+  proved require every entry in @waiting() { entry.order.id != order.id }
+  proved require @settings.rider().has_time_to_wait(order, now)
+  claim never panics except [queue.too_many_ties]
+  claim terminates
+  claim @settings == old @settings
+  claim if result {
+    any at in 0..@waiting().size {
+      joins(@waiting(), (old self).waiting(), at, Waiting { order, since: now })
+    }
+  } else {
+    @size() == @settings.capacity and identical(self, old self)
+  }
+
+  slot = @queue.push(order, now) else return false
+  @ids.insert(slot, order.id)
+  update_dues(edit @dues, @queue, :added, slot, @queue.newer(slot))
+  if slot > @cells.room() { grow_cells(edit @cells, edit @queue, slot) }
+  index_trip(edit @cells, edit @queue, slot, order)
+  true
+}
+
+// Every waiting order leaves through here, so that no index is left pointing at it.
+inline fn Table.remove(edit self, slot: Slot) -> Order {
+  proved require @queue.has(slot)
+  claim never panics
+  claim terminates
+  claim result == (old @queue).order_in(slot) and @settings == old @settings
+  claim @waiting() == (old self).waiting().without((old @queue).place(slot))
+
+  (order, block, newer) = (@queue.order(slot), @queue.block(slot), @queue.newer(slot))
+  @queue.remove(slot)
+  update_dues(edit @dues, @queue, :removed, slot, newer)
+  @ids.remove(slot, order.id)
+  if not order.goes_nowhere() and @cells.remove(slot, block) is some(moved) {
+    @queue.set_block(moved, block)
+  }
+
+  order
+}
+
+// Removes an order that goes alone, and gets ready for the next.
+simd fn Table.release(edit self, slot: Slot) -> Order {
+  proved require @queue.has(slot)
+  claim never panics
+  claim terminates
+  claim result == (old @queue).order_in(slot) and @settings == old @settings
+  claim @waiting() == (old self).waiting().without((old @queue).place(slot))
+
+  order = @remove(slot)
+
+  // In a large table, the next orders to go have long since left the processor's cache.
+  if @queue.oldest() is some(next) {
+    @queue.prefetch_after(next)
+    @cells.prefetch(@queue.block(next))
+  }
+
+  order
+}
+
+type QueueChange = added | put_off | removed
+
+// Brings the due index up to date with a change to the order in this slot. The only other order
+// that can have begun to overtake is the one that is, or was, just behind it.
+inline fn update_dues(
+  edit dues: DueIndex,
+  queue: Queue,
+  change: QueueChange,
+  slot: Slot,
+  behind: Slot,
+) {
+  proved require dues.is_valid(), dues.capacity() == queue.capacity(), 1 <= slot <= dues.capacity()
+  proved require queue.has(slot) == (change is not :removed), behind == no_slot or queue.has(behind)
+  proved require change is not :added or dues.turn(slot) is none
+  proved require has_overtakers_except(dues, queue, slot, behind)
+  claim never panics
+  claim terminates
+  claim dues.is_valid() and dues.capacity() == queue.capacity() and has_overtakers(dues, queue)
+
+  proof none_overtakes_without_times_or_extras(queue)
+  if not queue.has_times_or_extras { return }
+  if change is not :added { dues.remove(slot) }
+  if change is not :removed { file_if_overtaking(edit dues, queue, slot) }
+  file_if_overtaking(edit dues, queue, behind)
+}
+
+inline fn file_if_overtaking(edit dues: DueIndex, queue: Queue, slot: Slot) {
+  proved require dues.is_valid(), dues.capacity() == queue.capacity()
+  proved require slot == no_slot or queue.has(slot)
+  claim never panics
+  claim terminates
+  claim dues.is_valid() and dues.capacity() == queue.capacity()
+  claim every other: Slot {
+    was = (old dues).turn(other)
+    is_new = other == slot and was is none and queue.is_overtaking(slot)
+    dues.turn(other) == if is_new { queue.turn_of(slot) } else { was }
+  }
+
+  if queue.overtakes(slot) and not dues.has(slot) { dues.insert(slot, queue.turn(slot)) }
+}
+
 // Orders on one route normally pair off. Those that go nowhere never do, so if an app gave many of
 // them one placeholder address, every search near it would have to step through them all.
 inline fn index_trip(edit cells: CellIndex, edit queue: Queue, slot: Slot, order: Order) {
@@ -489,22 +576,6 @@ inline fn index_trip(edit cells: CellIndex, edit queue: Queue, slot: Slot, order
   if not order.goes_nowhere() {
     queue.set_block(slot, cells.insert(slot, order.pickup, order.dropoff))
   }
-}
-
-// Call this whenever an order has a new one ahead of it in the queue, or either is put off.
-inline fn file_if_overtaking(edit dues: DueIndex, queue: Queue, slot: Slot) {
-  proved require dues.is_valid(), dues.capacity() == queue.capacity()
-  proved require slot == no_slot or queue.has(slot)
-  claim never panics
-  claim terminates
-  claim dues.is_valid() and dues.capacity() == queue.capacity()
-  claim every other: Slot {
-    was = (old dues).turn(other)
-    is_new = other == slot and was is none and queue.is_overtaking(slot)
-    dues.turn(other) == if is_new { queue.turn_of(slot) } else { was }
-  }
-
-  if queue.overtakes(slot) and not dues.has(slot) { dues.insert(slot, queue.turn(slot)) }
 }
 
 // Doubles the cell index, and files the orders that were there before the newest one.
@@ -528,49 +599,4 @@ simd fn grow_cells(edit cells: CellIndex, edit queue: Queue, newest: Slot) {
 
     index_trip(edit cells, edit queue, Slot(slot), queue.order(Slot(slot)))
   }
-}
-
-// Removes an order that goes alone, and gets ready for the next.
-simd fn Table.release(edit self, slot: Slot) -> Order {
-  proved require @queue.has(slot)
-  claim never panics
-  claim terminates
-  claim result == (old @queue).order_in(slot) and @settings == old @settings
-  claim @waiting() == (old self).waiting().without((old @queue).place(slot))
-
-  order = @remove(slot)
-
-  // In a large table, the next orders to go have long since left the processor's cache.
-  if @queue.oldest() is some(next) {
-    @queue.prefetch_after(next)
-    @cells.prefetch(@queue.block(next))
-  }
-
-  order
-}
-
-// Every waiting order leaves through here, so that no index is left pointing at it.
-inline fn Table.remove(edit self, slot: Slot) -> Order {
-  proved require @queue.has(slot)
-  claim never panics
-  claim terminates
-  claim result == (old @queue).order_in(slot) and @settings == old @settings
-  claim @waiting() == (old self).waiting().without((old @queue).place(slot))
-
-  (order, block, newer) = (@queue.order(slot), @queue.block(slot), @queue.newer(slot))
-  @queue.remove(slot)
-
-  proof queue.none_overtakes_without_times_or_extras(@queue)
-  if @queue.has_times_or_extras {
-    @dues.remove(slot)
-    prove has_overtakers(@dues, @queue, newer, no_slot)
-    file_if_overtaking(edit @dues, @queue, newer)
-  }
-
-  @ids.remove(slot, order.id)
-  if not order.goes_nowhere() and @cells.remove(slot, block) is some(moved) {
-    @queue.set_block(moved, block)
-  }
-
-  order
 }

@@ -22,13 +22,26 @@ spec fn has_every_id(ids: IdIndex, queue: Queue) -> Bool {
   }
 }
 
-// The due index has only waiting orders, and has all those that overtake, apart from these two.
-spec fn has_overtakers(dues: DueIndex, queue: Queue, a: Slot, b: Slot) -> Bool {
+// The due index has only waiting orders, each under its present turn, and has all that overtake.
+spec fn has_overtakers(dues: DueIndex, queue: Queue) -> Bool {
   every slot: Slot {
     if dues.turn(slot) is some(turn) {
       queue.has_times_or_extras and queue.has(slot) and turn == queue.turn_of(slot)
     } else {
-      slot == a or slot == b or not queue.is_overtaking(slot)
+      not queue.is_overtaking(slot)
+    }
+  }
+}
+
+// The same, until the index catches up with a change to one order. That order's turn may be out of
+// date, and both it and the one behind it may be missing.
+spec fn has_overtakers_except(dues: DueIndex, queue: Queue, changed: Slot, behind: Slot) -> Bool {
+  every slot: Slot {
+    if dues.turn(slot) is some(turn) {
+      queue.has_times_or_extras
+        and (slot == changed or (queue.has(slot) and turn == queue.turn_of(slot)))
+    } else {
+      slot == changed or slot == behind or not queue.is_overtaking(slot)
     }
   }
 }
