@@ -236,13 +236,31 @@ pub inline fn CellIndex.each_near(
   }
 
   corner = key_of(pickup, dropoff, @scale, reach)
+  (in_buckets, has_overflow) = @search_buckets(corner, visit)
+  visited = if has_overflow { @search_overflow(corner, in_buckets, visit) } else { in_buckets }
+  proof misses_nothing(self, visited, pickup, dropoff)
+  visited
+}
+
+// Visits the near trips in the 16 buckets that are probed from this corner. It returns the slots
+// that it visited, and whether any of those buckets has overflowed.
+inline fn CellIndex.search_buckets(
+  self,
+  corner: Key,
+  visit: fn(Slot),
+) -> (ProofOnly<List<Slot>>, Bool) {
+  proved require @is_valid(), corner.tag & 1 == 1
+  claim @has_seen_buckets(result.0, corner)
+  claim result.1 or @has_seen_overflow(result.0, corner)
+
   high = corner.tag +% low_to_high
   prove @has_sizes() and @buckets() == @layout.buckets and high & 1 == 1
   var found = @probe(corner)
   spec hits = found
   spec var visited = List<Slot>()
 
-  // One loop takes all the bits, since the end of each loop is a branch that can't be predicted.
+  // A lane is busy until each probe that hit it has been visited. One loop takes all of those,
+  // since the end of each loop is a branch that can't be predicted.
   hit_lanes = u64(bitmask_x16(lane => found[lane] != 0))
   var busy = hit_lanes & trip_lanes
   prove every lane in 0..64 { has_bit(hit_lanes, lane) == (lane < 16 and found[lane] != 0) }
@@ -268,8 +286,7 @@ pub inline fn CellIndex.each_near(
     probes = u64(found[lane])
     rest = clear_first_set_bit(probes)
     found[lane] = u32(rest)
-    prove busy & (busy - 1) == clear_first_set_bit(busy)
-    busy &= busy - u64(rest == 0)
+    busy = clear_first_set_bit_if(busy, rest == 0)
     prove first_set_bit(probes) < 16 and has_bit(hits[lane], first_set_bit(probes))
     slot = @slots[@probed(corner, first_set_bit(probes))][lane]
     prove @trip(slot) is not none by {
@@ -280,8 +297,9 @@ pub inline fn CellIndex.each_near(
     spec visited = visited + [slot]
   }
 
-  prove every probe in 0..16 { @has_seen(visited, @probed(corner, probe), high) }
-  if hit_lanes >> link == 0 {
+  prove @has_seen_buckets(visited, corner)
+  has_overflow = hit_lanes >> link != 0
+  if not has_overflow {
     prove every probe in 0..16 { @tags[@probed(corner, probe)][link] % 2 == 0 } by {
       prove not has_bit(hits[link], probe)
       prove not is_near(@tags[@probed(corner, probe)], link, high)
@@ -290,13 +308,25 @@ pub inline fn CellIndex.each_near(
     prove every probe in 0..16 { @has_seen_chain(visited, @probed(corner, probe), 0, high) } by {
       starts_a_chain(self, @probed(corner, probe))
     }
-
-    proof misses_nothing(self, visited, pickup, dropoff)
-    return proof_only(visited)
   }
 
+  (proof_only(visited), has_overflow)
+}
+
+// Visits the near trips in those buckets' overflow blocks, and adds their slots to the list.
+inline fn CellIndex.search_overflow(
+  self,
+  corner: Key,
+  in_buckets: ProofOnly<List<Slot>>,
+  visit: fn(Slot),
+) -> ProofOnly<List<Slot>> {
+  proved require @is_valid(), corner.tag & 1 == 1, @has_seen_buckets(in_buckets, corner)
+  claim @has_seen_buckets(result, corner) and @has_seen_overflow(result, corner)
+
+  high = corner.tag +% low_to_high
+  spec var visited: List<Slot> = in_buckets
   for probe in 0..16 {
-    invariant every other in 0..16 { @has_seen(visited, @probed(corner, other), high) }
+    invariant @has_seen_buckets(visited, corner)
     invariant every done in 0..probe { @has_seen_chain(visited, @probed(corner, done), 0, high) }
 
     bucket = @probed(corner, probe)
@@ -347,8 +377,17 @@ pub inline fn CellIndex.each_near(
     }
   }
 
-  proof misses_nothing(self, visited, pickup, dropoff)
   proof_only(visited)
+}
+
+// This needs no branch. Subtracting 1 borrows from the first set bit, so the `&` clears just that
+// one, and subtracting 0 leaves them all.
+inline fn clear_first_set_bit_if(bits: u64, should_clear: Bool) -> u64 {
+  proved require bits != 0
+  claim never panics
+  claim result == if should_clear { clear_first_set_bit(bits) } else { bits }
+
+  bits & (bits - u64(should_clear))
 }
 
 // For each lane, the result has a bit for each probe that found a near trip there.

@@ -16,6 +16,20 @@ spec fn CellIndex.has_seen_chain(self, visited: [Slot], bucket: Int, left: Int, 
   }
 }
 
+// The same, for all the buckets that a search from this corner probes.
+spec fn CellIndex.has_seen_buckets(self, visited: [Slot], corner: Key) -> Bool {
+  every probe in 0..16 {
+    @has_seen(visited, @probed(corner, probe), corner.tag +% low_to_high)
+  }
+}
+
+// The same, for all of their overflow blocks.
+spec fn CellIndex.has_seen_overflow(self, visited: [Slot], corner: Key) -> Bool {
+  every probe in 0..16 {
+    @has_seen_chain(visited, @probed(corner, probe), 0, corner.tag +% low_to_high)
+  }
+}
+
 proof fn near_lane_has_a_trip(index: CellIndex, block: Block, lane: Lane16, high: u32) {
   require index.is_valid(), block < index.tags.size, lane < lanes
   require high & 1 == 1, is_near(index.tags[block], lane, high)
@@ -46,10 +60,7 @@ proof fn misses_nothing(index: CellIndex, visited: [Slot], pickup: Point, dropof
   spec high = corner.tag +% low_to_high
 
   require index.is_valid()
-  require every probe in 0..16 { index.has_seen(visited, index.probed(corner, probe), high) }
-  require every probe in 0..16 {
-    index.has_seen_chain(visited, index.probed(corner, probe), 0, high)
-  }
+  require index.has_seen_buckets(visited, corner), index.has_seen_overflow(visited, corner)
 
   claim every slot: Slot {
     if index.trip(slot) is some(trip) and trip.is_within(index.radius(), pickup, dropoff) {
