@@ -221,8 +221,8 @@ spec fn CellIndex.is_packed(self, empty: Block) -> Bool {
   }
 }
 
-// The reserved blocks never run out. Each overflow block in use stands for a full block of its own:
-// itself, or its bucket if it comes first. A chain that needs one more has a full block to spare.
+// The reserved blocks never run out. Each overflow block in use has a full block of its own, and a
+// chain that needs one more has a full block to spare.
 // No slot is in two lanes, so there can't be more such blocks than `capacity / lanes`.
 proof fn has_a_spare_block(index: CellIndex, bucket: Block) {
   require index.is_valid(), index.first_free == no_block, bucket < index.layout.buckets
@@ -230,7 +230,7 @@ proof fn has_a_spare_block(index: CellIndex, bucket: Block) {
   claim index.first_unused < index.tags.size
 
   (first, end) = (index.layout.buckets, index.first_unused)
-  full = range_list(first, end + 1).map(block => index.stand_in(block, bucket))
+  full = range_list(first, end + 1).map(block => index.full_block_for(block, bucket))
 
   // These blocks are all full, and all different.
   prove (every block in full { 0 <= block < end and is_full(index.tags[block]) }),
@@ -238,13 +238,17 @@ proof fn has_a_spare_block(index: CellIndex, bucket: Block) {
   full_blocks_fit(index, full)
 }
 
+// The block of this bucket's chain that took trips last: its first overflow block, or else itself.
 spec fn CellIndex.last_filled(self, bucket: Int) -> Int {
   require 0 <= bucket < @tags.size
 
   if @next(bucket) == no_block { bucket } else { @next(bucket) }
 }
 
-spec fn CellIndex.stand_in(self, block: Int, growing: Int) -> Int {
+// The full block that's counted for an overflow block. One that comes first in its chain needn't be
+// full, so it gets its bucket. The one that the `growing` bucket is about to take, `first_unused`,
+// gets the block that has just filled up.
+spec fn CellIndex.full_block_for(self, block: Int, growing: Int) -> Int {
   require 0 <= growing < @tags.size
 
   if block == @first_unused { return @last_filled(growing) }
