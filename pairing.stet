@@ -435,24 +435,41 @@ inline fn Table.best_partner(self, order: Order, now: MonotonicTime) -> (Slot, O
     invariant every other in seen { @is_no_better(other, partner, best, order, now) }
 
     spec seen = seen + [slot]
-    prove @queue.has(slot)
     @queue.prefetch(slot)
-    if @queue.is_due(slot, now) { return }
-
-    timing = @settings.timing(@queue.since(slot), now)
-    offer = best_offer(@queue.order(slot), order, @settings.radius, timing)
-    is_tie = offer.saving() == best.saving() and partner != no_slot
-    if is_tie and @queue.has_waited_longer(slot, partner) { (partner, best) = (slot, offer) }
-
-    // Ties are rare, but this is hard to predict, so it's written to need no branch.
-    is_better = offer.saving() > best.saving()
-    partner = if is_better { slot } else { partner }
-    best = if is_better { offer } else { best }
+    (partner, best) = @better_of(slot, partner, best, order, now)
   })
 
   prove _visited == seen
   proof best_seen_is_best(self, seen, partner, best, order, now)
   (partner, best)
+}
+
+// Returns this slot and its offer if they beat the best partner so far, and otherwise that partner.
+inline fn Table.better_of(
+  self,
+  slot: Slot,
+  partner: Slot,
+  best: Offer,
+  order: Order,
+  now: MonotonicTime,
+) -> (Slot, Offer) {
+  proved require @cells.trip(slot) is not none, @is_offer_of(partner, best, order, now)
+  claim never panics
+  claim @is_offer_of(result.0, result.1, order, now)
+  claim @is_no_better(slot, result.0, result.1, order, now)
+  claim @is_no_better(partner, result.0, result.1, order, now)
+
+  prove @queue.has(slot)
+  if @queue.is_due(slot, now) { return (partner, best) }
+
+  timing = @settings.timing(@queue.since(slot), now)
+  offer = best_offer(@queue.order(slot), order, @settings.radius, timing)
+  is_tie = offer.saving() == best.saving() and partner != no_slot
+  if is_tie and @queue.has_waited_longer(slot, partner) { return (slot, offer) }
+
+  // Ties are rare, but this is hard to predict, so it's written to need no branch.
+  is_better = offer.saving() > best.saving()
+  (if is_better { slot } else { partner }, if is_better { offer } else { best })
 }
 
 // Every order that's held comes in through here, so that no index misses it. It returns false if
