@@ -315,8 +315,9 @@ pub fn Table.put_off(edit self, id: u64, length: Duration) -> MonotonicTime? {
 
   slot = try @find(id)
   @queue.put_off(slot, max(length, 0s))
+  new_due = @queue.due(slot)
   update_dues(edit @dues, @queue, :put_off, slot, @queue.newer(slot))
-  @queue.due(slot)
+  new_due
 }
 
 // Takes out the order that's due first, if its time has come. A tie goes to the longest wait. Call
