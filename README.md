@@ -1,14 +1,16 @@
 # pairing
-A table of waiting deliveries that finds two orders one rider can carry together, without scanning
-the city. A new order is paired with the waiting one that saves the most distance. If there's none,
-it's held for a while, and then released alone. An order may say when its food is ready and when
-it's promised for, and then neither waiting nor sharing makes it late. When no rider is free, the
-app can put an order off, so that it stays open to a partner.
+A delivery app saves a trip when one rider carries two orders that start near each other and end
+near each other. This package is a table of waiting orders that finds such pairs without scanning
+the city.
 
-If your app doesn't build after an upgrade, see [Saving orders](#saving-orders) or
-[Wrappers for other languages](#wrappers-for-other-languages).
+You add each new order to the table. It's paired with the waiting order that saves the most
+distance. If it has no partner, the table holds it for a while, and then you release it to go alone.
+An order may say when its food is ready and when it's promised for, and then neither waiting nor
+sharing makes it late.
 
-Add the package with `stet add PATH/TO/THIS/FOLDER delivery/pairing`, and then:
+## Pairing and releasing orders
+Add the package to your app with `stet add PATH/TO/THIS/FOLDER delivery/pairing`. This program adds
+three orders. The first two go the same way, and the third is far from them.
 
 ```stet
 import delivery/pairing { Order, Point, Settings, Table }
@@ -26,7 +28,7 @@ fn main() {
     match waiting.add(order, Clock.monotonic()) {
       :paired(pair) => Console.print("{pair.first.id} and {pair.second.id} save {pair.saving} m")
       :held => {}
-      :alone => Console.print("{order.id} goes alone, since the table is full")
+      :alone => Console.print("{order.id} goes alone now")
     }
   }
 
@@ -37,21 +39,54 @@ fn main() {
 }
 ```
 
-That prints `0 and 1 save 3300 m` and `2 goes alone`. demo/main.stet is a longer example, which you
-can build and run with `stet build demo/main.stet -o tmp/demo && tmp/demo`.
+That prints:
 
-| Call | What it does |
-|-|-|
-| `Table.new(settings)` | Reserves all the memory that the table will use: 150 to 170 bytes for each order of its capacity. In a large table, most of that isn't touched until so many orders are waiting at once, and about 60 bytes of it never are unless orders have times or are put off. If the system won't reserve that much, the program stops. |
-| `add(order, now)` | Returns `:paired(pair)`, `:held`, or `:alone` if there's no partner, and either no room or no time to wait. It fails with `AlreadyWaiting` if that id is in the table. An id is forgotten once its order has left, so repeating an `add` that paired hands that order out twice. |
-| `cancel(id)` | Takes an order out and returns it, or returns none if it isn't there. |
-| `put_off(id, length)` | Makes a waiting order due later by that length, but not past its last start, and returns when it's now due. A negative length counts as zero. It returns none if the order isn't there. |
-| `release_due(now)` | Takes out the order that's due earliest, if its time has come. A tie goes to the longest wait. Call it until it returns none, and do that before you add, since an overdue order takes up room until it's released. |
-| `next_due()` | Says when to call `release_due` next. |
-| `release_oldest()` | Takes out the longest-waiting order even if it isn't due, as when shutting down. |
-| `get(id)`, `size()` | Look up a waiting order, and count them. |
-| `last_start(order)` | Says how late any order, waiting or not, can be picked up alone and still be on time. It returns none if the order has no promise. |
-| `pair.stops()`, `pair.times()` | List the rider's four stops in order, and when each is reached. |
+```text
+0 and 1 save 3300 m
+2 goes alone
+```
+
+The settings say that up to 10,000 orders can wait, that partners have to be within 500 m at both
+ends, and that an order is held for two minutes. After that it's *due*, and `release_due` hands it
+back. The table never reads a clock, so you give it the time.
+
+demo/main.stet is a longer example, which you can build and run with
+`stet build demo/main.stet -o tmp/demo && tmp/demo`.
+
+## Who can pair
+Coordinates are whole numbers in any one unit, such as meters, and a distance is `|dx| + |dy|`. A
+waiting order is a possible partner for a new one if:
+- it isn't due yet,
+- their pickups are at most `radius` apart, and so are their drop-offs, and
+- some route for both is shorter than their two direct trips together, carries neither more than
+  its `max_detour` further than its direct trip, and reaches each drop-off by that order's promise.
+  Exactly on time counts.
+
+The largest saving wins, and a tie goes to the longest wait. A new order can pair even if the table
+is full. If it can't, it leaves alone at once, and no waiting order is pushed out, even one that's
+due.
+
+## The calls
+- **`Table.new(settings)`** makes a table, and reserves all the memory that it will use. If the
+  system won't reserve that much, the program stops.
+- **`add(order, now)`** returns `:paired(pair)` or `:held`. It returns `:alone` if there's no
+  partner, and either no room or no time to wait. It fails with `AlreadyWaiting` if that id is in
+  the table. An id is forgotten once its order has left, so repeating an `add` that paired hands
+  that order out twice.
+- **`pair.stops()`** lists the rider's four stops in order, and **`pair.times()`** says when each is
+  reached.
+- **`release_due(now)`** takes out the order that's due earliest, if its time has come. A tie goes
+  to the longest wait. Call it until it returns none, and do that before you add, since an overdue
+  order takes up room until it's released.
+- **`next_due()`** says when to call `release_due` next.
+- **`release_oldest()`** takes out the longest-waiting order even if it isn't due, as when you're
+  shutting down.
+- **`cancel(id)`** takes an order out and returns it, or returns none if it isn't there.
+- **`put_off(id, length)`** makes a waiting order due later, and returns when it's now due. It
+  returns none if the order isn't there.
+- **`get(id)`** looks up a waiting order, and **`size()`** counts them.
+- **`last_start(order)`** says how late any order, waiting or not, can be picked up alone and still
+  be on time. It returns none if the order has no promise.
 
 ## Ready times and promises
 An order may have a `ready` time, a `promised` time, both or neither. They're on the same clock as
@@ -113,8 +148,6 @@ drop_off 2 at minute 22
   ready time. It still looks for a partner first.
 - Promises are judged exactly, however long the ride. A time that's reported, and lies beyond the
   clock's range, is given as the nearer end of that range.
-- **An order that's saved leaves out its times,** since a reading of the monotonic clock means
-  nothing after a reboot. Save wall-clock times beside it.
 
 ## Putting an order off
 When no rider is free, an order that's due can't leave anyway. Put it off before `release_due` hands
@@ -152,14 +185,15 @@ That prints:
 - **An order is never put off past its last start,** which would make it late. Above, that's minute
   10. So go by the answer, which may be sooner than you asked for, or may already have passed.
 - It works on an order that's due and hasn't been released, which can then pair again until its new
-  due time. Putting off doesn't itself look for a partner.
+  due time. Putting off doesn't itself look for a partner, so two orders that could share may both
+  wait. To avoid that, put off the orders that are due before you add new ones.
 - The order keeps its time of adding, for ties, for timetables and for shutting down. It comes back
   unchanged, and the extra time is forgotten once it has left.
 
 ## Saving orders
 An `Order` can be saved as JSON or bytes, by itself, in a list or in a type of your own, where its
-JSON may be flattened or tagged. It's written just as it was before orders had times, and is read
-back with none. If your app builds, it reads all the orders that any earlier version could read.
+JSON may be flattened or tagged. **A saved order leaves out its times,** and is read back with none,
+since a reading of the monotonic clock means nothing after a reboot. Save wall-clock times too.
 
 Since an `Order` skips its times, Stet refuses to build an app that keeps one:
 - anywhere in a store,
@@ -168,89 +202,19 @@ Since an `Order` skips its times, Stet refuses to build an app that keeps one:
 - flattened beside a `json.Unknown` or a flattened `Map`.
 
 The error speaks of a field that's skipped. In those places, use an `UntimedOrder`, which has just
-`id`, `pickup`, `dropoff` and `max_detour`. It reads what the app saved there, and has the same JSON
-and bytes as an order had before it had times. An order's `untimed()` gives one, and its
-`to_order()` gives an order with no times:
+`id`, `pickup`, `dropoff` and `max_detour`. An order's `untimed()` gives one, and its `to_order()`
+gives an order with no times.
 
-```diff
--import delivery/pairing { Order }
-+import delivery/pairing { Order, UntimedOrder }
-
--data Job { orders: List<Order>, rider: Int }
-+data Job { orders: List<UntimedOrder>, rider: Int }
-
- type State {
--  orders: store.Table<u64, Order> = store.Table(),
-+  orders: store.Table<u64, UntimedOrder> = store.Table(),
-   jobs: store.Table<u64, Job> = store.Table(),
- }
-
- fn assign(edit state: State, order: Order, rider: Int) {
--  state.orders.put(order.id, order)
--  state.jobs.put(order.id, Job { orders: [order], rider })
-+  state.orders.put(order.id, order.untimed())
-+  state.jobs.put(order.id, Job { orders: [order.untimed()], rider })
- }
-
--fn find(state: State, id: u64) -> Order? { state.orders.get(id) }
-+fn find(state: State, id: u64) -> Order? { (try state.orders.get(id)).to_order() }
-```
-
-**If the app has recorded its types in saved/,** make that change first, and then confirm it once:
-
-```sh
-stet accept src/main.stet \
-  from_deps/delivery_pairing/routes.Order=from_deps/delivery_pairing/untimed.Order
-```
-
-If it recorded them with the one version that had times and let a store hold an `Order`, it has
-other words to confirm, even if it needs no edit. `stet check` prints them. Put them all in one
-command, with `:same` and never `:lost`. These are for the server above, and for an app that saves a
-list of orders in a `Backlog`:
-
-```sh
-stet accept src/main.stet src/main.State:same src/main.Job:same
-stet accept src/main.stet src/main.Backlog:same \
-  from_deps/delivery_pairing/untimed.Order=from_deps/delivery_pairing/routes.Order
-```
-
-No other app has anything to confirm, though a release may ask for a plain `stet accept`, which just
-records the package's new code.
-
-## Wrappers for other languages
+## Calling it from other languages
 A clock's reading can't be passed to or from C, JavaScript or Wasm, so neither can an `Order`. A
-wrapper passes an `UntimedOrder` in its place. One from before orders had times changes like this:
+wrapper for those languages passes an `UntimedOrder` in its place, and the host knows that type as
+`Order`. test/wrappers.sh has a whole wrapper, with a host in each language.
 
-```diff
--import delivery/pairing { AlreadyWaiting, Order, Table }
-+import delivery/pairing { AlreadyWaiting, Table, UntimedOrder }
+## Speed and memory
+A table reserves 150 to 170 bytes for each order of its capacity. In a large table, most of that
+isn't touched until so many orders are waiting at once, and about 60 bytes of it never are unless
+orders have times or are put off.
 
- pub type City { waiting: Table }
-
--export fn City.add(edit self, order: Order) -> Bool fails AlreadyWaiting {
--  @waiting.add(order, Clock.monotonic()) is :paired(_)
-+export fn City.add(edit self, order: UntimedOrder) -> Bool fails AlreadyWaiting {
-+  @waiting.add(order.to_order(), Clock.monotonic()) is :paired(_)
- }
-
--export fn City.cancel(edit self, id: u64) -> Order? { @waiting.cancel(id) }
-+export fn City.cancel(edit self, id: u64) -> UntimedOrder? { (try @waiting.cancel(id)).untimed() }
-```
-
-The host's own code doesn't change, since the type is still called `Order` there.
-
-## Who can pair
-Coordinates are whole numbers in any one unit, such as meters, and a distance is `|dx| + |dy|`. A
-waiting order is a possible partner for a new one if:
-- it isn't due yet,
-- their pickups are at most `radius` apart, and so are their drop-offs, and
-- some route for both is shorter than their two direct trips together, carries neither more than
-  its `max_detour` further than its direct trip, and reaches each drop-off by that order's promise.
-  Exactly on time counts.
-
-The largest saving wins, and a tie goes to the longest wait.
-
-## Speed
 A search probes 16 pairs of map cells, each about twice `radius` wide. It compares each one's hash
 bucket with vector instructions, and reads only the orders that are close to the radius or inside
 it. Until an order has times or is put off, the other calls take constant time on average. From then
@@ -259,7 +223,9 @@ times are arranged, and finding the next one takes constant time. Putting off a 
 about 65 ns with 5,000 waiting, and 600 ns with 500,000. Some things are slower:
 - `add` slows down if many orders that can't pair start and end close together, as when the radius
   is much longer than the trips, their promises keep them apart, or overdue orders aren't released.
-  With 47,000 in one spot, it takes most of a millisecond.
+  bench/pile.stet puts 47,000 in one spot. If their trips are too short to share, the last `add`
+  takes about 0.6 ms, and filling the table takes 13 s. If their promises keep them apart, the last
+  `add` takes about 1.8 ms, and filling the table takes 45 s.
 - If some waiting orders were added with a later time than `now`, it searches for the new one's
   place by length of wait, in about the square root of the most orders ever waiting. Loading 88,000
   orders whose times of adding are shuffled takes a quarter of a second, but 870,000 take most of a
@@ -271,10 +237,10 @@ about 65 ns with 5,000 waiting, and 600 ns with 500,000. Some things are slower:
 - Don't let strangers choose ids. They're hashed by a prime that follows from the capacity, and a
   call steps past every waiting id with the same remainder. Adding 88,000 such ids takes 6 s.
 
-These are the best of several runs on one core of a shared AMD EPYC, where times vary by up to
-twice. They cover adding an order and its later leaving. The dinner rush is bench/rush.stet, and the
-rest are from bench/main.stet. In the rush with times, every order takes up to 15 minutes to cook,
-and its promise has up to 15 to spare. Huge pages can add several MB to a large table.
+The times below are the best of several runs on one core of a shared AMD EPYC, where times vary by
+up to twice. They cover adding an order and its later leaving. The dinner rush is bench/rush.stet,
+and the rest are from bench/main.stet. In the rush with times, every order takes up to 15 minutes to
+cook, and its promise has up to 15 to spare. Huge pages can add several MB to a large table.
 
 | Load | Waiting orders | Radius | Paired | Time for an order | Memory in use |
 |-|-:|-:|-:|-:|-:|
@@ -339,19 +305,109 @@ buckets and due index to that list. An app that imports the package proves some 
 adds over a minute to its first `stet prove`.
 
 ## What's only tested
-`Table.new` isn't proved to return. It searches for a prime, and that search alone is tested at the
-largest capacity, whose table would need about 600 GB.
+- `Table.new` isn't proved to return. It searches for a prime, and that search alone is tested at
+  the largest capacity, whose table would need about 600 GB.
+- No claim limits a call's time, so the speeds and sizes above are only measured. test/reload.stet
+  puts a time limit on loading orders whose times of adding aren't sorted. test/due_times.stet puts
+  one on half a million due times, in six arrangements, whether they come from the orders' own times
+  or from putting them off.
+- How orders are printed, logged and saved is only tested, and so is reading what earlier versions
+  saved. tests/printing.tests and tests/saving.tests compare those with small copies of the earlier
+  versions' orders.
+- Upgrading is only tested, with such copies too. test/places.sh restarts a server that has orders
+  in each kind of place in its store, test/saving.sh upgrades apps that are refused, and
+  test/backlog.sh upgrades one that needs no edit. A database row is built and its JSON is compared,
+  but no database is run.
+- Passing orders to and from C, JavaScript and Wasm is only tested, by test/wrappers.sh.
 
-No claim limits a call's time, so the speeds and sizes above are only measured.
+The proved rules are tested as well. tests/against_plain.tests compares every call with a plain
+table that scans all orders and walks all six stop sequences, and test/million.stet takes a million
+orders through a full table. test/readme.sh runs this page's examples.
 
-tests/ compares every call with a plain table that scans all orders and walks all six stop
-sequences. test/million.stet takes a million orders through a full table. test/reload.stet puts a
-time limit on loading orders whose times of adding aren't sorted, and test/due_times.stet puts one
-on half a million due times, in six arrangements, whether they come from the orders' own times or
-from putting them off. test/wrappers.sh passes orders to and from C, JavaScript and Wasm.
+## Upgrading from an earlier version
+A new app can skip this section. It speaks of three earlier versions, which you can tell apart by
+your app's deps/delivery.pairing/routes.stet before you upgrade:
+- In the **pre-times version,** an order had no `ready` or `promised` field.
+- The **first-times version** added those, and its file says `skip ready`. Today's version says that
+  too, and saves orders in the same way.
+- The **stand-in version** came next, and its file says `Order is StandIn`. It's the only one that
+  had times and let a store hold an `Order`.
 
-Reading what earlier versions saved is only tested, against small copies of their order types.
-tests/ compares how orders are printed, logged and saved with those. test/places.sh restarts a
-server that has orders in each kind of place in its store, test/saving.sh makes the changes that a
-refused app makes, and test/backlog.sh upgrades an app that needs none. A database row is built and
-its JSON is compared, but no database is run.
+An order is written just as the pre-times version wrote it. If your app builds, it reads all the
+orders that any earlier version could read. Take whichever of these steps apply, in this order.
+
+### 1. If a pattern lists every field
+An `Order`, `Settings` and a `Pairing` have more fields than in the pre-times version, so add `..`
+to the pattern.
+
+### 2. If the app is refused for a skipped field
+It keeps an `Order` in one of the places that [Saving orders](#saving-orders) lists. Use an
+`UntimedOrder` there. That reads what the app saved, and has the same JSON and bytes as a pre-times
+order:
+
+```diff
+-import delivery/pairing { Order }
++import delivery/pairing { Order, UntimedOrder }
+
+-data Job { orders: List<Order>, rider: Int }
++data Job { orders: List<UntimedOrder>, rider: Int }
+
+ type State {
+-  orders: store.Table<u64, Order> = store.Table(),
++  orders: store.Table<u64, UntimedOrder> = store.Table(),
+   jobs: store.Table<u64, Job> = store.Table(),
+ }
+
+ fn assign(edit state: State, order: Order, rider: Int) {
+-  state.orders.put(order.id, order)
+-  state.jobs.put(order.id, Job { orders: [order], rider })
++  state.orders.put(order.id, order.untimed())
++  state.jobs.put(order.id, Job { orders: [order.untimed()], rider })
+ }
+
+-fn find(state: State, id: u64) -> Order? { state.orders.get(id) }
++fn find(state: State, id: u64) -> Order? { (try state.orders.get(id)).to_order() }
+```
+
+### 3. If a wrapper passes an Order to another language
+A wrapper from the pre-times version changes like this:
+
+```diff
+-import delivery/pairing { AlreadyWaiting, Order, Table }
++import delivery/pairing { AlreadyWaiting, Table, UntimedOrder }
+
+ pub type City { waiting: Table }
+
+-export fn City.add(edit self, order: Order) -> Bool fails AlreadyWaiting {
+-  @waiting.add(order, Clock.monotonic()) is :paired(_)
++export fn City.add(edit self, order: UntimedOrder) -> Bool fails AlreadyWaiting {
++  @waiting.add(order.to_order(), Clock.monotonic()) is :paired(_)
+ }
+
+-export fn City.cancel(edit self, id: u64) -> Order? { @waiting.cancel(id) }
++export fn City.cancel(edit self, id: u64) -> UntimedOrder? { (try @waiting.cancel(id)).untimed() }
+```
+
+The host's own code doesn't change, since the type is still called `Order` there.
+
+### 4. If the app has recorded its types in saved/
+An app from the pre-times version that needed step 2 makes that change first, and then confirms it
+once:
+
+```sh
+stet accept src/main.stet \
+  from_deps/delivery_pairing/routes.Order=from_deps/delivery_pairing/untimed.Order
+```
+
+An app from the stand-in version has other words to confirm, even if it needs no edit. `stet check`
+prints them. Put them all in one command, with `:same` and never `:lost`. The first command here is
+for step 2's server, and the second is for an app that saves a list of orders in a `Backlog`:
+
+```sh
+stet accept src/main.stet src/main.State:same src/main.Job:same
+stet accept src/main.stet src/main.Backlog:same \
+  from_deps/delivery_pairing/untimed.Order=from_deps/delivery_pairing/routes.Order
+```
+
+No other app has anything to confirm, though a release may ask for a plain `stet accept`, which just
+records the package's new code.
