@@ -326,6 +326,7 @@ inline fn CellIndex.search_overflow(
   high = corner.tag +% low_to_high
   spec var visited: List<Slot> = in_buckets
   for probe in 0..16 {
+    // The list only grows, so what was seen in the buckets stays seen.
     invariant @has_seen_buckets(visited, corner)
     invariant every done in 0..probe { @has_seen_chain(visited, @probed(corner, done), 0, high) }
 
@@ -336,6 +337,7 @@ inline fn CellIndex.search_overflow(
     proof starts_a_chain(self, bucket)
     proof follows_a_link(self, bucket, bucket)
     while block != no_block {
+      // So does what was seen in the earlier chains.
       invariant every slot in start { visited.has(slot) }
       invariant if block == no_block {
         left == 0

@@ -554,6 +554,7 @@ inline fn update_dues(
   claim terminates
   claim dues.is_valid() and dues.capacity() == queue.capacity() and has_overtakers(dues, queue)
 
+  // Until an order has times or is put off, there's nothing to file.
   proof none_overtakes_without_times_or_extras(queue)
   if not queue.has_times_or_extras { return }
   if change is not :added { dues.remove(slot) }

@@ -79,7 +79,6 @@ proof fn misses_nothing(index: CellIndex, visited: [Slot], pickup: Point, dropof
       bucket = index.bucket_of(key.hash)
       prove index.is_in_chain(trip.block, bucket)
       prove any probe in 0..16 { index.probed(corner, probe) == bucket }
-      follows_a_link(index, bucket, trip.block)
     }
   }
 }
