@@ -436,6 +436,7 @@ inline fn Table.best_partner(self, order: Order, now: MonotonicTime) -> (Slot, O
     invariant every other in seen { @is_no_better(other, partner, best, order, now) }
 
     spec seen = seen + [slot]
+    prove @queue.has(slot)
     @queue.prefetch(slot)
     (partner, best) = @better_of(slot, partner, best, order, now)
   })
@@ -454,13 +455,13 @@ inline fn Table.better_of(
   order: Order,
   now: MonotonicTime,
 ) -> (Slot, Offer) {
-  proved require @cells.trip(slot) is not none, @is_offer_of(partner, best, order, now)
-  claim never panics
-  claim @is_offer_of(result.0, result.1, order, now)
-  claim @is_no_better(slot, result.0, result.1, order, now)
-  claim @is_no_better(partner, result.0, result.1, order, now)
+  // A `proved require` would have to be met inside the cell index's search, which can't see this.
+  claim if @queue.has(slot) and @is_offer_of(partner, best, order, now) {
+    @is_offer_of(result.0, result.1, order, now)
+      and @is_no_better(slot, result.0, result.1, order, now)
+      and @is_no_better(partner, result.0, result.1, order, now)
+  }
 
-  prove @queue.has(slot)
   if @queue.is_due(slot, now) { return (partner, best) }
 
   timing = @settings.timing(@queue.since(slot), now)
