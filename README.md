@@ -302,7 +302,7 @@ The claims are in pairing.stet, and are about the list `Table.waiting()`. They m
 spec functions at the end of routes.stet, and times by those at the end of times.stet. proved.stet
 has the laws about a series of calls, about any length and about saving, and proofs/ ties the links,
 buckets and due index to that list. An app that imports the package proves some of this again, which
-adds over a minute to its first `stet prove`.
+adds about half a minute to its first `stet prove`.
 
 ## What's only tested
 - `Table.new` isn't proved to return. It searches for a prime, and that search alone is tested at

@@ -30,7 +30,10 @@ proof fn near_trip_is_covered(
   window_is_covered(a, b, c, d, e, f, g, h)
 }
 
-spec fn is_in_window(corner: Int, tick: Int) -> Bool { corner <= tick < corner + cell_ticks }
+// A proof's numbers have no limit, so this also says that both fit the code that's given them.
+spec fn is_in_window(corner: Int, tick: Int) -> Bool {
+  Int.min_value() <= corner <= tick <= Int.max_value() and tick < corner + cell_ticks
+}
 
 // Rounding never takes a near place out of the 32 ticks that start at the search's corner.
 proof fn near_ticks(center: Point, at: Point, scale: Scale, radius: u32) {
