@@ -62,9 +62,10 @@ waiting order is a possible partner for a new one if:
   its `max_detour` further than its direct trip, and reaches each drop-off by that order's promise.
   Exactly on time counts.
 
-The largest saving wins, and a tie goes to the longest wait. A new order can pair even if the table
-is full. If it can't, it leaves alone at once, and no waiting order is pushed out, even one that's
-due.
+The largest saving wins, and a tie goes to the longest wait.
+
+If the table is full, a new order may still pair. One that finds no partner then leaves alone at
+once, and no waiting order is pushed out, even one that's due.
 
 ## The calls
 - **`Table.new(settings)`** makes a table, and reserves all the memory that it will use. If the
